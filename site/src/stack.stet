@@ -1,0 +1,50 @@
+// Each diner's figures at one moment of the inspection, added up from the script.
+import ./balance { Lean, Slip, Slips, crew_size }
+import ./cast
+import ./diner { Diner, Food, Part }
+import ./scenes { Scene }
+
+pub data Figures {
+  key part: Part,
+  name: Text,
+  points: u16,
+  slip: Slip,
+  excuse: Text,
+  holding: Food?,  // What it stole in this very scene.
+}
+
+pub fn Figures.ounces(self) -> Int { @slip.abs() }
+
+pub data Stack { key id: Size, name: Text, chef: Text, crew: [Figures; crew_size] }
+
+pub fn Stack.points(self) -> Int { @crew.sum(raccoon => raccoon.points) }
+pub fn Stack.ounces(self) -> Int { @crew.sum(raccoon => raccoon.ounces()) }
+pub fn Stack.lean(self) -> Lean { balance.worst_lean(@slips()) }
+pub fn Stack.is_toppled(self) -> Bool { balance.topples(@slips()) }
+
+pub fn Stack.slips(self) -> Slips { [@crew[0].slip, @crew[1].slip, @crew[2].slip, @crew[3].slip] }
+
+// Every diner's stack at the end of a scene, in the order of their ids.
+pub fn stacks_at(scene: Scene) -> List<Stack> {
+  List.filled_by(cast.diners.size, id => stack_at(id, scene))
+}
+
+fn stack_at(id: Size, scene: Scene) -> Stack {
+  script = cast.diners[id]
+  crew = Part.all.map(part => figures_at(script, part, scene))
+  Stack { id, name: script.name, chef: script.chef, crew: [crew[0], crew[1], crew[2], crew[3]] }
+}
+
+fn figures_at(script: Diner, part: Part, scene: Scene) -> Figures {
+  raccoon = script.crew[part.level]
+  thefts = script.thefts.filter(theft => theft.part == part and Int(theft.scene) <= Int(scene))
+  ounces = thefts.sum(theft => Int(theft.ounces))
+  Figures {
+    part,
+    name: raccoon.name,
+    points: u16(raccoon.points[..Int(scene) + 1].sum()),
+    slip: ounces * raccoon.side.sign,
+    excuse: "The {part.name} {thefts.last()?.excuse else raccoon.alibi}",
+    holding: thefts.last_where(theft => theft.scene == scene)?.food,
+  }
+}
