@@ -1,0 +1,55 @@
+// Where each raccoon belongs in the chart. Every diner is laid out by the same two scales.
+import ./balance { Slips, crew_size, shoulder_reach }
+import ./stack { Stack }
+
+pub const point_height = 4
+pub const ounce_width = 1
+
+// Each chef stands in the middle of a lane.
+pub const lane_width = 116
+
+// The shoulders that are drawn are the ones that the rule of balance uses.
+pub const raccoon_width = 2 * shoulder_reach * ounce_width
+
+pub type Height = Int where 0 <= it <= Int(u16.max_value()) * point_height
+
+// All that decides how a stack is drawn.
+pub data Shape { heights: [Height; crew_size], slips: Slips }
+
+// One raccoon's bar. `middle` is to the right of its chef's mark, and `bottom` is above the floor.
+pub data Bar { middle: Int, bottom: Int, width: Int, height: Int }
+
+pub fn Bar.top(self) -> Int { @bottom + @height }
+
+pub fn shape_of(stack: Stack) -> Shape {
+  claim every level in 0..crew_size {
+    result.heights[level] == Int(stack.crew[level].points) * point_height
+      and result.slips[level] == stack.crew[level].slip
+  }
+
+  var heights: [Height; crew_size] = [0; crew_size]
+  for level, raccoon in stack.crew { heights[level] = Int(raccoon.points) * point_height }
+  Shape { heights, slips: stack.slips() }
+}
+
+pub fn Shape.stacked(self) -> [Bar; crew_size] {
+  claim every level in 0..crew_size {
+    result[level].height == @heights[level] and result[level].width == raccoon_width
+  }
+
+  claim result[0].bottom == 0 and result[0].middle == @slips[0] * ounce_width
+  claim every level in 1..crew_size {
+    result[level].bottom == result[level - 1].bottom + result[level - 1].height
+      and result[level].middle - result[level - 1].middle == @slips[level] * ounce_width
+  }
+
+  floor = Bar { middle: 0, bottom: 0, width: lane_width, height: 0 }
+  feet = floor.topped_by(@heights[0], @slips[0])
+  knees = feet.topped_by(@heights[1], @slips[1])
+  belly = knees.topped_by(@heights[2], @slips[2])
+  [feet, knees, belly, belly.topped_by(@heights[3], @slips[3])]
+}
+
+fn Bar.topped_by(self, height: Int, slip: Int) -> Bar {
+  Bar { middle: @middle + slip * ounce_width, bottom: @top(), width: raccoon_width, height }
+}
