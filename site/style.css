@@ -12,7 +12,7 @@
   --font-heading: var(--font-sans);
 }
 
-body { background: var(--ink); color: var(--paper); }
+:root, body, .theater { background: var(--ink); color: var(--paper); }
 
 /* Each part of a chef has its own shade of fur, wherever it appears. */
 .feet { --fur: #383836; }
@@ -23,10 +23,9 @@ body { background: var(--ink); color: var(--paper); }
 .ink { fill: var(--ink); }
 .paper { fill: var(--paper); }
 
-.theater { max-width: 1720px; margin: 0 auto; padding: 0.75rem 1.25rem 3rem; }
+/* The width follows the window's height, so that the projector's buttons stay in view. */
+.theater { max-width: clamp(1080px, (100dvh - 205px) * 2.58, 1900px); margin: 0 auto; padding: 0 1.25rem 3rem; }
+.theater [role="tabpanel"] { margin: 0; padding: 0; }
 
-.chart {
-  display: block;
-  width: 100%;
-  background: radial-gradient(ellipse 70% 95% at 50% 50%, #e2e2dd, #cdcdc8 55%, #8d8d89);
-}
+.marquee { display: flex; flex-wrap: wrap; align-items: center; justify-content: space-between; gap: 0.4rem 2rem; padding: 0.6rem 0; }
+h1, h2 { margin: 0; font-size: 1.5rem; font-weight: normal; letter-spacing: 0.16em; text-transform: uppercase; }

@@ -1,8 +1,11 @@
 // One diner's chef: four raccoons, and the sign at their feet. The origin is the mark on the floor.
+import ./film
 import ./layout { lane_width }
 import ./raccoon { Raccoon }
+import ./ranking
 import ./stack { Stack }
 import ./stage
+import ./words
 
 pub view Chef(stack: Stack, place: Int) {
   live bars = layout.shape_of(stack).stacked()
@@ -22,8 +25,12 @@ pub view Chef(stack: Stack, place: Int) {
 
 view Sign(stack: Stack) {
   <g class="sign">
-    <rect x={2 - lane_width / 2} y="24" width={lane_width - 4} height="56" rx="2"/>
-    <text class="name" y="47">{stack.name}</text>
-    <text class="figure" y="68">"{stack.points()} points"</text>
+    <rect x={2 - lane_width / 2} y="30" width={lane_width - 4} height="56" rx="2"/>
+    if film.order != :alphabet {
+      <circle cy="29" r="11"/>
+      <text class="rank" y="34">"{ranking.rank(stack, film.stacks, film.order)}"</text>
+    }
+    <text class="name" y="57">{stack.name}</text>
+    <text class="figure" y="77">{words.sorted_figure(stack, film.order)}</text>
   </g>
 }

@@ -1,0 +1,12 @@
+.caption { padding: 0.6rem 1rem; border-top: 3px double #55554f; text-align: center; }
+.caption p { margin: 0; max-width: none; }
+.remark { font-size: clamp(1.2rem, 2vw, 1.7rem); font-style: italic; line-height: 1.25; }
+.news { color: var(--silver); }
+
+.chart {
+  display: block;
+  width: 100%;
+  border-radius: 14px 14px 0 0;
+  background: radial-gradient(ellipse 70% 95% at 50% 55%, #dadad6, #c6c6c2 55%, #858582) top / 100% 90% no-repeat;
+  user-select: none;
+}

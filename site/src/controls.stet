@@ -1,0 +1,49 @@
+// The projector's buttons, the strip of scenes and the ways to sort.
+import icons { Icon }
+import widgets/tabs
+import ./film
+import ./ranking { Order }
+import ./scenes { Scene }
+
+pub view Projector() {
+  <div class="projector">
+    <div class="transport">
+      <button disabled={film.scene.previous() is none} on.click={film.step_back()}>
+        <Icon name={icons.chevron_left}/>"Back"
+      </button>
+      <button class="primary play" on.click={film.toggle_playing()}>
+        if film.is_playing {
+          <Icon name={icons.pause}/>"Pause"
+        } else if film.scene.next() is none {
+          <Icon name={icons.rotate_ccw}/>"Replay"
+        } else {
+          <Icon name={icons.play}/>"Play"
+        }
+      </button>
+      <button disabled={film.scene.next() is none} on.click={film.step_forward()}>
+        "Next"<Icon name={icons.chevron_right}/>
+      </button>
+    </div>
+    <tabs.Tabs
+      id="scenes"
+      class="strip"
+      aria-label="Scenes"
+      items={Scene.all}
+      selected={film.scene}
+      on.select={film.go_to(value)}
+    >
+      view label(scene) { {scene.title} }
+    </tabs.Tabs>
+  </div>
+}
+
+pub view Sorter() {
+  <div class="sorter" role="group" aria-label="Line up by">
+    <span aria-hidden="true">"Line up by"</span>
+    for order in Order.all {
+      <button class="ghost" aria-pressed={film.order == order} on.click={film.sort_by(order)}>
+        {order.label}
+      </button>
+    }
+  </div>
+}

@@ -1,0 +1,45 @@
+// Where the inspection has got to, and how the chefs are lined up.
+import ./ranking { Order }
+import ./scenes { Scene }
+import ./stack { stacks_at }
+
+// There's time in this for the longest scramble, and then to read the caption.
+const scene_time = 5s
+
+pub var scene = Scene.door
+pub var order = Order.points
+pub var is_playing = false
+
+pub live stacks = stacks_at(@scene)
+pub live earlier_stacks = stacks_at(@scene.previous() else @scene)
+pub live lineup = ranking.lined_up(@stacks, @order)
+
+pub fn sort_by(chosen: Order) { @order = chosen }
+
+// Choosing a scene by hand takes over from the projector.
+pub fn go_to(chosen: Scene) {
+  @is_playing = false
+  @scene = chosen
+}
+
+pub fn step_back() { go_to(@scene.previous() else @scene) }
+pub fn step_forward() { go_to(@scene.next() else @scene) }
+
+pub fn toggle_playing() {
+  if @is_playing { @is_playing = false } else { play_next_scene() }
+}
+
+// The projector stops at the last scene, and starts from there by rewinding.
+fn play_next_scene() {
+  @scene = @scene.next() else Scene.door
+  @is_playing = @scene.next() is not none
+}
+
+task play {
+  run while @is_playing
+
+  loop {
+    await sleep(scene_time)
+    play_next_scene()
+  }
+}

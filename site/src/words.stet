@@ -1,0 +1,37 @@
+// The sentences and labels that are worked out from the figures.
+import ./ranking { Order }
+import ./stack { Stack }
+
+// The figure that a diner is being sorted by.
+pub fn sorted_figure(stack: Stack, order: Order) -> Text {
+  match order {
+    :points | :alphabet => "{stack.points()} points"
+    :stolen => "{stack.ounces()} oz stolen"
+    :peril => margin(stack)
+    :knees => "{stack.crew[1].points} in the knees"
+  }
+}
+
+pub fn margin(stack: Stack) -> Text {
+  spare = stack.lean().spare_tenths()
+  amount = "{spare.abs() / 10}.{spare.abs() % 10} oz"
+  if spare < 0 { "{amount} too far" } else { "{amount} to spare" }
+}
+
+// Who fell and who got up between two scenes, and who's ahead. Both lists are in the order of ids.
+pub fn news(before: [Stack], after: [Stack], is_final: Bool) -> Text {
+  fallen = after.filter(stack => stack.is_toppled() and not before[stack.id].is_toppled())
+  risen = after.filter(stack => before[stack.id].is_toppled() and not stack.is_toppled())
+
+  var text = ""
+  if not fallen.is_empty() { text += "Sudden hats at {names(fallen)}! " }
+  if not risen.is_empty() { text += "The chef is back at {names(risen)}. " }
+  text + standing(after, is_final)
+}
+
+fn standing(stacks: [Stack], is_final: Bool) -> Text {
+  best = ranking.winner(stacks) else return "There is nobody here but hats."
+  "{best.name} {if is_final { "wins" } else { "leads" }} with {best.points()} points."
+}
+
+fn names(stacks: [Stack]) -> Text { stacks.map(stack => stack.name).join(" and ") }
