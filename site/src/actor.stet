@@ -1,0 +1,125 @@
+// How a chef moves from one frame to the next. A chef never jumps to a new state. It takes a
+// short step toward its cue from wherever it is, so a scramble can be interrupted at any frame.
+import ./balance { crew_size, topples }
+import ./layout { Shape }
+
+// The most that anything changes in one frame.
+const max_stretch = 5
+const max_slide = 1
+const max_stride = 36
+
+pub const tumble_frames = 14
+
+// This is 0 for a standing stack, and `tumble_frames` for a row of hats.
+pub type Tumble = Int where 0 <= it <= tumble_frames
+
+// What a chef should look like, and where it should stand.
+pub data Cue { shape: Shape, x: Int }
+
+pub data Actor {
+  shape: Shape,
+  x: Int,
+  tumble: Tumble,
+  falls_left: Bool,
+  stride: Int = 0,  // How far it walked in the last frame.
+}
+
+// A chef that has already done all that its cue asks.
+pub fn Actor.new(cue: Cue) -> Actor {
+  claim result.has_finished(cue)
+
+  falls_left = balance.worst_lean(cue.shape.slips).is_leftward
+  Actor { shape: cue.shape, x: cue.x, tumble: final_tumble(cue.shape), falls_left }
+}
+
+fn final_tumble(shape: Shape) -> Tumble {
+  if topples(shape.slips) { tumble_frames } else { 0 }
+}
+
+fn Actor.is_in_shape(self, cue: Cue) -> Bool {
+  @shape == cue.shape and @tumble == final_tumble(@shape)
+}
+
+pub fn Actor.has_finished(self, cue: Cue) -> Bool {
+  claim if result { @shape == cue.shape and @x == cue.x }
+  claim if result {
+    @tumble == if topples(@shape.slips) { tumble_frames } else { 0 }
+  }
+
+  @is_in_shape(cue) and @x == cue.x and @stride == 0
+}
+
+// A step that's no longer than the limit, doesn't overshoot, and only stands still at the goal.
+spec fn is_step(from: Int, to: Int, goal: Int, limit: Int) -> Bool {
+  (to - from).abs() <= limit
+    and (from < to <= goal or goal <= to < from or (from == goal and to == goal))
+}
+
+// The steps shorten as the goal gets near.
+fn toward(from: Int, goal: Int, limit: Int) -> Int {
+  require limit > 0
+  claim is_step(from, result, goal, limit)
+
+  length = min((goal - from).abs().ceil_div(4), limit)
+  if goal < from { from - length } else { from + length }
+}
+
+fn reshaped(shape: Shape, goal: Shape) -> Shape {
+  claim every level in 0..crew_size {
+    is_step(shape.heights[level], result.heights[level], goal.heights[level], max_stretch)
+      and is_step(shape.slips[level], result.slips[level], goal.slips[level], max_slide)
+  }
+
+  var next = copy shape
+  for level in 0..crew_size {
+    next.heights[level] = toward(shape.heights[level], goal.heights[level], max_stretch)
+    next.slips[level] = toward(shape.slips[level], goal.slips[level], max_slide)
+  }
+
+  next
+}
+
+fn Actor.next_frame(self, cue: Cue, may_set_off: Bool) -> Actor {
+  claim result.shape == reshaped(@shape, cue.shape)
+  claim is_step(@x, result.x, cue.x, max_stride) or (not may_set_off and result.x == @x)
+  claim is_step(@tumble, result.tumble, final_tumble(result.shape), 1)
+
+  // A standing chef starts to fall in the very frame that its weight passes someone's shoulders.
+  claim if @tumble == 0 { (result.tumble > 0) == topples(result.shape.slips) }
+
+  // Nobody's fall is flipped to the other side in midair.
+  claim if @tumble > 0 { result.falls_left == @falls_left }
+
+  shape = reshaped(@shape, cue.shape)
+  x = if may_set_off or @stride != 0 { toward(@x, cue.x, max_stride) } else { @x }
+  Actor {
+    shape,
+    x,
+    tumble: toward(@tumble, final_tumble(shape), 1),
+    falls_left: if @tumble == 0 {
+      balance.worst_lean(shape.slips).is_leftward
+    } else {
+      @falls_left
+    },
+    stride: x - @x,
+  }
+}
+
+// Nobody sets off until all have stretched, leaned and fallen, so there's one thing to watch at a
+// time.
+pub fn next_frame(actors: [Actor], cues: [Cue]) -> List<Actor> {
+  var may_set_off = true
+  for id, actor in actors {
+    if not actor.is_in_shape(cues[id]) { may_set_off = false }
+  }
+
+  List.filled_by(actors.size, id => actors[id].next_frame(cues[id], may_set_off))
+}
+
+pub fn all_finished(actors: [Actor], cues: [Cue]) -> Bool {
+  for id, actor in actors {
+    if not actor.has_finished(cues[id]) { return false }
+  }
+
+  true
+}
