@@ -1,14 +1,14 @@
 // How a chef moves from one frame to the next. A chef never jumps to a new state. It takes a
 // short step toward its cue from wherever it is, so a scramble can be interrupted at any frame.
-import ./balance { crew_size, topples }
+import ./balance { Slips, crew_size, topples }
 import ./layout { Shape }
 
 // The most that anything changes in one frame.
 const max_stretch = 5
 const max_slide = 1
-const max_stride = 36
+const max_stride = 44
 
-pub const tumble_frames = 14
+pub const tumble_frames = 16
 
 // This is 0 for a standing stack, and `tumble_frames` for a row of hats.
 pub type Tumble = Int where 0 <= it <= tumble_frames
@@ -60,23 +60,43 @@ fn toward(from: Int, goal: Int, limit: Int) -> Int {
   require limit > 0
   claim is_step(from, result, goal, limit)
 
-  length = min((goal - from).abs().ceil_div(4), limit)
+  length = min((goal - from).abs().ceil_div(3), limit)
   if goal < from { from - length } else { from + length }
 }
 
+// No slip changes by more than a step, and at least one changes until they're all at their goals.
+spec fn is_slide(from: Slips, to: Slips, goal: Slips) -> Bool {
+  (from == goal or to != from) and every level in 0..crew_size {
+    to[level] == from[level] or is_step(from[level], to[level], goal[level], max_slide)
+  }
+}
+
+// In a stack that's going to stand, a raccoon whose step would tip it waits for its counterweight.
+fn slid(slips: Slips, goal: Slips) -> Slips {
+  claim is_slide(slips, result, goal)
+
+  var careful = copy slips, reckless = copy slips
+  for level in 0..crew_size {
+    reckless[level] = toward(slips[level], goal[level], max_slide)
+    careful[level] = reckless[level]
+    if topples(careful) { careful[level] = slips[level] }
+  }
+
+  if topples(goal) or careful == slips { reckless } else { careful }
+}
+
 fn reshaped(shape: Shape, goal: Shape) -> Shape {
+  claim is_slide(shape.slips, result.slips, goal.slips)
   claim every level in 0..crew_size {
     is_step(shape.heights[level], result.heights[level], goal.heights[level], max_stretch)
-      and is_step(shape.slips[level], result.slips[level], goal.slips[level], max_slide)
   }
 
-  var next = copy shape
+  var heights = copy shape.heights
   for level in 0..crew_size {
-    next.heights[level] = toward(shape.heights[level], goal.heights[level], max_stretch)
-    next.slips[level] = toward(shape.slips[level], goal.slips[level], max_slide)
+    heights[level] = toward(shape.heights[level], goal.heights[level], max_stretch)
   }
 
-  next
+  Shape { heights, slips: slid(shape.slips, goal.slips) }
 }
 
 fn Actor.next_frame(self, cue: Cue, may_set_off: Bool) -> Actor {

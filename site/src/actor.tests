@@ -1,4 +1,4 @@
-import ./balance { Slip, Slips }
+import ./balance { Slip }
 
 fn cue_at(x: Int, head_slip: Slip) -> Cue {
   Cue { shape: Shape { heights: [40, 40, 40, 40], slips: [0, 0, 0, head_slip] }, x }
@@ -20,7 +20,7 @@ test "a sliding head brings the stack down at its 25th ounce, toward its own sid
 test "a chef waits for the others to finish leaning before it sets off" {
   (start, cues) = ([cue_at(0, 0), cue_at(100, 0)], [cue_at(0, 5), cue_at(900, 0)])
   expect after_frames(5, start, cues)[1].x == 100
-  expect after_frames(6, start, cues)[1].x == 136
+  expect after_frames(6, start, cues)[1].x == 144
 }
 
 test "however it's interrupted, a chef ends on its last cue" (changes: List<(Slips, u8, u8)>) {

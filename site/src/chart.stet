@@ -3,6 +3,7 @@ import ./chef { Chef }
 import ./film
 import ./scenery { Scenery }
 import ./stage
+import ./troupe
 import ./words
 
 pub view Caption() {
@@ -17,6 +18,6 @@ pub view Caption() {
 pub view Chart() {
   <svg class="chart" viewBox="0 0 {stage.width} {stage.height}" role="group" aria-label="The chefs">
     <Scenery/>
-    for place, stack in film.lineup { <Chef stack={stack} place={place}/> }
+    for stack in film.lineup { <Chef stack={stack} actor={troupe.actors[stack.id]}/> }
   </svg>
 }

@@ -1,26 +1,29 @@
 // One diner's chef: four raccoons, and the sign at their feet. The origin is the mark on the floor.
+import ./actor { Actor }
+import ./chalk
 import ./film
 import ./layout { lane_width }
+import ./pose { pose_of }
 import ./raccoon { Raccoon }
 import ./ranking
 import ./stack { Stack }
 import ./stage
 import ./words
 
-pub view Chef(stack: Stack, place: Int) {
-  live bars = layout.shape_of(stack).stacked()
-
-  <g
-    class="chef"
-    id="chef-{stack.id}"
-    transform="translate({stage.lane_middle(place)} {stage.floor})"
-  >
-    // Those below are drawn in front, so that their ears show.
-    for figures in stack.crew.reversed() {
-      <Raccoon figures={figures} bar={@bars[figures.part.level]}/>
-    }
+pub view Chef(stack: Stack, actor: Actor) {
+  <g class="chef" id="chef-{stack.id}" transform="translate({actor.x} {stage.floor})">
+    <Crew stack={stack} actor={actor}/>
     <Sign stack={stack}/>
   </g>
+}
+
+view Crew(stack: Stack, actor: Actor) {
+  if actor.tumble > 0 { <chalk.Outline shape={actor.shape}/> }
+
+  // Those below are drawn in front, so that their ears show.
+  for figures in stack.crew.reversed() {
+    <Raccoon figures={figures} pose={pose_of(actor, figures.part.level)}/>
+  }
 }
 
 view Sign(stack: Stack) {

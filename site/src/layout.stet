@@ -1,5 +1,5 @@
 // Where each raccoon belongs in the chart. Every diner is laid out by the same two scales.
-import ./balance { Slips, crew_size, shoulder_reach }
+import ./balance { Level, Slips, crew_size, shoulder_reach }
 import ./stack { Stack }
 
 pub const point_height = 4
@@ -11,6 +11,9 @@ pub const lane_width = 116
 // The shoulders that are drawn are the ones that the rule of balance uses.
 pub const raccoon_width = 2 * shoulder_reach * ounce_width
 
+const hat_width = 14
+const hat_spacing = 28
+
 pub type Height = Int where 0 <= it <= Int(u16.max_value()) * point_height
 
 // All that decides how a stack is drawn.
@@ -19,6 +22,8 @@ pub data Shape { heights: [Height; crew_size], slips: Slips }
 // One raccoon's bar. `middle` is to the right of its chef's mark, and `bottom` is above the floor.
 pub data Bar { middle: Int, bottom: Int, width: Int, height: Int }
 
+pub fn Bar.left(self) -> Int { @middle - @width / 2 }
+pub fn Bar.right(self) -> Int { @middle + @width / 2 }
 pub fn Bar.top(self) -> Int { @bottom + @height }
 
 pub fn shape_of(stack: Stack) -> Shape {
@@ -52,4 +57,23 @@ pub fn Shape.stacked(self) -> [Bar; crew_size] {
 
 fn Bar.topped_by(self, height: Int, slip: Int) -> Bar {
   Bar { middle: @middle + slip * ounce_width, bottom: @top(), width: raccoon_width, height }
+}
+
+// A fallen stack lines up from the feet to the head. Each raccoon breathes in, but keeps its
+// height.
+pub fn Shape.as_hats(self) -> [Bar; crew_size] {
+  claim every level in 0..crew_size {
+    result[level].height == @heights[level] and result[level].bottom == 0
+  }
+
+  // No hat hides another, or strays into the next diner's lane.
+  claim every level in 1..crew_size { result[level - 1].right() < result[level].left() }
+  claim every hat in result { -lane_width / 2 < hat.left() < hat.right() < lane_width / 2 }
+
+  [@hat(0), @hat(1), @hat(2), @hat(3)]
+}
+
+fn Shape.hat(self, level: Level) -> Bar {
+  middle = level * hat_spacing - (crew_size - 1) * hat_spacing / 2
+  Bar { middle, bottom: 0, width: hat_width, height: @heights[level] }
 }

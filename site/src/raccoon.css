@@ -1,7 +1,8 @@
-.fur, .ear, .ruff { stroke: var(--ink); stroke-width: 1.5; stroke-linejoin: round; }
+.fur, .ear, .ruff, .crown, .brim { stroke: var(--ink); stroke-width: 1.5; stroke-linejoin: round; }
 .fur { fill: var(--fur); }
-.ear { fill: var(--fur); }
+.ear, .crown, .brim { fill: var(--fur); }
 .ruff { fill: #dededa; stroke-width: 1; }
+.shine { fill: none; stroke: white; stroke-opacity: 0.55; stroke-width: 1.6; stroke-linecap: round; }
 
 .tail path { fill: none; }
 .tail .outline { stroke: var(--ink); stroke-width: 12; stroke-linecap: round; }

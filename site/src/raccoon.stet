@@ -1,16 +1,31 @@
 // One raccoon, which is one segment of a bar. It's drawn downward from the middle of its top edge.
-import ./layout { Bar }
+import ./layout { raccoon_width }
+import ./pose { Pose }
 import ./stack { Figures }
 
-pub view Raccoon(figures: Figures, bar: Bar) {
-  // It eyes its loot, and sticks its tail out the other way for balance.
-  live facing = if figures.slip < 0 { -1 } else { 1 }
+pub view Raccoon(figures: Figures, pose: Pose) {
+  live squeeze = pose.width / F64(raccoon_width)
 
-  <g class="raccoon {figures.part.name}" transform="translate({bar.middle} {-bar.top()})">
-    <g transform="scale({@facing} 1)">
-      <g transform="translate({-bar.width / 2} {bar.height})"><Tail/></g>
-      <rect class="fur" x={-bar.width / 2} width={bar.width} height={bar.height} rx="5"/>
-      <Face/>
+  <g class="raccoon {figures.part.name}" transform="translate({pose.x} {pose.y})">
+    // It eyes its loot, and sticks its tail out the other way for balance.
+    <g transform="rotate({pose.degrees} 0 {pose.height / 2.0}) scale({figures.side.sign} 1)">
+      <g transform="translate({-pose.width / 2.0} {pose.height - pose.disguise * 12.0}) scale({@squeeze} 1)">
+        <Tail/>
+      </g>
+      <rect
+        class="fur"
+        x={-pose.width / 2.0}
+        width={pose.width}
+        height={pose.height}
+        rx={5.0 * @squeeze}
+      />
+      if pose.disguise < 1.0 {
+        <g transform="translate(0 {pose.disguise * (pose.height - 30.0)}) scale({@squeeze} 1)">
+          <Face/>
+        </g>
+      } else {
+        <Hat height={pose.height}/>
+      }
     </g>
   </g>
 }
@@ -28,15 +43,32 @@ view Face() {
   <path class="ear" d="M-24 7q-6-15 1-14t10 8zM24 7q6-15-1-14t-10 8z"/>
   <path class="ruff" d="M0 9q-13-9-22 1l-7 11 6 1q23 14 46 0l6-1-7-11q-9-10-22-1z"/>
   <path class="ink" d="M0 13q-11-8-19 0l-6 7q12 7 25-2q13 9 25 2l-6-7q-8-8-19 0z"/>
-  <Eyes/>
+  <Eyes spread={8.0} y={15.5}/>
   <path class="ink" d="M-4 22q4-2 8 0q-1 5-4 5t-4-5z"/>
 }
 
-view Eyes() {
+// The mask has slid down to be a hatband, the ruff is the brim, and the tail passes for a plume.
+view Hat(height: F64) {
+  <g class="hat">
+    <path class="ear" d="M-11 2q-2-9 2-8t4 7zM11 2q2-9-2-8t-4 7z"/>
+    <path class="crown" d="M-12 1Q-7 {height / 2.0}-7.5 {height}h15Q7 {height / 2.0} 12 1z"/>
+    <ellipse class="crown" cy="1" rx="12" ry="2.5"/>
+    <path class="shine" d="M6.5 9Q4 {height / 2.5} 3.5 {height - 25.0}"/>
+    <g transform="translate(0 {height})">
+      <rect class="ruff" x="-8" y="-20" width="16" height="15"/>
+      <rect class="ink" x="-8" y="-17.5" width="16" height="11"/>
+      <Eyes spread={3.8} y={-12.0}/>
+      <path class="brim" d="M-14-8q2 3 6 3h16q4 0 6-3q0 8-8 8h-12q-8 0-8-8z"/>
+    </g>
+  </g>
+}
+
+view Eyes(spread: F64, y: F64) {
   <g class="eyes">
-    for x in [-8, 8] {
-      <circle class="paper" cx={x} cy="15.5" r="3.6"/>
-      <circle class="ink pupil" cx={x + 1} cy="15.5" r="1.9"/>
+    for side in [-1, 1] {
+      x = F64(side) * spread
+      <circle class="paper" cx={x} cy={y} r="3.6"/>
+      <circle class="ink pupil" cx={x + 1.0} cy={y} r="1.9"/>
     }
   </g>
 }

@@ -1,12 +1,13 @@
 // Each diner's figures at one moment of the inspection, added up from the script.
 import ./balance { Lean, Slip, Slips, crew_size }
 import ./cast
-import ./diner { Diner, Food, Part }
+import ./diner { Diner, Food, Part, Side }
 import ./scenes { Scene }
 
 pub data Figures {
   key part: Part,
   name: Text,
+  side: Side,
   points: u16,
   slip: Slip,
   excuse: Text,
@@ -42,6 +43,7 @@ fn figures_at(script: Diner, part: Part, scene: Scene) -> Figures {
   Figures {
     part,
     name: raccoon.name,
+    side: raccoon.side,
     points: u16(raccoon.points[..Int(scene) + 1].sum()),
     slip: ounces * raccoon.side.sign,
     excuse: "The {part.name} {thefts.last()?.excuse else raccoon.alibi}",

@@ -1,0 +1,86 @@
+import test_tabs { BrowserTab, css, open_blank_tab, open_tab, wait }
+import ./cast
+import ./scenes { Scene }
+
+with test_tabs
+
+fn number(tab: BrowserTab, selector: Str, name: Str) -> F64 {
+  tab.attribute(css(selector), name)?.to_float() else panic("that isn't a number")
+}
+
+fn position(tab: BrowserTab, selector: Str) -> (F64, F64) {
+  transform = tab.attribute(css(selector), "transform") else panic("that isn't placed")
+  numbers = transform
+    .replace("translate(", "")
+    .replace(")", "")
+    .words()
+    .list()
+    .filter_map(word => word.to_float())
+  (numbers[0], numbers[1])
+}
+
+fn ids_from_the_left(tab: BrowserTab) -> List<Int> {
+  List.filled_by(12, id => Int(id)).sorted_by(id => position(tab, "#chef-{id}").0.to_int_clamped())
+}
+
+test "the axis has four steps to a point, from the floor that the chefs stand on" {
+  tab = open_tab("/")
+  expect tab.texts(css(".tick text")) == ["20", "40", "60", "80", "100"]
+  expect position(tab, "#chef-0").1 - number(tab, ".tick:nth-of-type(1) line", "y1") == 80.0
+  expect position(tab, "#chef-0").1 - number(tab, ".tick:nth-of-type(5) line", "y1") == 400.0
+}
+
+test "in every scene, every raccoon is drawn to the script's figures on the same scales" {
+  set_time_limit(2m)
+  tab = open_blank_tab()
+  tab.set_reduced_motion(true)
+  tab.visit("/")
+  for scene in Scene.all {
+    tab.click(scene.title)
+    wait(100ms)
+    for id, diner in cast.diners {
+      is_down = tab.count(css("#chef-{id} .hat")) == 4
+      var x = 0.0, top = 0.0
+      for level, part in ["feet", "knees", "belly", "head"] {
+        height = 4.0 * F64(diner.crew[level].points[..Int(scene) + 1].sum())
+        thefts = diner.thefts.filter(it => it.part.name == part and Int(it.scene) <= Int(scene))
+        x += F64(thefts.sum(it => it.ounces) * diner.crew[level].side.sign)
+        top += height
+        place = if is_down { (F64(level * 28 - 42), -height) } else { (x, -top) }
+        expect number(tab, "#chef-{id} .raccoon.{part} .fur", "height") == height
+        expect position(tab, "#chef-{id} .raccoon.{part}") == place
+        if is_down {
+          outline = "#chef-{id} .chalk rect:nth-of-type({level + 1})"
+          expect (number(tab, outline, "x"), number(tab, outline, "y")) == (x - 24.0, -top)
+        }
+      }
+    }
+  }
+}
+
+test "Al leans, tumbles into hats, and later gets up again" {
+  tab = open_tab("/")
+  tab.click("The Icebox")
+  wait(500ms)
+  expect tab.count(css("#chef-0 .chalk")) == 0
+  wait(1s)
+  expect tab.count(css("#chef-0 .chalk")) == 1 and tab.count(css("#chef-0 .hat")) == 0
+  wait(1s)
+  expect tab.count(css("#chef-0 .hat")) == 4
+  tab.click("The Pie Case")
+  wait(3s)
+  expect tab.count(css("#chef-0 .hat, #chef-0 .chalk")) == 0
+}
+
+test "a scramble that's interrupted loses nobody, and ends in the last order asked for" {
+  tab = open_tab("/")
+  expect ids_from_the_left(tab) == [10, 1, 3, 6, 9, 0, 2, 8, 4, 5, 11, 7]
+  for button in ["A to Z", "The Bins", "Peril", "The Sink", "The Handshake", "Food stolen"] {
+    tab.click(button)
+    wait(300ms)
+    expect tab.count(css(".chef .raccoon")) == 48
+  }
+
+  wait(4s)
+  expect ids_from_the_left(tab) == [4, 9, 2, 10, 1, 0, 8, 7, 6, 3, 11, 5]
+}

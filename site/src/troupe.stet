@@ -1,0 +1,25 @@
+// The chefs as they are in this frame, which is always catching up with the film.
+import ./actor { Actor }
+import ./film
+import ./stage
+
+// That's about 18 frames a second, as a silent film was cranked.
+const frame_time = 55ms
+
+live cues = stage.cues(film.stacks, film.order)
+
+pub var actors: List<Actor> = @cues.map(cue => Actor(cue))
+
+task crank {
+  run while not actor.all_finished(@actors, @cues)
+
+  loop {
+    if Window.matches_media("(prefers-reduced-motion: reduce)") {
+      @actors = @cues.map(cue => Actor(cue))
+    } else {
+      @actors = actor.next_frame(@actors, @cues)
+    }
+
+    await sleep(frame_time)
+  }
+}
