@@ -84,3 +84,14 @@ test "a scramble that's interrupted loses nobody, and ends in the last order ask
   wait(4s)
   expect ids_from_the_left(tab) == [4, 9, 2, 10, 1, 0, 8, 7, 6, 3, 11, 5]
 }
+
+test "a standing chef wears its total, a teetering one sweats, and a thief holds the goods" {
+  tab = open_tab("/")
+  tab.click("The Handshake")
+  wait(5s)
+  expect tab.texts(css(".chef .total")) == ["94", "90", "84", "78", "73", "66", "62", "58"]
+  expect tab.count(css(".chef .apron")) == 8 and tab.count(css(".chef .placard")) == 4
+  ids = List.filled_by(12, id => Int(id))
+  expect ids.filter(id => tab.count(css("#chef-{id} .sweat")) > 0) == [4, 7, 9]
+  expect ids.filter(id => tab.count(css("#chef-{id} .loot")) > 0) == [4, 5, 9]
+}

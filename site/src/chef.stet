@@ -1,8 +1,10 @@
 // One diner's chef: four raccoons, and the sign at their feet. The origin is the mark on the floor.
-import ./actor { Actor }
+import ./actor { Actor, tumble_frames }
 import ./chalk
+import ./costume
 import ./film
 import ./layout { lane_width }
+import ./loot { Loot }
 import ./pose { pose_of }
 import ./raccoon { Raccoon }
 import ./ranking
@@ -13,6 +15,11 @@ import ./words
 pub view Chef(stack: Stack, actor: Actor) {
   <g class="chef" id="chef-{stack.id}" transform="translate({actor.x} {stage.floor})">
     <Crew stack={stack} actor={actor}/>
+    if actor.tumble < tumble_frames {
+      <Costume stack={stack} actor={actor}/>
+    } else {
+      <costume.Placard height={(actor.shape.heights.max() else 0) + 16}/>
+    }
     <Sign stack={stack}/>
   </g>
 }
@@ -24,6 +31,22 @@ view Crew(stack: Stack, actor: Actor) {
   for figures in stack.crew.reversed() {
     <Raccoon figures={figures} pose={pose_of(actor, figures.part.level)}/>
   }
+}
+
+view Costume(stack: Stack, actor: Actor) {
+  live bars = actor.shape.stacked()
+
+  // In a tumble, the empty costume hangs in the air for a moment.
+  <g opacity={1.0 - F64(actor.tumble) / F64(tumble_frames)}>
+    <costume.Shoes feet={@bars[0]} stride={actor.stride}/>
+    <costume.Apron bars={@bars}/>
+    <costume.Headwear head={@bars[3]} points={stack.points()}/>
+    if stack.is_teetering() { <costume.Sweat head={@bars[3]}/> }
+    for figures in stack.crew {
+      food = figures.holding else continue
+      <Loot food={food} thief={@bars[figures.part.level]} side={figures.side}/>
+    }
+  </g>
 }
 
 view Sign(stack: Stack) {

@@ -23,6 +23,9 @@ pub fn Stack.ounces(self) -> Int { @crew.sum(raccoon => raccoon.ounces()) }
 pub fn Stack.lean(self) -> Lean { balance.worst_lean(@slips()) }
 pub fn Stack.is_toppled(self) -> Bool { balance.topples(@slips()) }
 
+// It's standing, with less than three ounces to spare.
+pub fn Stack.is_teetering(self) -> Bool { 0 <= @lean().spare_tenths() < 30 }
+
 pub fn Stack.slips(self) -> Slips { [@crew[0].slip, @crew[1].slip, @crew[2].slip, @crew[3].slip] }
 
 // Every diner's stack at the end of a scene, in the order of their ids.
