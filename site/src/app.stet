@@ -1,16 +1,17 @@
 import widgets/tabs
-import ./chart { Caption, Chart }
+import ./chart { Caption, Screen }
 import ./controls { Projector, Sorter }
+import ./spotlight
 
 view Page() {
-  <main class="theater dark">
+  <main class="theater dark" on.keydown.escape={spotlight.release()}>
     <header class="marquee">
       <h1>"Stacked Raccoon Chart"</h1>
       <Sorter/>
     </header>
     <tabs.Panel id="scenes">
       <Caption/>
-      <Chart/>
+      <Screen/>
     </tabs.Panel>
     <Projector/>
   </main>

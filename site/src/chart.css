@@ -3,6 +3,10 @@
 .remark { font-size: clamp(1.2rem, 2vw, 1.7rem); font-style: italic; line-height: 1.25; }
 .news { color: var(--silver); }
 
+.screen { position: relative; z-index: 1; container-type: inline-size; }
+.scroller { overflow-x: auto; }
+.picture { position: relative; min-width: 940px; }
+
 .chart {
   display: block;
   width: 100%;

@@ -1,8 +1,11 @@
 // The chart, and the caption over it.
+import ./actor { tumble_frames }
 import ./chef { Chef }
 import ./film
+import ./iris { Iris }
 import ./scenery { Scenery }
 import ./stage
+import ./title_card { TitleCard }
 import ./troupe
 import ./words
 
@@ -15,9 +18,34 @@ pub view Caption() {
   </div>
 }
 
-pub view Chart() {
-  <svg class="chart" viewBox="0 0 {stage.width} {stage.height}" role="group" aria-label="The chefs">
+pub view Screen() {
+  <div class="screen">
+    <div class="scroller">
+      <div class="picture">
+        <Chart/>
+        <Iris/>
+      </div>
+    </div>
+    <TitleCard/>
+  </div>
+}
+
+view Chart() {
+  <svg
+    class="chart"
+    viewBox="0 0 {stage.width} {stage.height}"
+    role="img"
+    aria-label="A stacked bar chart of raccoons"
+  >
     <Scenery/>
-    for stack in film.lineup { <Chef stack={stack} actor={troupe.actors[stack.id]}/> }
+    for stack in film.stacks.sorted_by(stack => nearness(stack.id)) {
+      <Chef stack={stack} actor={troupe.actors[stack.id]}/>
+    }
   </svg>
+}
+
+// Tall chefs are drawn behind hats, and those behind raccoons in midair, so that nobody is lost.
+fn nearness(id: Size) -> Int {
+  tumble = troupe.actors[id].tumble
+  if tumble == 0 { 0 } else if tumble == tumble_frames { 1 } else { 2 }
 }

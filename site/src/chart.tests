@@ -89,7 +89,7 @@ test "a standing chef wears its total, a teetering one sweats, and a thief holds
   tab = open_tab("/")
   tab.click("The Handshake")
   wait(5s)
-  expect tab.texts(css(".chef .total")) == ["94", "90", "84", "78", "73", "66", "62", "58"]
+  expect tab.texts(css(".chef .total")) == ["78", "73", "90", "58", "84", "66", "94", "62"]
   expect tab.count(css(".chef .apron")) == 8 and tab.count(css(".chef .placard")) == 4
   ids = List.filled_by(12, id => Int(id))
   expect ids.filter(id => tab.count(css("#chef-{id} .sweat")) > 0) == [4, 7, 9]

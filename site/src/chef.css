@@ -1,3 +1,5 @@
+.upstaged { opacity: 0.3; }
+
 text { text-anchor: middle; }
 .sign rect { fill: var(--ink); stroke: #55554f; }
 .sign circle { fill: var(--paper); stroke: var(--ink); stroke-width: 2; }

@@ -8,18 +8,27 @@ import ./loot { Loot }
 import ./pose { pose_of }
 import ./raccoon { Raccoon }
 import ./ranking
+import ./spotlight
 import ./stack { Stack }
 import ./stage
 import ./words
 
 pub view Chef(stack: Stack, actor: Actor) {
-  <g class="chef" id="chef-{stack.id}" transform="translate({actor.x} {stage.floor})">
+  live is_exposed = spotlight.subject == stack.id
+
+  <g
+    class="chef"
+    class.upstaged={spotlight.subject is not none and not @is_exposed}
+    id="chef-{stack.id}"
+    transform="translate({actor.x} {stage.floor})"
+  >
     <Crew stack={stack} actor={actor}/>
     if actor.tumble < tumble_frames {
-      <Costume stack={stack} actor={actor}/>
-    } else {
+      <Costume stack={stack} actor={actor} is_lifted={@is_exposed}/>
+    } else if not @is_exposed {
       <costume.Placard height={(actor.shape.heights.max() else 0) + 16}/>
     }
+    if @is_exposed { <chalk.PlumbLine shape={actor.shape}/> }
     <Sign stack={stack}/>
   </g>
 }
@@ -33,13 +42,13 @@ view Crew(stack: Stack, actor: Actor) {
   }
 }
 
-view Costume(stack: Stack, actor: Actor) {
+view Costume(stack: Stack, actor: Actor, is_lifted: Bool) {
   live bars = actor.shape.stacked()
 
   // In a tumble, the empty costume hangs in the air for a moment.
   <g opacity={1.0 - F64(actor.tumble) / F64(tumble_frames)}>
     <costume.Shoes feet={@bars[0]} stride={actor.stride}/>
-    <costume.Apron bars={@bars}/>
+    <costume.Apron bars={@bars} is_lifted={is_lifted}/>
     <costume.Headwear head={@bars[3]} points={stack.points()}/>
     if stack.is_teetering() { <costume.Sweat head={@bars[3]}/> }
     for figures in stack.crew {

@@ -24,8 +24,8 @@ fn eyeholes(bar: Bar) -> Text {
   [-8, 8].map(x => "M{bar.middle + x} {10 - bar.top()}a5.5 5.5 0 1 0 .01 0z").join("")
 }
 
-pub view Apron(bars: [Bar]) {
-  <g class="apron">
+pub view Apron(bars: [Bar], is_lifted: Bool) {
+  <g class="apron" class.lifted={is_lifted}>
     <path d="{apron_outline(bars)}{bars[..3].map(eyeholes).join("")}"/>
     <ApronStrings belly={bars[2]} knees={bars[1]}/>
     if bars[0].height >= 48 {
@@ -33,6 +33,12 @@ pub view Apron(bars: [Bar]) {
     }
   </g>
   <path class="straps" d="M{bars[3].middle - 11} {bib_depth + 2 - bars[3].top()}l-6-12m34 0l-6 12"/>
+  if is_lifted {
+    <g class="roll" transform="translate({bars[3].middle} {bib_depth - bars[3].top()})">
+      <rect class="linen" x="-22" y="-4" width="44" height="11" rx="5.5"/>
+      <path class="pleat" d="M-15 3h24M16-4a5.5 5.5 0 1 0 2 7a2 2 0 1 0-3-1"/>
+    </g>
+  }
 }
 
 // The strings are tied halfway between two faces, which is the best guess at a waist.
@@ -50,7 +56,6 @@ pub view Headwear(head: Bar, points: Int) {
     <path class="linen" d="M-14 1v-19c-15-4-10-24 4-19c3-11 17-11 20 0c14-5 19 15 4 19v19z"/>
     <path class="pleat" d="M-14-17h28M-7-20l-2-9M0-20v-11M7-20l2-9"/>
     <text class="total" y="-3">"{points}"</text>
-    <path class="ink" d="M0 33l-10-4v9zM0 33l10-4v9z"/>
     <path class="mustache" d="M0 25c-7-4-9 4-17-3c0 9 13 10 17 5c4 5 17 4 17-5c-8 7-10-1-17 3z"/>
   </g>
 }

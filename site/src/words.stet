@@ -1,6 +1,7 @@
 // The sentences and labels that are worked out from the figures.
+import ./diner { Part }
 import ./ranking { Order }
-import ./stack { Stack }
+import ./stack { Figures, Stack }
 
 // The figure that a diner is being sorted by.
 pub fn sorted_figure(stack: Stack, order: Order) -> Text {
@@ -12,10 +13,29 @@ pub fn sorted_figure(stack: Stack, order: Order) -> Text {
   }
 }
 
-pub fn margin(stack: Stack) -> Text {
+fn margin(stack: Stack) -> Text {
   spare = stack.lean().spare_tenths()
   amount = "{spare.abs() / 10}.{spare.abs() % 10} oz"
   if spare < 0 { "{amount} too far" } else { "{amount} to spare" }
+}
+
+pub fn totals(stack: Stack) -> Text { "{stack.points()} points, {stack.ounces()} oz stolen" }
+
+pub fn raccoon_figures(figures: Figures) -> Text {
+  if figures.slip == 0 { return "{figures.points} points, nothing stolen" }
+  "{figures.points} points, {figures.ounces()} oz to the {figures.side.name}"
+}
+
+pub fn balance(stack: Stack) -> Text {
+  state = if stack.is_toppled() {
+    "Toppled"
+  } else if stack.is_teetering() {
+    "Teetering"
+  } else {
+    "Steady"
+  }
+
+  "{state}: {margin(stack)} on the shoulders of the {Part.all[stack.lean().bearer].name}."
 }
 
 // Who fell and who got up between two scenes, and who's ahead. Both lists are in the order of ids.

@@ -1,0 +1,67 @@
+// What lies over the chart: a button on each chef, and the iris that closes around one of them.
+import ./actor { Actor }
+import ./film
+import ./layout { lane_width }
+import ./spotlight
+import ./stack { Stack }
+import ./stage
+import ./troupe
+import ./words
+
+const toque_height = 46
+
+pub data Circle { x: Int, y: Int, radius: Int }
+
+// How far down the picture the top of a chef's toque is.
+fn top_of(actor: Actor) -> Int { stage.floor - actor.shape.heights.sum() - toque_height }
+
+// The iris takes in the whole chef, from its toque to its sign.
+pub fn circle_around(actor: Actor) -> Circle {
+  top = top_of(actor)
+  Circle { x: actor.x, y: (top + stage.height) / 2, radius: (stage.height - top) / 2 + 22 }
+}
+
+pub fn percent_across(x: Int) -> F64 { F64(x) * 100.0 / F64(stage.width) }
+fn percent_down(y: Int) -> F64 { F64(y) * 100.0 / F64(stage.height) }
+
+pub view Iris() {
+  live circle = if spotlight.subject is some(id) {
+    circle_around(troupe.actors[id])
+  } else {
+    Circle { x: stage.width / 2, y: stage.height / 2, radius: stage.width * 6 / 10 }
+  }
+
+  <div class="shutter" aria-hidden="true" on.pointerup={spotlight.release()}>
+    <div
+      class="iris"
+      style.left="{percent_across(@circle.x)}%"
+      style.top="{percent_down(@circle.y)}%"
+      style.width="{percent_across(2 * @circle.radius)}%"
+    ></div>
+  </div>
+  for stack in film.lineup {
+    <ChefButton stack={stack} actor={troupe.actors[stack.id]}/>
+  }
+}
+
+// Tabbing to a chef points at it, but getting the focus back from a closed card mustn't reopen
+// that.
+view ChefButton(stack: Stack, actor: Actor) {
+  <button
+    id="question-{stack.id}"
+    class="plain"
+    aria-label={stack.name}
+    aria-describedby="summary-{stack.id}"
+    aria-expanded={spotlight.held == stack.id}
+    style.left="{percent_across(actor.x - lane_width / 2)}%"
+    style.top="{percent_down(top_of(actor))}%"
+    style.width="{percent_across(lane_width)}%"
+    on.pointerenter={if not event.touch { spotlight.point_at(stack.id) }}
+    on.pointerleave={spotlight.point_away_from(stack.id)}
+    on.keyup={if event.key == "Tab" { spotlight.point_at(stack.id) }}
+    on.blur={spotlight.point_away_from(stack.id)}
+    on.click={spotlight.toggle_hold(stack.id)}
+  >
+    <span id="summary-{stack.id}" hidden>"{words.totals(stack)}. {words.balance(stack)}"</span>
+  </button>
+}

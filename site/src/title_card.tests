@@ -1,0 +1,91 @@
+import test_tabs { BrowserTab, css, open_blank_tab, open_tab, wait }
+
+with test_tabs
+
+fn card_title(tab: BrowserTab) -> Text { tab.texts(css(".title-card h2")).join("") }
+
+test "pointing at a chef lifts its apron, and gives each raccoon's figures and excuse" {
+  tab = open_tab("/")
+  tab.click("The Pie Case")
+  wait(5s)
+  tab.hover("Al's Alibi")
+  expect tab.count(css(".lifted")) == 1 and tab.count(css("#chef-0 .lifted")) == 1
+  expect tab.texts(css(".title-card .billing")) == ["“Chef Al” · 71 points, 42 oz stolen"]
+  expect tab.texts(css(".title-card li p")) == [
+    "Alphonse 15 points, 6 oz to the right",
+    "“The head thought the mints were a welcome gift.”",
+    "Dumpling 18 points, 12 oz to the left",
+    "“The belly ate a pie, purely as a counterweight.”",
+    "Hamlet 21 points, 24 oz to the right",
+    "“The knees had found a ham.”",
+    "Gumshoe 17 points, nothing stolen",
+    "“The feet had been elsewhere.”",
+  ]
+  expect tab.texts(css(".verdict")) == ["Steady: 5.8 oz to spare on the shoulders of the feet."]
+  tab.hover("Play")
+  expect tab.count(css(".title-card, .lifted")) == 0
+}
+
+test "the plumb line and the card show whose shoulders a fallen stack went past" {
+  tab = open_tab("/")
+  tab.click("The Pantry")
+  wait(5s)
+  tab.hover("Loose Lid")
+  expect tab.texts(css(".verdict")) == ["Toppled: 3.0 oz too far on the shoulders of the belly."]
+  expect tab.attribute(css("#chef-6 .plumb"), "transform") == "translate(0 -168)"
+  expect tab.attribute(css("#chef-6 .plumb path"), "transform") == "translate(-27 0)"
+}
+
+test "a held chef stays in the iris through other scenes and orders" {
+  tab = open_tab("/")
+  tab.click("Tall Paul's")
+  tab.click("The Bins")
+  tab.click("A to Z")
+  wait(5s)
+  tab.hover("Al's Alibi")
+  expect card_title(tab) == "Tall Paul's"
+  expect tab.texts(css(".verdict")) == ["Teetering: 0.1 oz to spare on the shoulders of the feet."]
+  tab.click("Al's Alibi")
+  expect card_title(tab) == "Al's Alibi"
+  tab.click("Al's Alibi")
+  expect card_title(tab) == ""
+}
+
+test "the keyboard goes along the lineup, into the card and back" {
+  tab = open_tab("/")
+  tab.focus("Tall Paul's")
+  tab.press("tab")
+  expect card_title(tab) == "Bandit's Rest"
+  tab.press("enter")
+  expect tab.is_focused("Close")
+  tab.press(each("escape", "enter"))
+  expect card_title(tab) == "" and tab.is_focused("Bandit's Rest")
+}
+
+test "the iris is centered on each chef, and the card never covers it" {
+  set_time_limit(2m)
+  tab = open_blank_tab()
+  tab.set_reduced_motion(true)
+  tab.resize(each(1024, 1440), 800)
+  tab.visit("/")
+  tab.click("The Handshake")
+  wait(1s)
+  for id in 0..12 {
+    tab.hover(css("#question-{id}"))
+    (chef, circle) =
+      (tab.bounding_box(css("#chef-{id} .sign rect")), tab.bounding_box(css(".iris")))
+    expect (circle.x + circle.width / 2.0).is_near(chef.x + chef.width / 2.0, 1.0)
+    expect not tab.bounding_box(css(".title-card")).overlaps(tab.bounding_box(css("#chef-{id}")))
+  }
+}
+
+test "on a phone, a tap opens the card and another closes it" {
+  tab = open_blank_tab()
+  tab.add_touch_screen()
+  tab.resize(390, 800)
+  tab.visit("/")
+  tab.tap("Tall Paul's")
+  expect card_title(tab) == "Tall Paul's" and not tab.overflows_horizontally(css("html"))
+  tab.tap(each("Tall Paul's", "Close"))
+  expect card_title(tab) == ""
+}
