@@ -1,6 +1,7 @@
 .fur, .ear, .ruff, .crown, .brim { stroke: var(--ink); stroke-width: 1.5; stroke-linejoin: round; }
 .fur { fill: var(--fur); }
-.ear, .crown, .brim { fill: var(--fur); }
+.brim { fill: var(--ink); }
+.ear, .crown { fill: var(--fur); }
 .ruff { fill: #dededa; stroke-width: 1; }
 .shine { fill: none; stroke: white; stroke-opacity: 0.55; stroke-width: 1.6; stroke-linecap: round; }
 

@@ -5,11 +5,13 @@ import ./stack { Figures }
 
 pub view Raccoon(figures: Figures, pose: Pose) {
   live squeeze = pose.width / F64(raccoon_width)
+  live tail_root = pose.height * (1.0 - pose.disguise)
+  live tail_lift = 1.0 - 2.0 * pose.disguise
 
   <g class="raccoon {figures.part.name}" transform="translate({pose.x} {pose.y})">
     // It eyes its loot, and sticks its tail out the other way for balance.
     <g transform="rotate({pose.degrees} 0 {pose.height / 2.0}) scale({figures.side.sign} 1)">
-      <g transform="translate({-pose.width / 2.0} {pose.height - pose.disguise * 12.0}) scale({@squeeze} 1)">
+      <g transform="translate({-pose.width / 2.0} {@tail_root}) scale({@squeeze} {@tail_lift})">
         <Tail/>
       </g>
       <rect
@@ -47,18 +49,18 @@ view Face() {
   <path class="ink" d="M-4 22q4-2 8 0q-1 5-4 5t-4-5z"/>
 }
 
-// The mask has slid down to be a hatband, the ruff is the brim, and the tail passes for a plume.
+// The mask has slid down to be a hatband, the ruff is the brim, and the tail passes for a tassel.
 view Hat(height: F64) {
   <g class="hat">
-    <path class="ear" d="M-11 2q-2-9 2-8t4 7zM11 2q2-9-2-8t-4 7z"/>
-    <path class="crown" d="M-12 1Q-7 {height / 2.0}-7.5 {height}h15Q7 {height / 2.0} 12 1z"/>
-    <ellipse class="crown" cy="1" rx="12" ry="2.5"/>
-    <path class="shine" d="M6.5 9Q4 {height / 2.5} 3.5 {height - 25.0}"/>
+    <path class="ear" d="M-9 2q-2-8 2-7t3 6zM9 2q2-8-2-7t-3 6z"/>
+    <path class="crown" d="M-9.5 1Q-7 {height / 2.0}-7.5 {height}h15Q7 {height / 2.0} 9.5 1z"/>
+    <ellipse class="crown" cy="1" rx="9.5" ry="2"/>
+    <path class="shine" d="M5 9Q3.5 {height / 2.5} 3.5 {height - 25.0}"/>
     <g transform="translate(0 {height})">
       <rect class="ruff" x="-8" y="-20" width="16" height="15"/>
       <rect class="ink" x="-8" y="-17.5" width="16" height="11"/>
       <Eyes spread={3.8} y={-12.0}/>
-      <path class="brim" d="M-14-8q2 3 6 3h16q4 0 6-3q0 8-8 8h-12q-8 0-8-8z"/>
+      <path class="brim" d="M-14-10q1 5 6 5h16q5 0 6-5q1 9-8 9h-12q-9 0-8-9z"/>
     </g>
   </g>
 }
