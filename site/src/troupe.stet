@@ -14,12 +14,11 @@ task crank {
   run while not actor.all_finished(@actors, @cues)
 
   loop {
+    await sleep(frame_time)
     if Window.matches_media("(prefers-reduced-motion: reduce)") {
       @actors = @cues.map(cue => Actor(cue))
     } else {
       @actors = actor.next_frame(@actors, @cues)
     }
-
-    await sleep(frame_time)
   }
 }
