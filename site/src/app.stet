@@ -1,4 +1,5 @@
 import widgets/tabs
+import widgets/tooltips
 import ./chart { Caption, Screen }
 import ./controls { Projector, Sorter }
 import ./spotlight
@@ -14,5 +15,6 @@ view Page() {
       <Screen/>
     </tabs.Panel>
     <Projector/>
+    <tooltips.Tooltips/>
   </main>
 }

@@ -1,6 +1,7 @@
 // The chart, and the caption over it.
 import ./actor { tumble_frames }
 import ./chef { Chef }
+import ./controls { Confiscator }
 import ./film
 import ./iris { Iris }
 import ./scenery { Scenery }
@@ -27,6 +28,7 @@ pub view Screen() {
       </div>
     </div>
     <TitleCard/>
+    <Confiscator/>
   </div>
 }
 

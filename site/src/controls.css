@@ -29,6 +29,8 @@
 .strip :global([role="tab"][aria-selected="true"]) { background: var(--paper); color: var(--ink); }
 .strip :global([role="tab"]:focus-visible) { outline-offset: 2px; }
 
+.confiscate { position: absolute; top: 0.6rem; right: 0.6rem; }
+
 .sorter { display: flex; flex-wrap: wrap; align-items: center; gap: 0.15rem; }
 .sorter span { margin-right: 0.5rem; color: var(--silver); font-style: italic; }
 .sorter button[aria-pressed="true"] { background: var(--paper); color: var(--ink); }

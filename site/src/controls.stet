@@ -37,6 +37,16 @@ pub view Projector() {
   </div>
 }
 
+pub view Confiscator() {
+  live count = film.extras.total()
+
+  if @count > 0 {
+    <button class="primary confiscate" on.click={film.confiscate_buns()}>
+      "Confiscate {@count.with_noun("bun", "buns")}"
+    </button>
+  }
+}
+
 pub view Sorter() {
   <div class="sorter" role="group" aria-label="Line up by">
     <span aria-hidden="true">"Line up by"</span>

@@ -10,6 +10,9 @@ pub table Part | level: Level | title: Str {
   head         | 3            | "Head"
 }
 
+// A raccoon never changes its diner or its part, so those say which one it is.
+pub data RaccoonId { diner: Size, part: Part }
+
 // A raccoon always slips to the same side, so its slip is all that it has stolen.
 pub table Side | sign: Int {
   left         | -1

@@ -1,4 +1,6 @@
-// Where the inspection has got to, and how the chefs are lined up.
+// Where the inspection has got to, how the chefs are lined up, and who has been given buns.
+import ./buns { Buns }
+import ./diner { RaccoonId }
 import ./ranking { Order }
 import ./scenes { Scene }
 import ./stack { stacks_at }
@@ -9,10 +11,18 @@ const scene_time = 5s
 pub var scene = Scene.door
 pub var order = Order.points
 pub var is_playing = false
+pub var extras = Buns()
 
-pub live stacks = stacks_at(@scene)
-pub live earlier_stacks = stacks_at(@scene.previous() else @scene)
+pub live stacks = stacks_at(@scene, extras: @extras)
+
+pub live earlier_stacks =
+  @scene.previous().map(earlier => stacks_at(earlier, extras: @extras)) else []
+
 pub live lineup = ranking.lined_up(@stacks, @order)
+
+pub fn give_bun(raccoon: RaccoonId) { @extras.give(raccoon) }
+pub fn take_bun_back(raccoon: RaccoonId) { @extras.take_back(raccoon) }
+pub fn confiscate_buns() { @extras = Buns() }
 
 pub fn sort_by(chosen: Order) { @order = chosen }
 

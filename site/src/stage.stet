@@ -8,7 +8,10 @@ import ./stack { Stack }
 // The inspector and the measuring pole stand to the left of the first lane.
 pub const first_lane_left = 96
 
-pub const width = first_lane_left + cast.diners.size * lane_width + 12
+// This leaves room for the last chef to lean with an armful of buns.
+const right_margin = 40
+
+pub const width = first_lane_left + cast.diners.size * lane_width + right_margin
 pub const height = 580
 pub const floor = 490
 

@@ -18,6 +18,8 @@
 
 /* Until a chef is held, the pointer goes through the card to the chefs behind it. */
 .title-card:not(.held) { pointer-events: none; }
+.title-card:not(.held) button { display: none; }
+button { flex: none; touch-action: manipulation; }
 
 h2 { font-size: 1.4em; }
 h2::before, h2::after { content: "◆" / ""; margin: 0 1em; font-size: 0.45em; vertical-align: 0.4em; }

@@ -1,5 +1,7 @@
 // The card that gives the figures and the excuses of the chef in the iris.
 import icons { Icon }
+import ./buns { bun_ounces, max_buns }
+import ./diner { RaccoonId }
 import ./film
 import ./iris
 import ./spotlight
@@ -46,20 +48,50 @@ pub view TitleCard() {
       </button>
     }
     <ul>
-      for figures in stack.crew.reversed() { <Testimony figures={figures}/> }
+      for figures in stack.crew.reversed() {
+        <Testimony raccoon={RaccoonId { diner: id, part: figures.part }} figures={figures}/>
+      }
     </ul>
     <p class="verdict" aria-live="polite">{words.balance(stack)}</p>
     <p class="hint">
-      if is_held { "Held for questioning." } else { "Click to hold this chef for questioning." }
+      if is_held {
+        "A bun weighs {bun_ounces} oz, and counts as stolen in every scene."
+      } else {
+        "Click to hold this chef, and slip someone a bun."
+      }
     </p>
   </aside>
 }
 
-view Testimony(figures: Figures) {
+view Testimony(raccoon: RaccoonId, figures: Figures) {
   <li class={figures.part.name}>
     <div>
       <p class="figures"><b>{figures.name}</b>" {words.raccoon_figures(figures)}"</p>
       <p class="excuse">"“{figures.excuse}”"</p>
     </div>
+    <BunButtons raccoon={raccoon} name={figures.name}/>
   </li>
+}
+
+// These aren't truly disabled at their limits, since that would drop the keyboard's focus.
+view BunButtons(raccoon: RaccoonId, name: Str) {
+  live count = film.extras.held_by(raccoon)
+
+  <button
+    class="icon small"
+    aria-label="Take a bun back from {name}"
+    data-tip="Take a bun back"
+    aria-disabled={@count == 0}
+    on.click={film.take_bun_back(raccoon)}
+  >
+    <Icon name={icons.minus}/>
+  </button>
+  <button
+    class="small"
+    aria-label="Give {name} a bun"
+    aria-disabled={@count == max_buns}
+    on.click={film.give_bun(raccoon)}
+  >
+    "+ bun"
+  </button>
 }

@@ -38,10 +38,11 @@ pub fn balance(stack: Stack) -> Text {
   "{state}: {margin(stack)} on the shoulders of the {Part.all[stack.lean().bearer].name}."
 }
 
-// Who fell and who got up between two scenes, and who's ahead. Both lists are in the order of ids.
+// Who fell and who got up between two scenes, and who's ahead.
 pub fn news(before: [Stack], after: [Stack], is_final: Bool) -> Text {
-  fallen = after.filter(stack => stack.is_toppled() and not before[stack.id].is_toppled())
-  risen = after.filter(stack => before[stack.id].is_toppled() and not stack.is_toppled())
+  were_down = before.filter(stack => stack.is_toppled()).map(stack => stack.id)
+  fallen = after.filter(stack => stack.is_toppled() and not were_down.has(stack.id))
+  risen = after.filter(stack => were_down.has(stack.id) and not stack.is_toppled())
 
   var text = ""
   if not fallen.is_empty() { text += "Sudden hats at {names(fallen)}! " }

@@ -1,0 +1,51 @@
+import test_tabs { css, open_tab, wait }
+
+test "a raccoon holds from no buns to nine, and they're its own" {
+  (hamlet, dumpling) = (RaccoonId { diner: 0, part: :knees }, RaccoonId { diner: 0, part: :belly })
+  var buns = Buns()
+  buns.take_back(dumpling)
+  for _ in 0..12 { buns.give(hamlet) }
+  expect buns.held_by(hamlet) == 9 and buns.held_by(dumpling) == 0 and buns.total() == 9
+}
+
+test "eight buns leave an honest head on the very edge, and the ninth topples it" with test_tabs {
+  tab = open_tab("/")
+  tab.click("Honest Human")
+  for _ in 0..8 { tab.click("Give Hugh a bun") }
+  wait(4s)
+  expect tab.texts(css(".verdict")) == ["Teetering: 0.0 oz to spare on the shoulders of the belly."]
+  expect tab.count(css(".chef .hat")) == 0
+  tab.click("Give Hugh a bun")
+  wait(4s)
+  expect tab.count(css("#chef-5 .hat")) == 4
+  expect tab.texts(css(".title-card .head p"))
+    == ["Hugh 10 points, 27 oz to the right", "“The head had been given 9 buns by a stranger.”"]
+  expect tab.texts(css(".news"))
+    == ["Sudden hats at Honest Human! Tall Paul's leads with 54 points."]
+  tab.click("Take a bun back from Hugh")
+  wait(4s)
+  expect tab.count(css(".chef .hat")) == 0
+}
+
+test "one bun changes the winner, until it's confiscated" with test_tabs {
+  tab = open_tab("/")
+  tab.click("Ringtail Room")
+  tab.click("Give Plié a bun")
+  tab.click("The Handshake")
+  expect tab.texts(css(".news"))
+    == ["Sudden hats at Ringtail Room and Tall Paul's! Five Fingers wins with 90 points."]
+  tab.click("Confiscate 1 bun")
+  expect tab.texts(css(".news"))
+    == ["Sudden hats at Tall Paul's! Ringtail Room wins with 94 points."]
+}
+
+test "buns on the other side put a fallen chef back on its feet" with test_tabs {
+  tab = open_tab("/")
+  tab.click("The Icebox")
+  wait(5s)
+  tab.click("Al's Alibi")
+  expect tab.count(css("#chef-0 .hat")) == 4
+  for _ in 0..2 { tab.click("Give Dumpling a bun") }
+  wait(3s)
+  expect tab.count(css("#chef-0 .hat")) == 0
+}
