@@ -2,6 +2,7 @@ import widgets/tabs
 import widgets/tooltips
 import ./chart { Caption, Screen }
 import ./controls { Projector, Sorter }
+import ./ledger { Ledger }
 import ./spotlight
 
 view Page() {
@@ -15,6 +16,7 @@ view Page() {
       <Screen/>
     </tabs.Panel>
     <Projector/>
+    <Ledger/>
     <tooltips.Tooltips/>
   </main>
 }

@@ -3,6 +3,7 @@ import ./actor { tumble_frames }
 import ./chef { Chef }
 import ./controls { Confiscator }
 import ./film
+import ./following { NameTag }
 import ./iris { Iris }
 import ./scenery { Scenery }
 import ./stage
@@ -43,6 +44,7 @@ view Chart() {
     for stack in film.stacks.sorted_by(stack => nearness(stack.id)) {
       <Chef stack={stack} actor={troupe.actors[stack.id]}/>
     }
+    <NameTag/>
   </svg>
 }
 

@@ -18,7 +18,6 @@
 
 /* Until a chef is held, the pointer goes through the card to the chefs behind it. */
 .title-card:not(.held) { pointer-events: none; }
-.title-card:not(.held) button { display: none; }
 button { flex: none; touch-action: manipulation; }
 
 h2 { font-size: 1.4em; }

@@ -3,6 +3,7 @@ import icons { Icon }
 import ./buns { bun_ounces, max_buns }
 import ./diner { RaccoonId }
 import ./film
+import ./following { FollowButton }
 import ./iris
 import ./spotlight
 import ./stack { Figures }
@@ -69,7 +70,10 @@ view Testimony(raccoon: RaccoonId, figures: Figures) {
       <p class="figures"><b>{figures.name}</b>" {words.raccoon_figures(figures)}"</p>
       <p class="excuse">"“{figures.excuse}”"</p>
     </div>
-    <BunButtons raccoon={raccoon} name={figures.name}/>
+    if spotlight.held is not none {
+      <BunButtons raccoon={raccoon} name={figures.name}/>
+      <FollowButton raccoon={raccoon} name={figures.name}/>
+    }
   </li>
 }
 

@@ -1,0 +1,53 @@
+// One raccoon can be followed. It then wears a name tag wherever it goes.
+import icons { Icon }
+import ./diner { RaccoonId }
+import ./film
+import ./pose { pose_of }
+import ./stage
+import ./troupe
+
+var followed: RaccoonId? = none
+
+fn toggle(raccoon: RaccoonId) {
+  @followed = if @followed == raccoon { none } else { raccoon }
+  if @followed is not none { Window.scroll_into_view("question-{raccoon.diner}") }
+}
+
+pub view FollowButton(raccoon: RaccoonId, name: Str) {
+  <button
+    class="icon small"
+    aria-label="Follow {name}"
+    data-tip="Follow with a name tag"
+    aria-pressed={@followed == raccoon}
+    on.click={toggle(raccoon)}
+  >
+    <Icon name={icons.tag}/>
+  </button>
+}
+
+pub view NameTag() {
+  raccoon = @followed else return
+  actor = troupe.actors[raccoon.diner]
+  figures = film.stacks[raccoon.diner].crew[raccoon.part.level]
+  pose = pose_of(actor, raccoon.part.level)
+
+  // The tag is pinned to the raccoon's middle, which is what it turns about in a somersault.
+  <g
+    class="name-tag"
+    transform="translate({F64(actor.x) + pose.x} {F64(stage.floor) + pose.y + pose.height / 2.0})"
+  >
+    <rect
+      class="halo"
+      transform="rotate({pose.degrees})"
+      x={-pose.width / 2.0 - 5.0}
+      y={-pose.height / 2.0 - 2.0}
+      width={pose.width + 10.0}
+      height={pose.height + 4.0}
+      rx="8"
+    />
+    <g transform="translate({-pose.width / 2.0 - 5.0} 0) rotate({20.0 + 50.0 * pose.disguise})">
+      <path d="M0 0l-14-11h-76v22h76z"/>
+      <text x="-50" y="5">{figures.name}</text>
+    </g>
+  </g>
+}
