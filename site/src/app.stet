@@ -2,6 +2,7 @@ import widgets/tabs
 import widgets/tooltips
 import ./chart { Caption, Screen }
 import ./controls { Projector, Sorter }
+import ./guide { Guide }
 import ./ledger { Ledger }
 import ./spotlight
 
@@ -16,6 +17,7 @@ view Page() {
       <Screen/>
     </tabs.Panel>
     <Projector/>
+    <Guide/>
     <Ledger/>
     <tooltips.Tooltips/>
   </main>

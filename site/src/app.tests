@@ -7,3 +7,26 @@ test "the page opens on twelve chefs of four raccoons each" {
   expect tab.count(css(".chef")) == 12 and tab.count(css(".chef .raccoon")) == 48
   expect tab.texts(css("#chef-10 .sign text")) == ["1", "Tall Paul's", "54 points"]
 }
+
+test "the opening title gives way to the iris, and to the next scene" {
+  tab = open_tab("/")
+  expect tab.count(css(".opening")) == 1
+  tab.hover("Loose Lid")
+  expect tab.count(css(".opening")) == 0
+  tab.click("Next")
+  expect tab.count(css(".opening")) == 0
+}
+
+test "only the guide's last example has fallen" {
+  tab = open_tab("/")
+  expect tab.count(css(".guide .hat")) == 4
+    and tab.count(css(".guide article:last-child .hat")) == 4
+}
+
+test "the best chef still standing gets a rosette, at the end and not before" {
+  tab = open_tab("/")
+  tab.click("The Bins")
+  expect tab.count(css(".rosette")) == 0
+  tab.click("Next")
+  expect tab.count(css(".rosette")) == 1 and tab.count(css("#chef-9 .rosette")) == 1
+}

@@ -4,15 +4,17 @@ import ./chef { Chef }
 import ./controls { Confiscator }
 import ./film
 import ./following { NameTag }
+import ./guide { OpeningTitle }
 import ./iris { Iris }
 import ./scenery { Scenery }
+import ./spotlight
 import ./stage
 import ./title_card { TitleCard }
 import ./troupe
 import ./words
 
 pub view Caption() {
-  live news = words.news(film.earlier_stacks, film.stacks, film.scene.next() is none)
+  live news = words.news(film.earlier_stacks, film.stacks, film.is_over)
 
   <div class="caption" role="status">
     <p class="remark">"“{film.scene.remark}”"</p>
@@ -28,6 +30,7 @@ pub view Screen() {
         <Iris/>
       </div>
     </div>
+    if film.scene == :door and spotlight.subject is none { <OpeningTitle/> }
     <TitleCard/>
     <Confiscator/>
   </div>

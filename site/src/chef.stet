@@ -33,7 +33,7 @@ pub view Chef(stack: Stack, actor: Actor) {
   </g>
 }
 
-view Crew(stack: Stack, actor: Actor) {
+pub view Crew(stack: Stack, actor: Actor) {
   if actor.tumble > 0 { <chalk.Outline shape={actor.shape}/> }
 
   // Those below are drawn in front, so that their ears show.
@@ -50,6 +50,7 @@ view Costume(stack: Stack, actor: Actor, is_lifted: Bool) {
     <costume.Shoes feet={@bars[0]} stride={actor.stride}/>
     <costume.Apron bars={@bars} is_lifted={is_lifted}/>
     <costume.Headwear head={@bars[3]} points={stack.points()}/>
+    if film.champion == stack.id { <costume.Rosette belly={@bars[2]}/> }
     if stack.is_teetering() { <costume.Sweat head={@bars[3]}/> }
     for figures in stack.crew {
       food = figures.holding else continue
@@ -61,6 +62,7 @@ view Costume(stack: Stack, actor: Actor, is_lifted: Bool) {
 view Sign(stack: Stack) {
   <g class="sign">
     <rect x={2 - lane_width / 2} y="30" width={lane_width - 4} height="56" rx="2"/>
+    <path class="mark" d="M0 1l5 29h-10z"/>
     if film.order != :alphabet {
       <circle cy="29" r="11"/>
       <text class="rank" y="34">"{ranking.rank(stack, film.stacks, film.order)}"</text>

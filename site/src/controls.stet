@@ -14,13 +14,13 @@ pub view Projector() {
       <button class="primary play" on.click={film.toggle_playing()}>
         if film.is_playing {
           <Icon name={icons.pause}/>"Pause"
-        } else if film.scene.next() is none {
+        } else if film.is_over {
           <Icon name={icons.rotate_ccw}/>"Replay"
         } else {
           <Icon name={icons.play}/>"Play"
         }
       </button>
-      <button disabled={film.scene.next() is none} on.click={film.step_forward()}>
+      <button disabled={film.is_over} on.click={film.step_forward()}>
         "Next"<Icon name={icons.chevron_right}/>
       </button>
     </div>

@@ -12,6 +12,9 @@ text { fill: var(--ink); font-size: 15px; font-weight: bold; text-anchor: middle
 .straps { stroke: var(--paper); stroke-width: 3.5; }
 
 .placard .pleat { stroke-width: 2; }
+.ribbon { fill: var(--ink); stroke: var(--paper); }
+.frill { stroke: var(--ink); stroke-width: 8; stroke-dasharray: 0 7.63; stroke-linecap: round; }
+.rosette text { font-size: 12px; }
 .shoes { fill: var(--ink); stroke: var(--silver); stroke-width: 0.8; }
 .sweat, .dust { stroke-width: 1; }
 

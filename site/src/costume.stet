@@ -96,3 +96,12 @@ pub view Placard(height: Int) {
     </g>
   </g>
 }
+
+pub view Rosette(belly: Bar) {
+  <g class="rosette" transform="translate({belly.middle} {-belly.top() - 22})">
+    <path class="ribbon" d="M-12 8l-10 30 10-3 5 8 7-26 7 26 5-8 10 3-10-30z"/>
+    <circle class="frill" r="17"/>
+    <circle class="linen" r="14"/>
+    <text y="4">"Best"</text>
+  </g>
+}

@@ -18,6 +18,8 @@ pub live stacks = stacks_at(@scene, extras: @extras)
 pub live earlier_stacks =
   @scene.previous().map(earlier => stacks_at(earlier, extras: @extras)) else []
 
+pub live is_over = @scene.next() is none
+pub live champion = if @is_over { ranking.winner(@stacks)?.id } else { none }
 pub live lineup = ranking.lined_up(@stacks, @order)
 
 pub fn give_bun(raccoon: RaccoonId) { @extras.give(raccoon) }
@@ -42,7 +44,7 @@ pub fn toggle_playing() {
 // The projector stops at the last scene, and starts from there by rewinding.
 fn play_next_scene() {
   @scene = @scene.next() else Scene.door
-  @is_playing = @scene.next() is not none
+  @is_playing = not @is_over
 }
 
 task play {

@@ -1,8 +1,9 @@
 // What stays still behind the chefs: the kitchen, and the inspector, whose pole is the axis.
-import ./layout { point_height }
+import ./layout { ounce_width, point_height }
 import ./stage
 
 const top_score = 100
+const longest_slip = 48
 const pole_x = stage.first_lane_left - 12
 
 pub view Scenery() {
@@ -14,6 +15,7 @@ pub view Scenery() {
     <rect class="ink" y={stage.floor} width={stage.width} height={stage.height - stage.floor}/>
     <rect class="tiles" y={stage.floor + 1} width={stage.width} height="15" fill="url(#tiles)"/>
     <Axis/>
+    <SlipRuler/>
     <Inspector/>
   </g>
 }
@@ -40,6 +42,17 @@ view Axis() {
       </g>
     }
   }
+}
+
+view SlipRuler() {
+  <g class="ruler" transform="translate(24 {stage.floor + 42})">
+    <path d="M0 0h{longest_slip * ounce_width}"/>
+    for ounces in 0..=longest_slip by 24 {
+      <path d="M{ounces * ounce_width} -5v10"/>
+      <text x={ounces * ounce_width} y="19">"{ounces}"</text>
+    }
+    <text class="axis-title" x="24" y="35">"oz of slip"</text>
+  </g>
 }
 
 view Inspector() {
