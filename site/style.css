@@ -30,4 +30,5 @@
 .marquee { display: flex; flex-wrap: wrap; align-items: center; justify-content: space-between; gap: 0.4rem 2rem; padding: 0.6rem 0; }
 h1, h2 { margin: 0; font-size: 1.5rem; font-weight: normal; letter-spacing: 0.16em; text-transform: uppercase; }
 
-.theater > section { margin-top: 2.5rem; padding-top: 1.5rem; border-top: 3px double #55554f; }
+.theater > section { margin-top: 1.5rem; padding-top: 1.5rem; border-top: 3px double #55554f; }
+.small-print { display: flex; align-items: center; justify-content: space-between; gap: 1rem; margin-top: 0.6rem; color: var(--silver); }

@@ -2,6 +2,7 @@ import widgets/tabs
 import widgets/tooltips
 import ./chart { Caption, Screen }
 import ./controls { Projector, Sorter }
+import ./flicker { FlickerSwitch }
 import ./guide { Guide }
 import ./ledger { Ledger }
 import ./spotlight
@@ -17,6 +18,7 @@ view Page() {
       <Screen/>
     </tabs.Panel>
     <Projector/>
+    <div class="small-print"><FlickerSwitch/></div>
     <Guide/>
     <Ledger/>
     <tooltips.Tooltips/>

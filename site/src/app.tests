@@ -1,4 +1,4 @@
-import test_tabs { css, open_tab }
+import test_tabs { css, open_blank_tab, open_tab }
 
 with test_tabs
 
@@ -29,4 +29,14 @@ test "the best chef still standing gets a rosette, at the end and not before" {
   expect tab.count(css(".rosette")) == 0
   tab.click("Next")
   expect tab.count(css(".rosette")) == 1 and tab.count(css("#chef-9 .rosette")) == 1
+}
+
+test "the flicker has a switch, and starts off for someone who wants less motion" {
+  is_reduced = each(false, true)
+  tab = open_blank_tab()
+  tab.set_reduced_motion(is_reduced)
+  tab.visit("/")
+  expect (tab.count(css(".flicker")) == 0) == is_reduced
+  tab.click("Flicker")
+  expect (tab.count(css(".flicker")) == 1) == is_reduced
 }

@@ -3,6 +3,7 @@ import ./actor { tumble_frames }
 import ./chef { Chef }
 import ./controls { Confiscator }
 import ./film
+import ./flicker { Flicker }
 import ./following { NameTag }
 import ./guide { OpeningTitle }
 import ./iris { Iris }
@@ -27,6 +28,7 @@ pub view Screen() {
     <div class="scroller">
       <div class="picture">
         <Chart/>
+        <Flicker/>
         <Iris/>
       </div>
     </div>
