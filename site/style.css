@@ -32,3 +32,9 @@ h1, h2 { margin: 0; font-size: 1.5rem; font-weight: normal; letter-spacing: 0.16
 
 .theater > section { margin-top: 1.5rem; padding-top: 1.5rem; border-top: 3px double #55554f; }
 .small-print { display: flex; align-items: center; justify-content: space-between; gap: 1rem; margin-top: 0.6rem; color: var(--silver); }
+.small-print dl { margin: 0; font-size: 0.9rem; }
+
+@media (width > 760px) {
+  .small-print dl, .small-print dl > div { display: flex; align-items: center; gap: 0.5rem; padding: 0; border: 0; }
+  .small-print dd { margin: 0 1rem 0 0; }
+}

@@ -4,11 +4,11 @@ import ./chart { Caption, Screen }
 import ./controls { Projector, Sorter }
 import ./flicker { FlickerSwitch }
 import ./guide { Guide }
+import ./keys
 import ./ledger { Ledger }
-import ./spotlight
 
 view Page() {
-  <main class="theater dark" on.keydown.escape={spotlight.release()}>
+  <main class="theater dark" on.keydown={keys.press(event)}>
     <header class="marquee">
       <h1>"Stacked Raccoon Chart"</h1>
       <Sorter/>
@@ -18,7 +18,7 @@ view Page() {
       <Screen/>
     </tabs.Panel>
     <Projector/>
-    <div class="small-print"><FlickerSwitch/></div>
+    <div class="small-print"><keys.Reminder/><FlickerSwitch/></div>
     <Guide/>
     <Ledger/>
     <tooltips.Tooltips/>
