@@ -32,8 +32,11 @@ pub view Screen() {
         <Iris/>
       </div>
     </div>
-    if film.scene == :door and spotlight.subject is none { <OpeningTitle/> }
-    <TitleCard/>
+    if spotlight.subject is some(id) {
+      <TitleCard key={id} id={id}/>
+    } else if film.scene == :door {
+      <OpeningTitle/>
+    }
     <Confiscator/>
   </div>
 }

@@ -48,19 +48,13 @@ fn figures_at(script: Diner, part: Part, scene: Scene, bun_count: Int) -> Figure
   raccoon = script.crew[part.level]
   thefts = script.thefts.filter(theft => theft.part == part and Int(theft.scene) <= Int(scene))
   ounces = thefts.sum(theft => theft.ounces) + bun_count * bun_ounces
-  excuse = if bun_count > 0 {
-    "had been given {bun_count.with_noun("bun", "buns")} by a stranger."
-  } else {
-    thefts.last()?.excuse else raccoon.alibi
-  }
-
   Figures {
     part,
     name: raccoon.name,
     side: raccoon.side,
     points: u16(raccoon.points[..Int(scene) + 1].sum()),
     slip: ounces * raccoon.side.sign,
-    excuse: "The {part.name} {excuse}",
+    excuse: "The {part.name} {thefts.last()?.excuse else raccoon.alibi}",
     holding: thefts.last_where(theft => theft.scene == scene)?.food,
   }
 }

@@ -18,6 +18,7 @@
 
 /* Until a chef is held, the pointer goes through the card to the chefs behind it. */
 .title-card:not(.held) { pointer-events: none; }
+.give { width: 4.4em; padding-inline: 0; }
 button { flex: none; touch-action: manipulation; }
 
 h2 { font-size: 1.4em; }

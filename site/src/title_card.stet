@@ -23,8 +23,11 @@ fn left_edge(circle: iris.Circle) -> Int {
   }
 }
 
-pub view TitleCard() {
-  id = spotlight.subject else return
+pub view TitleCard(id: Size) {
+  // A bun can send the chef to another lane, and the card mustn't slide out from under the pointer.
+  var parked_left: Int? = none
+
+  left = @parked_left else left_edge(iris.circle_around(troupe.actors[id]))
   stack = film.stacks[id]
   is_held = spotlight.held == id
 
@@ -32,19 +35,15 @@ pub view TitleCard() {
     class="title-card"
     class.held={is_held}
     aria-label="Title card"
-    style.--left="{iris.percent_across(left_edge(iris.circle_around(troupe.actors[id])))}%"
+    style.--left="{iris.percent_across(left)}%"
     style.--width="{iris.percent_across(card_width)}%"
+    on.pointerenter={@parked_left = left}
+    on.pointerleave={@parked_left = none}
   >
     <h2>{stack.name}</h2>
     <p class="billing">"“Chef {stack.chef}” · {words.totals(stack)}"</p>
     if is_held {
-      <button
-        key={id}
-        class="ghost icon close"
-        aria-label="Close"
-        autofocus
-        on.click={spotlight.release()}
-      >
+      <button class="ghost icon close" aria-label="Close" autofocus on.click={spotlight.release()}>
         <Icon name={icons.x}/>
       </button>
     }
@@ -91,11 +90,11 @@ view BunButtons(raccoon: RaccoonId, name: Str) {
     <Icon name={icons.minus}/>
   </button>
   <button
-    class="small"
+    class="small give"
     aria-label="Give {name} a bun"
     aria-disabled={@count == max_buns}
     on.click={film.give_bun(raccoon)}
   >
-    "+ bun"
+    if @count == 0 { "+ bun" } else { {@count.with_noun("bun", "buns")} }
   </button>
 }

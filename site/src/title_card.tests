@@ -89,3 +89,16 @@ test "on a phone, a tap opens the card and another closes it" {
   tab.tap(each("Tall Paul's", "Close"))
   expect card_title(tab) == ""
 }
+
+test "a bun's button stays under the pointer while the chef changes lanes" {
+  tab = open_tab("/")
+  tab.resize(1440, 800)
+  tab.click("Food stolen")
+  wait(3s)
+  tab.click("Washed Grape")
+  before = tab.bounding_box("Give Sudsy a bun")
+  for _ in 0..4 { tab.click("Give Sudsy a bun") }
+  wait(4s)
+  expect tab.attribute(css("#chef-11"), "transform") == "translate(154 490)"
+  expect tab.bounding_box("Give Sudsy a bun") == before
+}
