@@ -38,3 +38,9 @@ h1, h2 { margin: 0; font-size: 1.5rem; font-weight: normal; letter-spacing: 0.16
   .small-print dl, .small-print dl > div { display: flex; align-items: center; gap: 0.5rem; padding: 0; border: 0; }
   .small-print dd { margin: 0 1rem 0 0; }
 }
+
+@media (width <= 600px) {
+  .theater { padding-inline: 0.6rem; }
+  .marquee { justify-content: center; }
+  h1, h2 { font-size: 1.15rem; }
+}

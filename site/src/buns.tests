@@ -19,7 +19,7 @@ test "eight buns leave an honest head on the very edge, and the ninth topples it
   wait(4s)
   expect tab.count(css("#chef-5 .hat")) == 4
   expect tab.texts(css(".title-card .head p"))
-    == ["Hugh 10 points, 27 oz to the right", "“The head enjoyed taxes and daylight.”"]
+    == ["Hugh 10 points, stole 27 oz →", "“The head enjoyed taxes and daylight.”"]
   expect tab.texts(css(".news"))
     == ["Sudden hats at Honest Human! Tall Paul's leads with 54 points."]
   expect tab.texts("Give Hugh a bun") == ["9 buns"]

@@ -155,7 +155,7 @@ pub const diners: List<Diner> = [
   },
   Diner {
     name: "Ringtail Room",
-    chef: "Madame Rings",
+    chef: "Odette",
     crew: [
       Raccoon("Pointe", :right, [12, 1, 2, 1, 2, 2, 2, 2], "were in first position."),
       Raccoon("Plié", :left, [11, 2, 1, 3, 1, 2, 2, 1], "had been classically trained."),

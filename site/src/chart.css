@@ -14,3 +14,9 @@
   background: radial-gradient(ellipse 70% 95% at 50% 55%, #dadad6, #c6c6c2 55%, #858582) top / 100% 90% no-repeat;
   user-select: none;
 }
+
+/* The caption keeps room for its longest lines, so that the chart doesn't jump between scenes. */
+@media (width <= 740px) {
+  .caption { display: grid; align-content: center; min-height: 6.8rem; padding-inline: 0; }
+  .news { font-size: 15px; line-height: 1.25; }
+}

@@ -50,7 +50,7 @@ view Costume(stack: Stack, actor: Actor, is_lifted: Bool) {
     <costume.Shoes feet={@bars[0]} stride={actor.stride}/>
     <costume.Apron bars={@bars} is_lifted={is_lifted}/>
     <costume.Headwear head={@bars[3]} points={stack.points()}/>
-    if film.champion == stack.id { <costume.Rosette belly={@bars[2]}/> }
+    if film.champion == stack.id { <costume.Rosette head={@bars[3]}/> }
     if stack.is_teetering() { <costume.Sweat head={@bars[3]}/> }
     for figures in stack.crew {
       food = figures.holding else continue

@@ -41,7 +41,7 @@ pub view Confiscator() {
   live count = film.extras.total()
 
   if @count > 0 {
-    <button class="primary confiscate" on.click={film.confiscate_buns()}>
+    <button class="primary small confiscate" on.click={film.confiscate_buns()}>
       "Confiscate {@count.with_noun("bun", "buns")}"
     </button>
   }

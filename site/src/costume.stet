@@ -97,8 +97,8 @@ pub view Placard(height: Int) {
   </g>
 }
 
-pub view Rosette(belly: Bar) {
-  <g class="rosette" transform="translate({belly.middle} {-belly.top() - 22})">
+pub view Rosette(head: Bar) {
+  <g class="rosette" transform="translate({head.middle + 30} {-head.top() - 48}) rotate(-12)">
     <path class="ribbon" d="M-12 8l-10 30 10-3 5 8 7-26 7 26 5-8 10 3-10-30z"/>
     <circle class="frill" r="17"/>
     <circle class="linen" r="14"/>

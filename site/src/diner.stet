@@ -14,9 +14,9 @@ pub table Part | level: Level | title: Str {
 pub data RaccoonId { diner: Size, part: Part }
 
 // A raccoon always slips to the same side, so its slip is all that it has stolen.
-pub table Side | sign: Int {
-  left         | -1
-  right        | 1
+pub table Side | sign: Int | arrow: Str {
+  left         | -1        | "←"
+  right        | 1         | "→"
 }
 
 pub type Food =

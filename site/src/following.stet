@@ -3,6 +3,7 @@ import icons { Icon }
 import ./diner { RaccoonId }
 import ./film
 import ./pose { pose_of }
+import ./spotlight
 import ./stage
 import ./troupe
 
@@ -10,7 +11,11 @@ var followed: RaccoonId? = none
 
 fn toggle(raccoon: RaccoonId) {
   @followed = if @followed == raccoon { none } else { raccoon }
-  if @followed is not none { Window.scroll_into_view("question-{raccoon.diner}") }
+
+  // Someone who picks a raccoon in the notebook is taken up to see it.
+  if @followed is not none and spotlight.held != raccoon.diner {
+    Window.scroll_into_view("question-{raccoon.diner}")
+  }
 }
 
 pub view FollowButton(raccoon: RaccoonId, name: Str) {

@@ -11,7 +11,7 @@ pub view OpeningTitle() {
   <div class="opening">
     <h2>"Inspection Day"</h2>
     <p class="tagline">"Twelve diners. Twelve suspiciously tall chefs."</p>
-    <p>"A raccoon grows with the points it earns, and slips with the food it steals."</p>
+    <p>"Points make a raccoon taller. Stolen food makes it slip."</p>
     <p><b>"Press Play, or point at a chef."</b></p>
   </div>
 }

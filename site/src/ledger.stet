@@ -48,7 +48,7 @@ pub view Ledger() {
     <header>
       <div>
         <h2>"The inspector's notebook"</h2>
-        <p>"Every raccoon, as of {film.scene.title}."</p>
+        <p>"Every raccoon after scene {Int(film.scene) + 1}, “{film.scene.title}.”"</p>
       </div>
       <data_table.Search table={@table} label="Search the notebook"/>
     </header>
@@ -67,6 +67,6 @@ pub view Ledger() {
         }
       }
     </data_table.Table>
-    <data_table.Footer table={@table}/>
+    <footer><data_table.Footer table={@table}/></footer>
   </section>
 }

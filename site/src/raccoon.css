@@ -1,9 +1,19 @@
 .fur, .ear, .ruff, .crown, .brim { stroke: var(--ink); stroke-width: 1.5; stroke-linejoin: round; }
 .fur { fill: var(--fur); }
-.brim { fill: var(--ink); }
+.brim { fill: var(--ink); stroke: var(--paper); stroke-width: 0.8; }
 .ear, .crown { fill: var(--fur); }
 .ruff { fill: #dededa; stroke-width: 1; }
 .shine { fill: none; stroke: white; stroke-opacity: 0.55; stroke-width: 1.6; stroke-linecap: round; }
+
+/* Each part glances about at its own pace. */
+@media (prefers-reduced-motion: no-preference) {
+  .pupil { animation: glance 3.1s step-end infinite; }
+  .knees .pupil { animation-duration: 4.3s; }
+  .belly .pupil { animation-duration: 5.9s; }
+  .head .pupil { animation-duration: 7.3s; }
+}
+
+@keyframes glance { 70% { translate: -2.4px 0; } }
 
 .tail path { fill: none; }
 .tail .outline { stroke: var(--ink); stroke-width: 12; stroke-linecap: round; }

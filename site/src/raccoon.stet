@@ -57,10 +57,10 @@ view Hat(height: F64) {
     <ellipse class="crown" cy="1" rx="9.5" ry="2"/>
     <path class="shine" d="M5 9Q3.5 {height / 2.5} 3.5 {height - 25.0}"/>
     <g transform="translate(0 {height})">
-      <rect class="ruff" x="-8" y="-20" width="16" height="15"/>
-      <rect class="ink" x="-8" y="-17.5" width="16" height="11"/>
-      <Eyes spread={3.8} y={-12.0}/>
-      <path class="brim" d="M-14-10q1 5 6 5h16q5 0 6-5q1 9-8 9h-12q-9 0-8-9z"/>
+      <rect class="ruff" x="-8" y="-23" width="16" height="18"/>
+      <rect class="ink" x="-8" y="-20.5" width="16" height="11"/>
+      <Eyes spread={3.8} y={-15.0}/>
+      <path class="brim" d="M-8-11q-10-2-9 3t17 7.5t17-7.5t-9-3v4q-8 3-16 0z"/>
     </g>
   </g>
 }

@@ -5,7 +5,7 @@
   left: var(--left);
   width: var(--width);
   translate: 0 -50%;
-  padding: 1.1em 1.4em 1em;
+  padding: 1.1em 1.2em 1em;
   border: 4px double var(--silver);
   border-radius: 14px;
   outline: 1px solid #55554f;
@@ -18,8 +18,6 @@
 
 /* Until a chef is held, the pointer goes through the card to the chefs behind it. */
 .title-card:not(.held) { pointer-events: none; }
-.give { width: 4.4em; padding-inline: 0; }
-button { flex: none; touch-action: manipulation; }
 
 h2 { font-size: 1.4em; }
 h2::before, h2::after { content: "◆" / ""; margin: 0 1em; font-size: 0.45em; vertical-align: 0.4em; }
@@ -29,13 +27,16 @@ p { margin: 0; }
 .hint { margin-top: 0.4em; font-size: 0.9em; font-style: italic; }
 
 ul { margin: 0.6em 0; padding: 0.3em 0; border-block: 1px solid #55554f; list-style: none; }
-li { display: flex; align-items: center; gap: 0.25em; margin: 0; padding: 0.4em 0; text-align: left; }
-li > div { flex: 1; }
-li::before { content: ""; flex: none; align-self: stretch; width: 0.9em; margin-right: 0.5em; border: 1px solid var(--silver); border-radius: 3px; background: var(--fur); }
+li { display: grid; grid-template-columns: 1.2em 1fr auto auto auto; align-items: center; column-gap: 2px; margin: 0; padding: 0.3em 0; text-align: left; }
+li::before { content: ""; grid-row: 1 / 3; align-self: stretch; width: 0.8em; border: 1px solid var(--silver); border-radius: 3px; background: var(--fur); }
+li :global(button) { width: 1.8em; min-width: 0; height: 1.8em; min-height: 0; padding: 0; font-size: 0.95em; touch-action: manipulation; }
+li :global(svg) { width: 1.1em; height: 1.1em; }
+li button.give { width: 3.6em; }
 b { margin-right: 0.3em; color: var(--paper); }
-.excuse { font-size: 1.1em; font-style: italic; }
+.excuse { grid-area: 2 / 2 / 3 / -1; font-size: 1.1em; font-style: italic; }
 
 /* Where the chart has to scroll, the card hangs below it. */
 @container (width < 940px) {
-  .title-card { top: 100%; left: 50%; width: min(100%, 34rem); translate: -50% 0; font-size: 15px; }
+  .title-card { top: 100%; left: 50%; width: min(100%, 34rem); translate: -50% 0; padding-inline: 1.1em; font-size: 14px; }
+  h2 { font-size: 1.2em; }
 }

@@ -65,10 +65,8 @@ pub view TitleCard(id: Size) {
 
 view Testimony(raccoon: RaccoonId, figures: Figures) {
   <li class={figures.part.name}>
-    <div>
-      <p class="figures"><b>{figures.name}</b>" {words.raccoon_figures(figures)}"</p>
-      <p class="excuse">"“{figures.excuse}”"</p>
-    </div>
+    <p class="figures"><b>{figures.name}</b>" {words.raccoon_figures(figures)}"</p>
+    <p class="excuse">"“{figures.excuse}”"</p>
     if spotlight.held is not none {
       <BunButtons raccoon={raccoon} name={figures.name}/>
       <FollowButton raccoon={raccoon} name={figures.name}/>

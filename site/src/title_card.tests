@@ -12,13 +12,13 @@ test "pointing at a chef lifts its apron, and gives each raccoon's figures and e
   expect tab.count(css(".lifted")) == 1 and tab.count(css("#chef-0 .lifted")) == 1
   expect tab.texts(css(".title-card .billing")) == ["“Chef Al” · 71 points, 42 oz stolen"]
   expect tab.texts(css(".title-card li p")) == [
-    "Alphonse 15 points, 6 oz to the right",
+    "Alphonse 15 points, stole 6 oz →",
     "“The head thought the mints were a welcome gift.”",
-    "Dumpling 18 points, 12 oz to the left",
+    "Dumpling 18 points, stole 12 oz ←",
     "“The belly ate a pie, purely as a counterweight.”",
-    "Hamlet 21 points, 24 oz to the right",
+    "Hamlet 21 points, stole 24 oz →",
     "“The knees had found a ham.”",
-    "Gumshoe 17 points, nothing stolen",
+    "Gumshoe 17 points, stole nothing",
     "“The feet had been elsewhere.”",
   ]
   expect tab.texts(css(".verdict")) == ["Steady: 5.8 oz to spare on the shoulders of the feet."]

@@ -22,8 +22,8 @@ fn margin(stack: Stack) -> Text {
 pub fn totals(stack: Stack) -> Text { "{stack.points()} points, {stack.ounces()} oz stolen" }
 
 pub fn raccoon_figures(figures: Figures) -> Text {
-  if figures.slip == 0 { return "{figures.points} points, nothing stolen" }
-  "{figures.points} points, {figures.ounces()} oz to the {figures.side.name}"
+  if figures.slip == 0 { return "{figures.points} points, stole nothing" }
+  "{figures.points} points, stole {figures.ounces()} oz {figures.side.arrow}"
 }
 
 pub fn balance(stack: Stack) -> Text {
