@@ -128,6 +128,15 @@ fn Actor.next_frame(self, cue: Cue, may_set_off: Bool) -> Actor {
 // Nobody sets off until all have stretched, leaned and fallen, so there's one thing to watch at a
 // time.
 pub fn next_frame(actors: [Actor], cues: [Cue]) -> List<Actor> {
+  require cues.size == actors.size
+
+  // No chef is lost, added or swapped for another.
+  claim result.size == actors.size
+  claim every id in 0..actors.size {
+    result[id] == actors[id].next_frame(cues[id], true)
+      or result[id] == actors[id].next_frame(cues[id], false)
+  }
+
   var may_set_off = true
   for id, actor in actors {
     if not actor.is_in_shape(cues[id]) { may_set_off = false }

@@ -40,3 +40,10 @@ test "the flicker has a switch, and starts off for someone who wants less motion
   tab.click("Flicker")
   expect (tab.count(css(".flicker")) == 1) == is_reduced
 }
+
+test "random use breaks nothing and loses no raccoon" {
+  set_time_limit(2m)
+  tab = open_tab("/")
+  tab.run_random_steps(120)
+  expect tab.count(css(".chef .raccoon")) == 48
+}
