@@ -105,9 +105,9 @@ pub proof fn a_tidy_stack_stands(slips: Slips) {
   require (slips[1] + slips[2] + slips[3]).abs() <= shoulder_reach
   claim not topples(slips)
 
-  prove not is_past_shoulders(slips, 0)
-  prove not is_past_shoulders(slips, 1)
-  prove not is_past_shoulders(slips, 2)
+  prove not is_past_shoulders(slips, 0)  // The feet hold.
+  prove not is_past_shoulders(slips, 1)  // The knees hold.
+  prove not is_past_shoulders(slips, 2)  // The belly holds.
 }
 
 // No counterweight lower down can hold up a head that's sitting on thin air.
