@@ -95,3 +95,18 @@ test "a standing chef wears its total, a teetering one sweats, and a thief holds
   expect ids.filter(id => tab.count(css("#chef-{id} .sweat")) > 0) == [4, 7, 9]
   expect ids.filter(id => tab.count(css("#chef-{id} .loot")) > 0) == [4, 5, 9]
 }
+
+test "the shoulders that are drawn reach 24 ounces each way, by the ruler" {
+  tab = open_tab("/")
+  expect tab.texts(css(".ruler text")) == ["0", "24", "48", "oz of slip"]
+  expect tab.attribute(css(".ruler path:last-of-type"), "d") == "M48 -5v10"
+  expect number(tab, "#chef-0 .knees .fur", "x") == -24.0
+  expect number(tab, "#chef-0 .knees .fur", "width") == 48.0
+}
+
+test "the goods are in the paw of the raccoon that took them, on its own side" {
+  tab = open_tab("/")
+
+  // Loose Lid's head has slipped 11 ounces to the left, and its top is 47 points up.
+  expect tab.attribute(css("#chef-6 .loot"), "transform") == "translate(-11 -162) scale(-1 1)"
+}

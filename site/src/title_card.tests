@@ -102,3 +102,13 @@ test "a bun's button stays under the pointer while the chef changes lanes" {
   expect tab.attribute(css("#chef-11"), "transform") == "translate(154 490)"
   expect tab.bounding_box("Give Sudsy a bun") == before
 }
+
+test "a click in the dark lets a held chef go" {
+  tab = open_tab("/")
+  tab.click("Tall Paul's")
+  tab.point_at(css(".shutter"), 20.0, 20.0)
+  expect card_title(tab) == "Tall Paul's"
+  tab.pointer_down()
+  tab.pointer_up()
+  expect card_title(tab) == ""
+}
