@@ -1,5 +1,5 @@
 // Each diner's figures at one moment of the inspection, added up from the script.
-import ./balance { Lean, Slip, Slips, crew_size }
+import ./balance { Lean, Level, Slip, Slips, crew_size }
 import ./buns { Buns, bun_ounces }
 import ./cast
 import ./diner { Diner, Food, Part, RaccoonId, Side }
@@ -19,8 +19,20 @@ pub fn Figures.ounces(self) -> Int { @slip.abs() }
 
 pub data Stack { key id: Size, name: Text, chef: Text, crew: [Figures; crew_size] }
 
-pub fn Stack.points(self) -> Int { @crew.sum(raccoon => raccoon.points) }
-pub fn Stack.ounces(self) -> Int { @crew.sum(raccoon => raccoon.ounces()) }
+pub fn Stack.points(self) -> Int {
+  claim result == @crew[0].points + @crew[1].points + @crew[2].points + @crew[3].points
+
+  @crew.sum(raccoon => raccoon.points)
+}
+
+// Thefts to opposite sides don't cancel out.
+pub fn Stack.ounces(self) -> Int {
+  claim result
+    == @crew[0].slip.abs() + @crew[1].slip.abs() + @crew[2].slip.abs() + @crew[3].slip.abs()
+
+  @crew.sum(raccoon => raccoon.ounces())
+}
+
 pub fn Stack.lean(self) -> Lean { balance.worst_lean(@slips()) }
 pub fn Stack.is_toppled(self) -> Bool { balance.topples(@slips()) }
 
@@ -29,12 +41,46 @@ pub fn Stack.is_teetering(self) -> Bool { 0 <= @lean().spare_tenths() < 30 }
 
 pub fn Stack.slips(self) -> Slips { [@crew[0].slip, @crew[1].slip, @crew[2].slip, @crew[3].slip] }
 
+// What the script says that a raccoon has earned by the end of a scene.
+pub spec fn earned(script: Diner, level: Level, scene: Scene) -> Int {
+  range_list(0, Int(scene) + 1).sum(earlier => script.crew[level].points[earlier])
+}
+
+// All that a raccoon has stolen by the end of a scene, with 3 oz for each bun, to its own side.
+pub spec fn slipped(script: Diner, level: Level, scene: Scene, bun_count: Int) -> Int {
+  ounces = 3 * bun_count + script.thefts.sum(theft => {
+    if Int(theft.part) == level and Int(theft.scene) <= Int(scene) { Int(theft.ounces) } else { 0 }
+  })
+
+  if script.crew[level].side == :left { -ounces } else { ounces }
+}
+
+pub spec fn follows_script(stack: Stack, id: Size, scene: Scene, extras: Buns) -> Bool {
+  require id < cast.diners.size
+
+  script = cast.diners[id]
+  stack.id == id and stack.name == script.name and every level in 0..crew_size {
+    raccoon = stack.crew[level]
+    bun_count = extras.held_by(RaccoonId { diner: id, part: raccoon.part })
+    Int(raccoon.part) == level
+      and raccoon.name == script.crew[level].name
+      and raccoon.points == earned(script, level, scene)
+      and raccoon.slip == slipped(script, level, scene, bun_count)
+  }
+}
+
 // Every diner's stack at the end of a scene, in the order of their ids.
 pub fn stacks_at(scene: Scene, extras: Buns = Buns()) -> List<Stack> {
+  claim result.size == 12
+  claim every id in 0..12 { follows_script(result[id], id, scene, extras) }
+
   List.filled_by(cast.diners.size, id => stack_at(id, scene, extras))
 }
 
 fn stack_at(id: Size, scene: Scene, extras: Buns) -> Stack {
+  require id < cast.diners.size
+  claim follows_script(result, id, scene, extras)
+
   script = cast.diners[id]
   crew = Part.all.map(part => figures_at(script, part, scene, extras.held_by(RaccoonId {
     diner: id,
@@ -45,6 +91,10 @@ fn stack_at(id: Size, scene: Scene, extras: Buns) -> Stack {
 }
 
 fn figures_at(script: Diner, part: Part, scene: Scene, bun_count: Int) -> Figures {
+  claim result.part == part and result.name == script.crew[Int(part)].name
+  claim result.points == earned(script, Int(part), scene)
+  claim result.slip == slipped(script, Int(part), scene, bun_count)
+
   raccoon = script.crew[part.level]
   thefts = script.thefts.filter(theft => theft.part == part and Int(theft.scene) <= Int(scene))
   ounces = thefts.sum(theft => theft.ounces) + bun_count * bun_ounces

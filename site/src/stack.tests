@@ -34,3 +34,10 @@ test "the six best performers, and Loose Lid, end fallen or within three ounces 
     expect (stack.points() >= 84 or stack.name == "Loose Lid") == (stack.lean().spare_tenths() < 30)
   }
 }
+
+test "a bun adds three ounces on its raccoon's own side, in every scene" {
+  var extras = Buns()
+  for part in [Part.knees, :belly, :belly] { extras.give(RaccoonId { diner: 0, part }) }
+  expect stacks_at(:door, extras: extras)[0].slips() == [0, 3, -6, 6]
+  expect stacks_at(:pies, extras: extras)[0].slips() == [0, 27, -18, 6]
+}
