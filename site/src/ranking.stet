@@ -1,5 +1,5 @@
 // The orders that the chefs can line up in, and who wins.
-import ./stack { Stack }
+import ./stack { Stack, are_in_id_order }
 
 pub table Order | label: Str {
   points        | "Points"
@@ -20,17 +20,65 @@ fn score(stack: Stack, order: Order) -> Int {
   }
 }
 
-// Stacks that tie stay in the order that they were given.
+// The higher score goes first, and the alphabet settles a tie.
+pub spec fn goes_before(one: Stack, other: Stack, order: Order) -> Bool {
+  score(one, order) > score(other, order)
+    or (score(one, order) == score(other, order) and one.id < other.id)
+}
+
 pub fn lined_up(stacks: [Stack], order: Order) -> List<Stack> {
   claim is_permutation(result, stacks)
   claim every i in 1..result.size { score(result[i - 1], order) >= score(result[i], order) }
+  claim if are_in_id_order(stacks) {
+    every later in 0..result.size {
+      every earlier in 0..later { goes_before(result[earlier], result[later], order) }
+    }
+  }
 
   stacks.sorted_by(stack => -score(stack, order))
+}
+
+// Where each stack comes in the lineup, counting from 0.
+pub fn places(stacks: [Stack], order: Order) -> List<Int> {
+  claim result.size == stacks.size and every place in result { 0 <= place < stacks.size }
+  claim if are_in_id_order(stacks) {
+    every one in 0..stacks.size {
+      every other in 0..stacks.size {
+        if goes_before(stacks[one], stacks[other], order) { result[one] < result[other] }
+      }
+    }
+  }
+
+  lineup = lined_up(stacks, order)
+  found = stacks.map(
+    stack => Int(lineup.find_where(it => it.id == stack.id) else panic("a lineup has every stack"))
+  )
+  prove every id in 0..stacks.size { lineup[found[id]].id == stacks[id].id }
+  prove if are_in_id_order(stacks) {
+    every stack in lineup {
+      stack.id < stacks.size and identical(stack, stacks[stack.id])
+    }
+  }
+
+  prove if are_in_id_order(stacks) {
+    every id in 0..stacks.size { identical(lineup[found[id]], stacks[id]) }
+  }
+
+  found
 }
 
 // Stacks that tie share a rank.
 pub fn rank(stack: Stack, stacks: [Stack], order: Order) -> Int {
   1 + stacks.count(other => score(other, order) > score(stack, order))
+}
+
+// The signs never contradict the figures: only a higher score gets a better number.
+pub proof fn ranks_follow_scores(stacks: [Stack], one: Stack, other: Stack, order: Order) {
+  require stacks.has(one) and stacks.has(other)
+  claim (rank(one, stacks, order) < rank(other, stacks, order))
+    == (score(one, order) > score(other, order))
+  claim (rank(one, stacks, order) == 1)
+    == every stack in stacks { score(stack, order) <= score(one, order) }
 }
 
 // Only a stack that still passes for a chef can win.

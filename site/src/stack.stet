@@ -69,9 +69,14 @@ pub spec fn follows_script(stack: Stack, id: Size, scene: Scene, extras: Buns) -
   }
 }
 
+// That's the order of the cast, which is alphabetical.
+pub spec fn are_in_id_order(stacks: [Stack]) -> Bool {
+  every id in 0..stacks.size { stacks[id].id == id }
+}
+
 // Every diner's stack at the end of a scene, in the order of their ids.
 pub fn stacks_at(scene: Scene, extras: Buns = Buns()) -> List<Stack> {
-  claim result.size == 12
+  claim result.size == 12 and are_in_id_order(result)
   claim every id in 0..12 { follows_script(result[id], id, scene, extras) }
 
   List.filled_by(cast.diners.size, id => stack_at(id, scene, extras))

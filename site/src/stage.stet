@@ -1,9 +1,12 @@
 // The size of the picture, and where things stand in it. Here y points down, as it does in SVG.
 import ./actor { Cue }
+import ./buns { Buns }
 import ./cast
+import ./diner { RaccoonId }
 import ./layout { lane_width }
-import ./ranking { Order }
-import ./stack { Stack }
+import ./ranking { Order, goes_before }
+import ./scenes { Scene }
+import ./stack { Stack, are_in_id_order, earned, slipped, stacks_at }
 
 // The inspector and the measuring pole stand to the left of the first lane.
 pub const first_lane_left = 96
@@ -17,11 +20,48 @@ pub const floor = 490
 
 // Each chef's cue, in the same order as the stacks.
 pub fn cues(stacks: [Stack], order: Order) -> List<Cue> {
-  lineup = ranking.lined_up(stacks, order).map(stack => stack.id)
-  stacks.map(stack => {
-    place = lineup.find(stack.id) else panic("a lineup has every stack")
-    Cue { shape: layout.shape_of(stack), x: lane_middle(place) }
+  claim result.size == stacks.size
+  claim every id in 0..stacks.size { result[id].shape == layout.shape_of(stacks[id]) }
+
+  // Each chef stands in the middle of a lane, and there are only as many lanes as chefs.
+  claim every cue in result {
+    first_lane_left < cue.x < first_lane_left + stacks.size * lane_width
+      and (cue.x - first_lane_left) % lane_width == lane_width / 2
+  }
+
+  // Whoever goes first is at least a whole lane further left, so no two chefs share one.
+  claim if are_in_id_order(stacks) {
+    every one in 0..stacks.size {
+      every other in 0..stacks.size {
+        if goes_before(stacks[one], stacks[other], order) {
+          result[one].x + lane_width <= result[other].x
+        }
+      }
+    }
+  }
+
+  lanes = ranking.places(stacks, order)
+  List.filled_by(stacks.size, id => Cue {
+    shape: layout.shape_of(stacks[id]),
+    x: lane_middle(lanes[id]),
   })
 }
 
 fn lane_middle(place: Int) -> Int { first_lane_left + place * lane_width + lane_width / 2 }
+
+// From the script to the bars: whatever the scene, the order and the buns, every raccoon is cued at
+// four units to a point, in a stack or as a hat, and slips one unit to an ounce.
+pub proof fn scales_are_honest(scene: Scene, order: Order, extras: Buns, raccoon: RaccoonId) {
+  require raccoon.diner < cast.diners.size
+  claim if stacks_at(scene, extras: extras) returns stacks {
+    if cues(stacks, order) returns all_cues {
+      (script, level) = (cast.diners[raccoon.diner], Int(raccoon.part))
+      shape = all_cues[raccoon.diner].shape
+      bars = shape.stacked()
+      beneath = if level == 0 { 0 } else { bars[level - 1].middle }
+      bars[level].height == 4 * earned(script, level, scene)
+        and shape.as_hats()[level].height == 4 * earned(script, level, scene)
+        and bars[level].middle - beneath == slipped(script, level, scene, extras.held_by(raccoon))
+    }
+  }
+}
