@@ -8,7 +8,13 @@ const max_stretch = 5
 const max_slide = 1
 const max_stride = 44
 
-pub const tumble_frames = 16
+// A chef that's interrupted on its way slows down while it has other things to do, so that together
+// they don't add up to a jump.
+const reshaping_stride = 36
+const tumbling_stride = 3
+
+// In fewer frames, the highest head could drop by more than its own width at once.
+pub const tumble_frames = 18
 
 // This is 0 for a standing stack, and `tumble_frames` for a row of hats.
 pub type Tumble = Int where 0 <= it <= tumble_frames
@@ -111,11 +117,20 @@ fn Actor.next_frame(self, cue: Cue, may_set_off: Bool) -> Actor {
   claim if @tumble > 0 { result.falls_left == @falls_left }
 
   shape = reshaped(@shape, cue.shape)
-  x = if may_set_off or @stride != 0 { toward(@x, cue.x, max_stride) } else { @x }
+  tumble = toward(@tumble, final_tumble(shape), 1)
+  pace = if tumble != @tumble {
+    tumbling_stride
+  } else if shape != @shape {
+    reshaping_stride
+  } else {
+    max_stride
+  }
+
+  x = if may_set_off or @stride != 0 { toward(@x, cue.x, pace) } else { @x }
   Actor {
     shape,
     x,
-    tumble: toward(@tumble, final_tumble(shape), 1),
+    tumble,
     falls_left: if @tumble == 0 {
       balance.worst_lean(shape.slips).is_leftward
     } else {

@@ -1,4 +1,6 @@
 import ./actor
+import ./buns { Buns, Count }
+import ./diner { Part, RaccoonId }
 import ./ranking { Order }
 import ./scenes { Scene }
 import ./stack { stacks_at }
@@ -17,17 +19,22 @@ fn scramble(from: Scene, to: Scene, order: Order) -> List<List<Actor>> {
   frames
 }
 
+// The furthest that any of a chef's raccoons moves between two frames.
+fn longest_move(earlier: Actor, chef: Actor) -> F64 {
+  var longest = 0.0
+  for level in 0..4 {
+    (now, then) = (pose_of(chef, level), pose_of(earlier, level))
+    longest = max(longest, (F64(chef.x - earlier.x) + now.x - then.x).hypot(now.y - then.y))
+  }
+
+  longest
+}
+
 test "in every scramble, each raccoon moves less than its own width from frame to frame" {
   frames = scramble(Scene.all[each(0..8)], Scene.all[each(0..8)], Order.all[each(0..5)])
   expect frames.size < 80
   for at in 1..frames.size {
-    for id, chef in frames[at] {
-      earlier = frames[at - 1][id]
-      for level in 0..4 {
-        (now, then) = (pose_of(chef, level), pose_of(earlier, level))
-        expect (F64(chef.x - earlier.x) + now.x - then.x).hypot(now.y - then.y) < 48.0
-      }
-    }
+    for id, chef in frames[at] { expect longest_move(frames[at - 1][id], chef) < 48.0 }
   }
 }
 
@@ -37,5 +44,95 @@ test "a chef that stands in two scenes doesn't stumble between them" {
   for stack in stacks_at(from) {
     if stack.is_toppled() or stacks_at(to)[stack.id].is_toppled() { continue }
     expect frames.all(actors => actors[stack.id].tumble == 0)
+  }
+}
+
+type DinerId = Size where it < 12
+type Frames = Int where 0 <= it <= 60
+
+type Request =
+  | go_to(Scene)
+  | sort_by(Order)
+  | give(DinerId, [Count; 4])
+  | give_everyone([Count; 4])
+  | confiscate
+
+// Plays each request for so many frames, and the last one to its end, and checks every frame.
+fn expect_smooth(session: [(Request, Frames)]) {
+  var scene = Scene.door, order = Order.points, extras = Buns()
+  var actors = stage.cues(stacks_at(scene), order).map(cue => Actor(cue))
+  for at, (request, frames) in session {
+    match request {
+      :go_to(chosen) => scene = chosen
+      :sort_by(chosen) => order = chosen
+      :give(diner, counts) => give(edit extras, diner, counts)
+      :give_everyone(counts) => for diner in 0..12 { give(edit extras, diner, counts) }
+      :confiscate => extras = Buns()
+    }
+
+    cues = stage.cues(stacks_at(scene, extras: extras), order)
+    is_last = at == session.size - 1
+    for _ in 0..(if is_last { 130 } else { frames }) {
+      if actor.all_finished(actors, cues) { break }
+      next = actor.next_frame(actors, cues)
+      for id, chef in actors {
+        expect longest_move(chef, next[id]) < 48.0
+        if chef.tumble == 0 and not balance.topples(cues[id].shape.slips) {
+          expect next[id].tumble == 0
+        }
+      }
+
+      actors = next
+    }
+
+    if is_last { expect actor.all_finished(actors, cues) }
+  }
+}
+
+fn give(edit extras: Buns, diner: Size, counts: [Count; 4]) {
+  for part in Part.all {
+    for _ in 0..counts[part.level] { extras.give(RaccoonId { diner, part }) }
+  }
+}
+
+type Session = List<(Request, Frames)> where it.size <= 8
+
+test "with any buns and interruptions, no raccoon jumps and no chef stumbles" (session: Session) {
+  set_time_limit(2m)
+  expect_smooth(session)
+}
+
+test "no raccoon jumps when the scene changes during a long walk" {
+  expect_smooth([(:sort_by(:knees), 1), (:go_to(:griddle), 0)])
+  expect_smooth([(:go_to(:bins), 60), (:sort_by(:alphabet), 3), (:go_to(Scene.all[each(0..8)]), 0)])
+}
+
+test "no raccoon jumps when the tallest chef is rewound in mid-tumble" {
+  expect_smooth([(:go_to(:handshake), 30), (:go_to(:door), 0)])
+  expect_smooth([(:go_to(:bins), 60), (:go_to(:handshake), each(1..=20)), (:go_to(:door), 0)])
+}
+
+// Random sessions seldom reach these: the tallest stacks with the most buns, at a run, at each
+// point of a fall to either side, just as they're sent to another scene.
+test "no raccoon jumps when its chef walks, stretches, leans and tumbles all at once" {
+  (from, to) = each((Scene.handshake, Scene.door), (:handshake, :bins), (:icebox, :handshake))
+  var extras = Buns()
+  counts: [Count; 4] = [each(0, 9), each(0, 9), each(0, 9), each(0, 9)]
+  for diner in 0..12 { give(edit extras, diner, counts) }
+  goals = stage.cues(stacks_at(to, extras: each(extras, Buns())), :points)
+  for id, start in stage.cues(stacks_at(from, extras: extras), :points) {
+    for tumble in 0..=tumble_frames {
+      for (falls_left, stride) in [(true, -44), (true, 44), (false, -44), (false, 44)] {
+        chef = Actor {
+          shape: start.shape,
+          x: goals[id].x - 10 * stride,
+          tumble,
+          falls_left,
+          stride,
+        }
+
+        expect longest_move(chef, actor.next_frame([chef], [goals[id]])[0]) < 48.0
+      }
+    }
   }
 }
