@@ -1,6 +1,6 @@
 // How a chef moves from one frame to the next. A chef never jumps to a new state. It takes a
 // short step toward its cue from wherever it is, so a scramble can be interrupted at any frame.
-import ./balance { Slips, crew_size, topples }
+import ./balance { Level, Slips, crew_size, topples }
 import ./layout { Shape }
 
 // The most that anything changes in one frame.
@@ -77,14 +77,37 @@ spec fn is_slide(from: Slips, to: Slips, goal: Slips) -> Bool {
   }
 }
 
+// The slips after just one raccoon has slid an ounce toward its goal.
+fn nudged(take slips: Slips, goal: Slips, level: Level) -> Slips {
+  slips[level] += (goal[level] - slips[level]).clamp(-1, 1)
+  slips
+}
+
+spec fn has_safe_step(slips: Slips, goal: Slips, level: Level) -> Bool {
+  slips[level] != goal[level] and not topples(nudged(slips, goal, level))
+}
+
 // In a stack that's going to stand, a raccoon whose step would tip it waits for its counterweight.
 fn slid(slips: Slips, goal: Slips) -> Slips {
   claim is_slide(slips, result, goal)
 
+  // A stack that's going to stand never stumbles while any of its raccoons has a safe step to take.
+  claim every level in 0..crew_size {
+    if not topples(goal) and has_safe_step(slips, goal, level) { not topples(result) }
+  }
+
   var careful = copy slips, reckless = copy slips
   for level in 0..crew_size {
+    invariant every later in level..crew_size { careful[later] == slips[later] }
+    invariant identical(careful, slips) or not topples(careful)
+    invariant if identical(careful, slips) {
+      every tried in 0..level { not has_safe_step(slips, goal, tried) }
+    }
+
+    spec before = careful
     reckless[level] = toward(slips[level], goal[level], max_slide)
     careful[level] = reckless[level]
+    prove if identical(before, slips) { identical(careful, nudged(slips, goal, level)) }
     if topples(careful) { careful[level] = slips[level] }
   }
 
@@ -95,6 +118,12 @@ fn reshaped(shape: Shape, goal: Shape) -> Shape {
   claim is_slide(shape.slips, result.slips, goal.slips)
   claim every level in 0..crew_size {
     is_step(shape.heights[level], result.heights[level], goal.heights[level], max_stretch)
+  }
+
+  claim if shape == goal {
+    identical(result, goal)
+  } else {
+    distance(result, goal) < distance(shape, goal)
   }
 
   var heights = copy shape.heights
@@ -115,6 +144,12 @@ fn Actor.next_frame(self, cue: Cue, may_set_off: Bool) -> Actor {
 
   // Nobody's fall is flipped to the other side in midair.
   claim if @tumble > 0 { result.falls_left == @falls_left }
+
+  // It gets nearer to its cue, unless it's there already or is waiting for the others.
+  claim work_left(result, cue) <= work_left(self, cue)
+  claim work_left(result, cue) < work_left(self, cue)
+    or @has_finished(cue)
+    or (@is_in_shape(cue) and not may_set_off)
 
   shape = reshaped(@shape, cue.shape)
   tumble = toward(@tumble, final_tumble(shape), 1)
@@ -140,6 +175,30 @@ fn Actor.next_frame(self, cue: Cue, may_set_off: Bool) -> Actor {
   }
 }
 
+// How much a chef has left to do. A slide counts double since it can set a tumble back by a frame,
+// and a walk since it has to be stopped.
+spec fn work_left(chef: Actor, cue: Cue) -> Int {
+  opaque
+
+  claim result >= 0
+
+  walking = 2 * (chef.x - cue.x).abs() + (if chef.stride == 0 { 0 } else { 1 })
+  2 * distance(chef.shape, cue.shape) + (chef.tumble - final_tumble(cue.shape)).abs() + walking
+}
+
+spec fn distance(shape: Shape, goal: Shape) -> Int {
+  opaque
+
+  claim result >= 0
+
+  gap(shape, goal, 0) + gap(shape, goal, 1) + gap(shape, goal, 2) + gap(shape, goal, 3)
+}
+
+spec fn gap(shape: Shape, goal: Shape, level: Level) -> Int {
+  (shape.heights[level] - goal.heights[level]).abs()
+    + (shape.slips[level] - goal.slips[level]).abs()
+}
+
 // Nobody sets off until all have stretched, leaned and fallen, so there's one thing to watch at a
 // time.
 pub fn next_frame(actors: [Actor], cues: [Cue]) -> List<Actor> {
@@ -152,8 +211,19 @@ pub fn next_frame(actors: [Actor], cues: [Cue]) -> List<Actor> {
       or result[id] == actors[id].next_frame(cues[id], false)
   }
 
+  // Every scramble comes to an end, since until then someone gains ground and nobody loses any.
+  claim every id in 0..actors.size {
+    work_left(result[id], cues[id]) <= work_left(actors[id], cues[id])
+  }
+
+  claim all_finished(actors, cues) or any id in 0..actors.size {
+    work_left(result[id], cues[id]) < work_left(actors[id], cues[id])
+  }
+
   var may_set_off = true
   for id, actor in actors {
+    invariant may_set_off == every seen in 0..id { actors[seen].is_in_shape(cues[seen]) }
+
     if not actor.is_in_shape(cues[id]) { may_set_off = false }
   }
 
@@ -161,6 +231,9 @@ pub fn next_frame(actors: [Actor], cues: [Cue]) -> List<Actor> {
 }
 
 pub fn all_finished(actors: [Actor], cues: [Cue]) -> Bool {
+  require cues.size == actors.size
+  claim result == every id in 0..actors.size { actors[id].has_finished(cues[id]) }
+
   for id, actor in actors {
     if not actor.has_finished(cues[id]) { return false }
   }
