@@ -134,10 +134,25 @@ fn reshaped(shape: Shape, goal: Shape) -> Shape {
   Shape { heights, slips: slid(shape.slips, goal.slips) }
 }
 
+// All that's needed to show that no raccoon jumps from one frame to the next.
+pub spec fn is_short_move(from: Actor, to: Actor) -> Bool {
+  stride = (to.x - from.x).abs()
+  (to.tumble - from.tumble).abs() <= 1
+    and stride <= max_stride
+    and (to.shape == from.shape or stride <= reshaping_stride)
+    and (to.tumble == from.tumble or stride <= tumbling_stride)
+    and (from.tumble == 0 or to.falls_left == from.falls_left)
+    and every level in 0..crew_size {
+      (to.shape.heights[level] - from.shape.heights[level]).abs() <= max_stretch
+        and (to.shape.slips[level] - from.shape.slips[level]).abs() <= max_slide
+    }
+}
+
 fn Actor.next_frame(self, cue: Cue, may_set_off: Bool) -> Actor {
   claim result.shape == reshaped(@shape, cue.shape)
   claim is_step(@x, result.x, cue.x, max_stride) or (not may_set_off and result.x == @x)
   claim is_step(@tumble, result.tumble, final_tumble(result.shape), 1)
+  claim is_short_move(self, result)
 
   // A standing chef starts to fall in the very frame that its weight passes someone's shoulders.
   claim if @tumble == 0 { (result.tumble > 0) == topples(result.shape.slips) }
@@ -210,6 +225,8 @@ pub fn next_frame(actors: [Actor], cues: [Cue]) -> List<Actor> {
     result[id] == actors[id].next_frame(cues[id], true)
       or result[id] == actors[id].next_frame(cues[id], false)
   }
+
+  claim every id in 0..actors.size { is_short_move(actors[id], result[id]) }
 
   // Every scramble comes to an end, since until then someone gains ground and nobody loses any.
   claim every id in 0..actors.size {

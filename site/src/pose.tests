@@ -136,3 +136,11 @@ test "no raccoon jumps when its chef walks, stretches, leans and tumbles all at 
     }
   }
 }
+
+// `nobody_jumps` needs this. Figures only grow with scenes and buns, and no step overshoots.
+test "even with nine buns each, the cast is small enough for the proof that nobody jumps" {
+  var extras = Buns()
+  for diner in 0..12 { give(edit extras, diner, [9, 9, 9, 9]) }
+  cues = stage.cues(stacks_at(Scene.all[each(0..8)], extras: extras), :points)
+  expect cues.all(cue => is_life_size(cue.shape))
+}
