@@ -22,12 +22,13 @@ pub type Tumble = Int where 0 <= it <= tumble_frames
 // What a chef should look like, and where it should stand.
 pub data Cue { shape: Shape, x: Int }
 
-pub data Actor {
-  shape: Shape,
-  x: Int,
-  tumble: Tumble,
-  falls_left: Bool,
-  stride: Int = 0,  // How far it walked in the last frame.
+// Other files can't move a chef except by `next_frame`, or by making a new one.
+pub type Actor {
+  pub readonly shape: Shape,
+  pub readonly x: Int,
+  pub readonly tumble: Tumble,
+  pub readonly falls_left: Bool,
+  pub readonly stride: Int = 0,  // How far it walked in the last frame.
 }
 
 // A chef that has already done all that its cue asks.

@@ -7,6 +7,11 @@ fn cue_at(x: Int, head_slip: Slip) -> Cue {
   Cue { shape: Shape { heights: [40, 40, 40, 40], slips: [0, 0, 0, head_slip] }, x }
 }
 
+// A chef as an interruption might find it.
+pub fn caught_at(shape: Shape, x: Int, tumble: Tumble, falls_left: Bool, stride: Int) -> Actor {
+  Actor { shape, x, tumble, falls_left, stride }
+}
+
 fn after_frames(count: Int, start: [Cue], cues: [Cue]) -> List<Actor> {
   var actors = start.map(cue => Actor(cue))
   for _ in 0..count { actors = next_frame(actors, cues) }

@@ -1,27 +1,9 @@
 import test_tabs { BrowserTab, css, open_blank_tab, open_tab, wait }
 import ./cast
+import ./helpers { ids_from_the_left, number, position }
 import ./scenes { Scene }
 
 with test_tabs
-
-fn number(tab: BrowserTab, selector: Str, name: Str) -> F64 {
-  tab.attribute(css(selector), name)?.to_float() else panic("that isn't a number")
-}
-
-fn position(tab: BrowserTab, selector: Str) -> (F64, F64) {
-  transform = tab.attribute(css(selector), "transform") else panic("that isn't placed")
-  numbers = transform
-    .replace("translate(", "")
-    .replace(")", "")
-    .words()
-    .list()
-    .filter_map(word => word.to_float())
-  (numbers[0], numbers[1])
-}
-
-fn ids_from_the_left(tab: BrowserTab) -> List<Int> {
-  List.filled_by(12, id => Int(id)).sorted_by(id => position(tab, "#chef-{id}").0.to_int_clamped())
-}
 
 test "the axis has four steps to a point, from the floor that the chefs stand on" {
   tab = open_tab("/")

@@ -123,14 +123,7 @@ test "no raccoon jumps when its chef walks, stretches, leans and tumbles all at 
   for id, start in stage.cues(stacks_at(from, extras: extras), :points) {
     for tumble in 0..=tumble_frames {
       for (falls_left, stride) in [(true, -44), (true, 44), (false, -44), (false, 44)] {
-        chef = Actor {
-          shape: start.shape,
-          x: goals[id].x - 10 * stride,
-          tumble,
-          falls_left,
-          stride,
-        }
-
+        chef = actor.caught_at(start.shape, goals[id].x - 10 * stride, tumble, falls_left, stride)
         expect longest_move(chef, actor.next_frame([chef], [goals[id]])[0]) < 48.0
       }
     }

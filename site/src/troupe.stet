@@ -13,6 +13,11 @@ pub var actors: List<Actor> = @cues.map(cue => Actor(cue))
 task crank {
   run while not actor.all_finished(@actors, @cues)
 
+  // The crank only cuts straight to a cue for someone who has asked for less motion.
+  claim before Actor.new(_) {
+    last Window.matches_media("(prefers-reduced-motion: reduce)") returned true
+  }
+
   loop {
     await sleep(frame_time)
     if Window.matches_media("(prefers-reduced-motion: reduce)") {

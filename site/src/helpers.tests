@@ -1,0 +1,51 @@
+// Ways to read the chart back from a page.
+import test_tabs { BoundingBox, BrowserTab, css }
+import ./cast
+import ./stage
+
+pub fn number(tab: BrowserTab, selector: Str, name: Str) -> F64 {
+  tab.attribute(css(selector), name)?.to_float() else panic("that isn't a number")
+}
+
+pub fn position(tab: BrowserTab, selector: Str) -> (F64, F64) {
+  transform = tab.attribute(css(selector), "transform") else panic("that isn't placed")
+  numbers = transform
+    .replace("translate(", "")
+    .replace(")", "")
+    .words()
+    .list()
+    .filter_map(word => word.to_float())
+  (numbers[0], numbers[1])
+}
+
+pub fn ids_from_the_left(tab: BrowserTab) -> List<Int> {
+  List.filled_by(12, id => Int(id)).sorted_by(id => position(tab, "#chef-{id}").0.to_int_clamped())
+}
+
+// Where the browser has really put each match, after all transforms and styles, in the chart's
+// units.
+pub fn boxes(tab: BrowserTab, selector: Str) -> List<BoundingBox> {
+  found = tab.bounding_boxes(css(".chart, .chart :is({selector})"))
+  chart = found[0]
+  scale = F64(stage.width) / chart.width
+  found[1..].map(box => BoundingBox {
+    x: (box.x - chart.x) * scale,
+    y: (box.y - chart.y) * scale,
+    width: box.width * scale,
+    height: box.height * scale,
+  })
+}
+
+pub data Point { x: F64, y: F64 }
+
+pub fn center(box: BoundingBox) -> Point {
+  Point { x: box.x + box.width / 2.0, y: box.y + box.height / 2.0 }
+}
+
+pub fn Point.distance(self, other: Point) -> F64 { (@x - other.x).hypot(@y - other.y) }
+
+// This is the order of the chefs in the page, and so in what `boxes` returns.
+pub fn ids_from_the_back(tab: BrowserTab) -> List<Size> {
+  names = cast.diners.map(diner => diner.name)
+  tab.texts(css(".chef .sign .name")).map(name => names.find(name) else panic("that isn't a diner"))
+}

@@ -1,0 +1,141 @@
+// These watch the page frame by frame.
+import test_tabs { BrowserTab, css, open_tab, wait }
+import ./buns { Buns }
+import ./diner { RaccoonId }
+import ./helpers { Point, boxes, center, ids_from_the_back, ids_from_the_left }
+import ./pose { pose_of }
+import ./ranking { Order }
+import ./scenes { Scene }
+import ./stack { stacks_at }
+
+with test_tabs
+
+// This is a little less than a frame, so that none is missed.
+const glance = 50ms
+
+// The middle of each raccoon on the page, by diner and then from the head down.
+fn seen_middles(tab: BrowserTab) -> List<Point> {
+  (ids, furs) = (ids_from_the_back(tab), boxes(tab, ".fur"))
+  expect furs.size == 48
+  List.filled_by(48, at => {
+    layer = ids.find(at / 4) else panic("a chef is missing")
+    center(furs[layer * 4 + at % 4])
+  })
+}
+
+fn shows(middles: [Point], frame: [Actor]) -> Bool {
+  for at, seen in middles {
+    chef = frame[at / 4]
+    pose = pose_of(chef, 3 - at % 4)
+    wanted = Point { x: F64(chef.x) + pose.x, y: F64(stage.floor) + pose.y + pose.height / 2.0 }
+    if seen.distance(wanted) > 0.1 { return false }
+  }
+
+  true
+}
+
+// A button, what the page should head for once it's clicked, and how long to watch.
+data Click { button: Text, scene: Scene, order: Order, clatters_buns: Int, glances: Int }
+
+fn Click.new(
+  button: Str,
+  scene: Scene,
+  order: Order,
+  clatters_buns: Int = 0,
+  glances: Int = 15,
+) -> Click {
+  Click { button, scene, order, clatters_buns, glances }
+}
+
+// The page has to show every frame that `next_frame` gives, in turn and on time, and no others.
+fn expect_proved_frames(tab: BrowserTab, clicks: [Click]) {
+  var frame = stage.cues(stacks_at(:door), :points).map(cue => Actor(cue))
+  for click in clicks {
+    var extras = Buns()
+    for _ in 0..click.clatters_buns { extras.give(RaccoonId { diner: 6, part: :head }) }
+    goals = stage.cues(stacks_at(click.scene, extras: extras), click.order)
+    tab.click(click.button)
+    expect shows(seen_middles(tab), frame)
+
+    var is_due = false
+    for _ in 0..click.glances {
+      wait(glance)
+      (middles, next) = (seen_middles(tab), actor.next_frame(frame, goals))
+      if shows(middles, next) {
+        frame = next
+        is_due = false
+      } else {
+        expect shows(middles, frame) and not is_due
+        is_due = true
+      }
+    }
+  }
+}
+
+test "the chefs shuffle into a new order by the steps that are proved" {
+  set_time_limit(2m)
+  tab = open_tab("/")
+  expect_proved_frames(tab, [Click("A to Z", :door, :alphabet, glances: 45)])
+  expect ids_from_the_left(tab) == [0, 1, 2, 3, 4, 5, 6, 7, 8, 9, 10, 11]
+}
+
+test "the page keeps to those steps, whichever control interrupts it" {
+  set_time_limit(3m)
+  tab = open_tab("/")
+  tab.click("Loose Lid")
+  expect_proved_frames(tab, [
+    Click("Give Clatter a bun", :door, :points, clatters_buns: 1, glances: 2),
+    Click("Give Clatter a bun", :door, :points, clatters_buns: 2, glances: 2),
+    Click("Next", :sink, :points, clatters_buns: 2),
+    Click("Take a bun back from Clatter", :sink, :points, clatters_buns: 1, glances: 5),
+    Click("Play", :pantry, :points, clatters_buns: 1),
+    Click("Confiscate 1 bun", :pantry, :points, glances: 5),
+    Click("Back", :sink, :points, glances: 25),
+    Click("A to Z", :sink, :alphabet, glances: 3),
+    Click("The Handshake", :handshake, :alphabet, glances: 60),
+  ])
+  expect tab.count(css(".chef .hat")) == 16
+}
+
+test "hats are drawn in front of standing chefs, and raccoons in midair in front of both" {
+  set_time_limit(2m)
+  (standing, hats) = (".chef:not(:has(.chalk))", ".chef:has(.hat)")
+  midair = ".chef:has(.chalk):not(:has(.hat))"
+  tab = open_tab("/")
+  tab.click("The Pantry")
+  wait(5s)
+  tab.click("The Griddle")
+  var has_seen_all_three = false
+  for _ in 0..50 {
+    wait(glance)
+    expect tab.count(css("{hats} ~ {standing}, {midair} ~ {standing}, {midair} ~ {hats}")) == 0
+    if tab.count(css("{standing} ~ {hats} ~ {midair}")) > 0 { has_seen_all_three = true }
+  }
+
+  expect has_seen_all_three
+}
+
+test "the name tag is on its raccoon in every frame of a tumble, a shuffle and getting up" {
+  set_time_limit(2m)
+  (name, part) = each(("Hamlet", "knees"), ("Alphonse", "head"))
+  tab = open_tab("/")
+  tab.click("Al's Alibi")
+  tab.click(css(".title-card .{part} [aria-pressed]"))
+  for (button, hats) in [("The Icebox", 4), ("A to Z", 4), ("The Pie Case", 0)] {
+    tab.click(button)
+    for _ in 0..45 {
+      wait(glance)
+      [fur, halo, label] =
+        boxes(tab, "#chef-0 .{part} .fur, .halo, .name-tag text") else panic("the tag is missing")
+      expect center(halo).distance(center(fur)) < 0.1
+      expect fur.width < halo.width < fur.width + 15.0
+        and fur.height < halo.height < fur.height + 15.0
+      expect center(label).distance(center(fur)) < 85.0
+    }
+
+    expect tab.count(css("#chef-0 .hat")) == hats
+    expect tab.texts(css(".name-tag")) == [name] and tab.count(css(".name-tag ~ .chef")) == 0
+  }
+
+  expect ids_from_the_left(tab)[0] == 0
+}
