@@ -1,0 +1,121 @@
+// These measure the bars as a viewer would: on the screen, against the pole and the ruler.
+import test_tabs { BoundingBox, BrowserTab, css, open_blank_tab, wait }
+import ./cast
+import ./diner { Diner }
+import ./helpers { boxes, center }
+import ./scenes { Scene }
+
+with test_tabs
+
+// A raccoon by the README's rules, in points and ounces. This shares no code with the page.
+data Model { points: F64, top: F64, middle: F64, weight: F64 }
+
+fn model_of(diner: Diner, scene: Scene, buns: [Int]) -> List<Model> {
+  var crew = List<Model>(), top = 0.0, middle = 0.0
+  for level, raccoon in diner.crew {
+    points = F64(raccoon.points[..Int(scene) + 1].sum())
+    thefts = diner.thefts.filter(it => Int(it.part) == level and Int(it.scene) <= Int(scene))
+    ounces = F64(thefts.sum(it => it.ounces) + 3 * buns[level])
+    top += points
+    middle += if raccoon.side == :left { -ounces } else { ounces }
+    crew.push(Model { points, top, middle, weight: 160.0 + ounces })
+  }
+
+  crew
+}
+
+fn is_down(crew: [Model]) -> Bool {
+  for level, bearer in crew[..3] {
+    var weight = 0.0, moment = 0.0
+    for above in crew[level + 1..] {
+      weight += above.weight
+      moment += above.weight * above.middle
+    }
+
+    if (moment / weight - bearer.middle).abs() > 24.0 { return true }
+  }
+
+  false
+}
+
+data Scales { floor: F64, point: F64, ounce: F64 }
+
+fn read_scales(tab: BrowserTab) -> Scales {
+  (lines, marks) = (boxes(tab, ".tick line").map(center), boxes(tab, ".ruler text").map(center))
+  point = (lines[0].y - lines[4].y) / 80.0
+  Scales { floor: lines[0].y + 20.0 * point, point, ounce: (marks[2].x - marks[0].x) / 48.0 }
+}
+
+fn Scales.expect_points(self, box: BoundingBox, bottom: F64, top: F64, tolerance: F64 = 0.05) {
+  expect ((@floor - box.y - box.height) / @point).is_near(bottom, tolerance)
+  expect ((@floor - box.y) / @point).is_near(top, tolerance)
+}
+
+fn Scales.expect_stacked(self, box: BoundingBox, mark: F64, raccoon: Model) {
+  @expect_points(box, raccoon.top - raccoon.points, raccoon.top)
+  expect ((center(box).x - mark) / @ounce).is_near(raccoon.middle, 0.1)
+  expect (box.width / @ounce).is_near(48.0, 0.1)
+}
+
+fn expect_honest(tab: BrowserTab, scales: Scales, id: Int, crew: [Model]) {
+  mark = center(boxes(tab, "#chef-{id} .mark")[0]).x
+  furs = boxes(tab, "#chef-{id} .fur").reversed()
+  if is_down(crew) {
+    outlines = boxes(tab, "#chef-{id} .chalk rect")
+    crowns = boxes(tab, "#chef-{id} .crown").reversed()
+    for level, raccoon in crew {
+      scales.expect_stacked(outlines[level], mark, raccoon)
+      scales.expect_points(furs[level], 0.0, raccoon.points)
+
+      // A crown is a tube with an oval lid, whose tops are a quarter of a point to either side.
+      (lid, tube) = (crowns[2 * level], crowns[2 * level + 1])
+      scales.expect_points(tube, 0.0, raccoon.points, tolerance: 0.3)
+      scales.expect_points(lid, raccoon.points - 1.0, raccoon.points, tolerance: 0.3)
+    }
+  } else {
+    expect tab.count(css("#chef-{id} .hat, #chef-{id} .chalk")) == 0
+    for level, raccoon in crew { scales.expect_stacked(furs[level], mark, raccoon) }
+  }
+}
+
+// These are by diner, from the feet up. Some topple a chef, some save one, and some cancel out.
+const handouts: List<[Int; 4]> = [
+  [0, 0, 2, 0],
+  [1, 2, 0, 3],
+  [2, 0, 0, 0],
+  [0, 3, 1, 0],
+  [0, 9, 0, 0],
+  [0, 0, 0, 8],
+  [0, 1, 2, 0],
+  [4, 0, 0, 1],
+  [0, 0, 0, 4],
+  [0, 1, 0, 0],
+  [0, 0, 0, 0],
+  [1, 2, 3, 4],
+]
+
+test "on the screen, each bar, crown and chalk outline measures up, with buns or without" {
+  set_time_limit(3m)
+  buns = each(List.filled(12, [0, 0, 0, 0]), handouts)
+  tab = open_blank_tab()
+  tab.set_reduced_motion(true)
+  tab.visit("/")
+  for id, diner in cast.diners {
+    if buns[id].sum() == 0 { continue }
+    tab.press_in(css("#question-{id}"), "enter")
+    for level, raccoon in diner.crew {
+      for _ in 0..buns[id][level] { tab.click("Give {raccoon.name} a bun") }
+    }
+
+    tab.press("escape")
+  }
+
+  scales = read_scales(tab)
+  for scene in Scene.all {
+    tab.click(scene.title)
+    wait(100ms)
+    for id, diner in cast.diners {
+      expect_honest(tab, scales, id, model_of(diner, scene, buns[id]))
+    }
+  }
+}
