@@ -1,4 +1,5 @@
 import test_tabs { BrowserTab, css, open_blank_tab, open_tab, wait }
+import ./helpers { center }
 
 with test_tabs
 
@@ -76,6 +77,26 @@ test "the iris is centered on each chef, and the card never covers it" {
       (tab.bounding_box(css("#chef-{id} .sign rect")), tab.bounding_box(css(".iris")))
     expect (circle.x + circle.width / 2.0).is_near(chef.x + chef.width / 2.0, 1.0)
     expect not tab.bounding_box(css(".title-card")).overlaps(tab.bounding_box(css("#chef-{id}")))
+  }
+}
+
+test "the iris takes in the whole chef, and closes to little more than that" {
+  set_time_limit(2m)
+  tab = open_blank_tab()
+  tab.set_reduced_motion(true)
+  tab.visit("/")
+  tab.click(each("The Door", "The Handshake"))
+  wait(1s)
+  for id in 0..12 {
+    tab.hover(css("#question-{id}"))
+    iris = tab.bounding_box(css(".iris"))
+    expect iris.height.is_near(iris.width, 1.0)
+    expect iris.height < 1.4 * tab.bounding_box(css("#chef-{id}")).height
+    for box in tab.bounding_boxes(css("#chef-{id} :is(.fur, .linen, .chalk rect, .sign rect)")) {
+      across = (center(box).x - center(iris).x).abs() + box.width / 2.0
+      down = (center(box).y - center(iris).y).abs() + box.height / 2.0
+      expect across.hypot(down) < iris.width / 2.0
+    }
   }
 }
 
