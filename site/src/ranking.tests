@@ -23,3 +23,8 @@ test "hats can't win, however many points they have" {
   expect winner(stacks)?.name == "Ringtail Room"
   expect winner(stacks.filter(stack => stack.is_toppled())) is none
 }
+
+test "of two chefs that tie for the lead, the first in the alphabet is named" {
+  tied = stacks_at(:door).filter(stack => stack.points() == 47)
+  expect tied.size == 2 and winner(tied)?.name == "Dave's, Really"
+}

@@ -34,7 +34,12 @@ pub fn Stack.ounces(self) -> Int {
 }
 
 pub fn Stack.lean(self) -> Lean { balance.worst_lean(@slips()) }
-pub fn Stack.is_toppled(self) -> Bool { balance.topples(@slips()) }
+
+pub fn Stack.is_toppled(self) -> Bool {
+  claim result == any bearer in 0..3 { balance.is_past_shoulders(@slips(), bearer) }
+
+  balance.topples(@slips())
+}
 
 // It's standing, with less than three ounces to spare.
 pub fn Stack.is_teetering(self) -> Bool { 0 <= @lean().spare_tenths() < 30 }

@@ -37,6 +37,17 @@ test "the plumb line and the card show whose shoulders a fallen stack went past"
   expect tab.attribute(css("#chef-6 .plumb path"), "transform") == "translate(-27 0)"
 }
 
+test "the plumb line of a standing chef hangs inside the shoulders, on the side that it leans to" {
+  tab = open_tab("/")
+  tab.click("The Pie Case")
+  wait(5s)
+  tab.hover("Al's Alibi")
+
+  // On the feet, which have 17 points: (184 × 24 + 172 × 12 + 166 × 18) / 522 = 18.14.
+  expect tab.attribute(css("#chef-0 .plumb"), "transform") == "translate(0 -68)"
+  expect tab.attribute(css("#chef-0 .plumb path"), "transform") == "translate(18.2 0)"
+}
+
 test "a held chef stays in the iris through other scenes and orders" {
   tab = open_tab("/")
   tab.click("Tall Paul's")
