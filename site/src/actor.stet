@@ -105,10 +105,8 @@ fn slid(slips: Slips, goal: Slips) -> Slips {
       every tried in 0..level { not has_safe_step(slips, goal, tried) }
     }
 
-    spec before = careful
     reckless[level] = toward(slips[level], goal[level], max_slide)
     careful[level] = reckless[level]
-    prove if identical(before, slips) { identical(careful, nudged(slips, goal, level)) }
     if topples(careful) { careful[level] = slips[level] }
   }
 

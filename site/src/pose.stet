@@ -108,7 +108,7 @@ proof fn moves_across(
   claim (
     middle_at(to, level, now, hat, falls_left) - middle_at(from, level, then, hat, falls_left)
   ).abs() <= (if to == from { 4 } else { 36 }) * fineness by {
-    cases from
+    cases from  // Within any one frame, the move is linear in the figures.
   }
 }
 
@@ -119,6 +119,6 @@ proof fn moves_down(from: Tumble, to: Tumble, level: Level, then: Bar, now: Bar)
   claim (
     top_at(to, level, now.bottom, now.height) - top_at(from, level, then.bottom, then.height)
   ).abs() < 48 * fineness by {
-    cases from
+    cases from  // Within any one frame, the move is linear in the figures.
   }
 }

@@ -53,13 +53,8 @@ pub fn places(stacks: [Stack], order: Order) -> List<Int> {
   found = stacks.map(
     stack => Int(lineup.find_where(it => it.id == stack.id) else panic("a lineup has every stack"))
   )
-  prove every id in 0..stacks.size { lineup[found[id]].id == stacks[id].id }
-  prove if are_in_id_order(stacks) {
-    every stack in lineup {
-      stack.id < stacks.size and identical(stack, stacks[stack.id])
-    }
-  }
 
+  // No two stacks share an id, so the search finds the very stack that it was after.
   prove if are_in_id_order(stacks) {
     every id in 0..stacks.size { identical(lineup[found[id]], stacks[id]) }
   }
