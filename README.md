@@ -6,9 +6,10 @@ sideways, and a stack that slips too far has to pass for a row of hats. Every fi
 
 It's written in Stet, whose pages are experimental. It has been tried only in Chromium.
 
-    stet run --watch    # serves it on port 8080, and needs Node 22.15 or later
-    stet test           # runs the tests, some of them in Chromium
-    stet prove          # proves the claims
+    stet run --watch      # serves it on port 8080, and needs Node 22.15 or later
+    stet test             # runs the tests, some of them in Chromium
+    stet test --scripts   # also checks the colors in screenshots, and needs Python 3
+    stet prove            # proves the claims
 
 ## Using it
 
@@ -31,7 +32,9 @@ straight to their places. On a phone, the chart scrolls sideways. Nothing is kep
 - Being down depends only on the present figures, so a counterweight puts a fallen chef back up.
 - Hats go on earning points and keep their rank, but only a standing chef can lead or win. A chalk
   outline shows their stack as it would stand.
-- Diners that tie share a rank, and stand in alphabetical order.
+- Diners that tie share a rank, and stand in alphabetical order. In a tie for the lead, the first of
+  them is named.
+- A chef that's interrupted on its way to a lane walks on, but slowly while it stretches or tumbles.
 - A bun is 3 oz, and counts as stolen in every scene. A raccoon can hold nine.
 
 ## The rules, and how they're kept
@@ -43,24 +46,50 @@ that a head never sits on thin air. In the animation, a standing chef is proved 
 in the very frame that its weight goes over (`actor.stet`). The margin that's printed and the place
 of the plumb line are only tested.
 
-**Heights and slips share honest scales.** It's proved that every diner's bars are laid out at four
-units to a point and one to an ounce, from the floor up, with no gaps. A hat's bar is proved to keep
-its height, to stay in its lane and to overlap no other (`layout.stet`). Adding up the figures from
-the script and the buns is only tested. So is the drawing: a page test reads back all 48 raccoons in
-all eight scenes. Ears, tails, brims and toques are decoration, and reach outside the bars.
+**Heights and slips share honest scales.**
 
-**Every animal stays traceable.** It's proved that a frame of the animation loses and swaps no chef,
-and that it changes each height, slip, place and tumble by at most a short step toward its goal,
-even if that goal has just changed (`actor.stet`). The arcs through the air are only tested: on the
-way from any scene in order of points to any scene in any order, without buns, no raccoon moves by a
-stack's width in one frame. That a scramble comes to an end is only tested too.
+- Proved: each raccoon's points and slip are the sums from the script and its own buns
+  (`stack.stet`), and giving or taking a bun changes nobody else's (`buns.stet`). In any scene and
+  order, with any buns, its bar is laid out at four units to a point and one to an ounce
+  (`stage.stet`). The bars go from the floor up, with no gaps. A hat's bar keeps its height, stays in
+  its lane and overlaps no other (`layout.stet`).
+- Only tested: the drawing. All 48 raccoons, their crowns and their chalk outlines are measured on the
+  screen against the pole and the ruler, in all eight scenes, with no buns and with one handout of
+  them (`chef.tests`). Ears, tails, brims and toques are decoration, and reach outside the bars.
+- Checked as it runs: that no raccoon carries over 160 oz. A test shows that none can pass 60.
 
-**The chefs stand in rank order.** It's proved that a lineup has each diner once, with the higher
-scores first, and that the winner is a standing chef whom no other standing chef beats on points
-(`ranking.stet`). Which figure each order scores by, the numbers on the signs, and giving each chef
-its lane are only tested.
+**Every animal stays traceable.**
 
-The captions, the title card, the iris, the notebook and the controls have page tests, and no proofs.
+- Proved: a frame loses and swaps no chef. It changes each height, slip, place and tumble by at most
+  a short step toward its goal, even if that goal has just changed, and a scramble that's left alone
+  comes to an end (`actor.stet`).
+- Proved: all of those steps together, with the arc through the air, move a raccoon by less than a
+  stack's width across, and less than that up or down (`pose.stet`). That's for raccoons of up to 26
+  points and 60 oz. That the cast is within those is only tested, as is the same limit on a diagonal,
+  with buns and interruptions. The turn of a somersault has no claim.
+- Partly proved: a standing chef that's going to stand doesn't stumble on the way. The proof covers
+  each frame in which some raccoon has a safe step to take, and a test tries every other frame that
+  this cast and its buns can reach (`actor.tests`). Another script could fail that test.
+- Proved: the page's crank makes a chef afresh, already on its cue, only for someone who asks for
+  less motion (`troupe.stet`). That relies on Stet's experimental model of pages. That the page shows
+  each proved frame in turn is only tested, with interruptions from the controls (`troupe.tests`).
+- Only tested: in every frame that's watched, the name tag is on its raccoon, and hats and raccoons in
+  midair are in front. Screenshots show that each part has its own fur, and keeps it as a hat.
+
+**The chefs stand in rank order.**
+
+- Proved: a lineup has each diner once, with the higher scores first and ties in the cast's order
+  (`ranking.stet`), and each chef is cued to a lane of its own in that order (`stage.stet`). The top
+  score has rank 1, equal scores share a rank, and a higher score has a better one. The winner is a
+  standing chef whom no other standing chef beats on points.
+- Only tested: which figure each order scores by, that the cast is in alphabetical order, the rank
+  that's skipped after a tie, who is named in a tie for the lead, and what the signs show.
+
+**Pointing at a chef closes an iris and lifts the apron.** That's only tested. Page tests measure the
+iris around each chef, and `test/colors.py` reads screenshots of one, to see that it's dark outside
+the iris and that the fur shows where the apron was.
+
+The captions, the title card, the notebook and the controls have page tests, and no proofs.
 
 ## The code
 
