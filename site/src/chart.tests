@@ -92,3 +92,14 @@ test "the goods are in the paw of the raccoon that took them, on its own side" {
   // Loose Lid's head has slipped 11 ounces to the left, and its top is 47 points up.
   expect tab.attribute(css("#chef-6 .loot"), "transform") == "translate(-11 -162) scale(-1 1)"
 }
+
+test "pressing Next during a shuffle doesn't leave one chef standing behind another" {
+  tab = open_tab("/")
+  for pause in [5s, 2s, 1200ms] {
+    tab.click("Next")
+    wait(pause)
+  }
+
+  marks = ids_from_the_left(tab).map(id => position(tab, "#chef-{id}").0)
+  for at in 1..12 { expect marks[at] - marks[at - 1] >= 48.0 }
+}
