@@ -1,7 +1,7 @@
 // How a chef moves from one frame to the next. A chef never jumps to a new state. It takes a
 // short step toward its cue from wherever it is, so a scramble can be interrupted at any frame.
 import ./balance { Level, Slips, crew_size, topples }
-import ./layout { Shape }
+import ./layout { Shape, lane_width }
 
 // The most that anything changes in one frame.
 const max_stretch = 5
@@ -151,7 +151,7 @@ fn Actor.next_frame(self, cue: Cue, may_set_off: Bool) -> Actor {
   claim result.shape == reshaped(@shape, cue.shape)
   claim is_step(@x, result.x, cue.x, max_stride) or (not may_set_off and result.x == @x)
   claim is_step(@tumble, result.tumble, final_tumble(result.shape), 1)
-  claim is_short_move(self, result)
+  claim is_short_move(self, result) and result.stride == result.x - @x
 
   // A standing chef starts to fall in the very frame that its weight passes someone's shoulders.
   claim if @tumble == 0 { (result.tumble > 0) == topples(result.shape.slips) }
@@ -213,6 +213,23 @@ spec fn gap(shape: Shape, goal: Shape, level: Level) -> Int {
     + (shape.slips[level] - goal.slips[level]).abs()
 }
 
+pub spec fn have_own_lanes(cues: [Cue]) -> Bool {
+  every one in 0..cues.size {
+    every other in 0..one { (cues[one].x - cues[other].x).abs() >= lane_width }
+  }
+}
+
+// Chefs pass each other, but any two that are standing still are a lane or more apart.
+spec fn stand_apart(actors: [Actor]) -> Bool {
+  every one in 0..actors.size {
+    every other in 0..one {
+      if actors[one].stride == 0 and actors[other].stride == 0 {
+        (actors[one].x - actors[other].x).abs() >= lane_width
+      }
+    }
+  }
+}
+
 // Nobody sets off until all have stretched, leaned and fallen, so there's one thing to watch at a
 // time.
 pub fn next_frame(actors: [Actor], cues: [Cue]) -> List<Actor> {
@@ -226,6 +243,9 @@ pub fn next_frame(actors: [Actor], cues: [Cue]) -> List<Actor> {
   }
 
   claim every id in 0..actors.size { is_short_move(actors[id], result[id]) }
+
+  // No chef is left standing behind another, even if the cues have only just changed.
+  claim if stand_apart(actors) and have_own_lanes(cues) { stand_apart(result) }
 
   // Every scramble comes to an end, since until then someone gains ground and nobody loses any.
   claim every id in 0..actors.size {

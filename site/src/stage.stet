@@ -1,5 +1,5 @@
 // The size of the picture, and where things stand in it. Here y points down, as it does in SVG.
-import ./actor { Cue }
+import ./actor { Cue, have_own_lanes }
 import ./buns { Buns }
 import ./cast
 import ./diner { RaccoonId }
@@ -30,6 +30,7 @@ pub fn cues(stacks: [Stack], order: Order) -> List<Cue> {
   }
 
   // Whoever goes first is at least a whole lane further left, so no two chefs share one.
+  claim if are_in_id_order(stacks) { have_own_lanes(result) }
   claim if are_in_id_order(stacks) {
     every one in 0..stacks.size {
       every other in 0..stacks.size {
