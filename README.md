@@ -35,6 +35,7 @@ straight to their places. On a phone, the chart scrolls sideways. Nothing is kep
 - Diners that tie share a rank, and stand in alphabetical order. In a tie for the lead, the first of
   them is named.
 - A chef that's interrupted on its way to a lane walks on, but slowly while it stretches or tumbles.
+  The others then set off at once, to clear the way.
 - A bun is 3 oz, and counts as stolen in every scene. A raccoon can hold nine.
 
 ## The rules, and how they're kept
@@ -63,6 +64,8 @@ of the plumb line are only tested.
 - Proved: a frame loses and swaps no chef. It changes each height, slip, place and tumble by at most
   a short step toward its goal, even if that goal has just changed, and a scramble that's left alone
   comes to an end (`actor.stet`).
+- Proved: if the chefs that are standing still are a lane or more apart, the same is true in the next
+  frame, even after an interruption (`actor.stet`). No claim says how long a passing chef hides another.
 - Proved: all of those steps together, with the arc through the air, move a raccoon by less than a
   stack's width across, and less than that up or down (`pose.stet`). That's for raccoons of up to 26
   points and 60 oz. That the cast is within those is only tested, as is the same limit on a diagonal,

@@ -231,7 +231,8 @@ spec fn stand_apart(actors: [Actor]) -> Bool {
 }
 
 // Nobody sets off until all have stretched, leaned and fallen, so there's one thing to watch at a
-// time.
+// time. But nobody waits while another is still walking, since that one may be heading for its
+// lane.
 pub fn next_frame(actors: [Actor], cues: [Cue]) -> List<Actor> {
   require cues.size == actors.size
 
@@ -256,13 +257,14 @@ pub fn next_frame(actors: [Actor], cues: [Cue]) -> List<Actor> {
     work_left(result[id], cues[id]) < work_left(actors[id], cues[id])
   }
 
-  var may_set_off = true
+  var are_in_shape = true
   for id, actor in actors {
-    invariant may_set_off == every seen in 0..id { actors[seen].is_in_shape(cues[seen]) }
+    invariant are_in_shape == every seen in 0..id { actors[seen].is_in_shape(cues[seen]) }
 
-    if not actor.is_in_shape(cues[id]) { may_set_off = false }
+    if not actor.is_in_shape(cues[id]) { are_in_shape = false }
   }
 
+  may_set_off = are_in_shape or actors.any(actor => actor.stride != 0)
   List.filled_by(actors.size, id => actors[id].next_frame(cues[id], may_set_off))
 }
 
