@@ -144,3 +144,24 @@ test "a click in the dark lets a held chef go" {
   tab.pointer_up()
   expect card_title(tab) == ""
 }
+
+test "buns don't send a held chef behind its own card" {
+  tab = open_tab("/")
+  tab.click("Peril")
+  wait(4s)
+  tab.click("Honest Human")
+  for _ in 0..2 { tab.click("Give Hugh a bun") }
+  wait(4s)
+  expect not tab.bounding_box(css(".title-card")).overlaps(tab.bounding_box(css("#chef-5")))
+}
+
+test "on a tablet, a bun's button stays where the finger left it" {
+  tab = open_tab("/")
+  tab.tap("Peril")
+  wait(4s)
+  tab.tap("Honest Human")
+  before = tab.bounding_box("Give Hugh a bun")
+  for _ in 0..2 { tab.tap("Give Hugh a bun") }
+  wait(4s)
+  expect tab.bounding_box("Give Hugh a bun") == before
+}
