@@ -15,7 +15,12 @@ const card_width = 560
 const margin = 16
 
 // The card stands beside the iris, on the side that has more room.
-fn left_edge(circle: iris.Circle) -> Int {
+fn left_edge(circle: iris.Circle, parked_left: Int?) -> Int {
+  // It leaves the iris clear, or for a wide iris, at least a lane and a half each side of the chef.
+  spec room = min(circle.radius, 174)
+  claim result + card_width <= circle.x - room or result >= circle.x + room
+
+  if parked_left is some(left) { return left }
   if circle.x < stage.width / 2 {
     min(circle.x + circle.radius + margin, stage.width - card_width - margin)
   } else {
@@ -27,7 +32,7 @@ pub view TitleCard(id: Size) {
   // A bun can send the chef to another lane, and the card mustn't slide out from under the pointer.
   var parked_left: Int? = none
 
-  left = @parked_left else left_edge(iris.circle_around(troupe.actors[id]))
+  left = left_edge(iris.circle_around(troupe.actors[id]), @parked_left)
   stack = film.stacks[id]
   is_held = spotlight.held == id
 

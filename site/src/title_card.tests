@@ -1,4 +1,5 @@
 import test_tabs { BrowserTab, css, open_blank_tab, open_tab, wait }
+import ./cast
 import ./helpers { center }
 
 with test_tabs
@@ -164,4 +165,31 @@ test "on a tablet, a bun's button stays where the finger left it" {
   for _ in 0..2 { tab.tap("Give Hugh a bun") }
   wait(4s)
   expect tab.bounding_box("Give Hugh a bun") == before
+}
+
+test "as any chef is fed, by mouse or by finger, it stays in sight and the button stays still" {
+  set_time_limit(3m)
+  (is_touch, order, width) =
+    each((false, "Peril", 1440), (true, "Food stolen", 1024), (true, "Peril", 390))
+  tab = open_blank_tab()
+  tab.set_reduced_motion(true)
+  tab.resize(width, 1000)
+  tab.visit("/")
+  tab.click(order)
+  for id, diner in cast.diners {
+    wait(100ms)
+    tab.press_in(css("#question-{id}"), "enter")
+    button = "Give {diner.crew[1 + id % 3].name} a bun"
+    before = tab.bounding_box(button)
+    for _ in 0..9 {
+      if is_touch { tab.tap(button) } else { tab.click(button) }
+      wait(100ms)
+      [window, chef, card] = tab.bounding_boxes(css(".scroller, #chef-{id}, .title-card"))
+        else panic("the card has gone")
+      expect chef.overlaps(window) and not chef.overlaps(card)
+      expect tab.bounding_box(button) == before
+    }
+
+    tab.click("Confiscate 9 buns")
+  }
 }
