@@ -37,6 +37,8 @@ straight to their places. On a phone, the chart scrolls sideways. Nothing is kep
 - A chef that's interrupted on its way to a lane walks on, but slowly while it stretches or tumbles.
   The others then set off at once, to clear the way.
 - A bun is 3 oz, and counts as stolen in every scene. A raccoon can hold nine.
+- A chef keeps its lane while it's being fed, though its sign changes at once. It takes its new lane
+  when it's let go, or when the scene or the order changes.
 
 ## The rules, and how they're kept
 
@@ -92,7 +94,9 @@ of the plumb line are only tested.
 iris around each chef, and `test/colors.py` reads screenshots of one, to see that it's dark outside
 the iris and that the fur shows where the apron was.
 
-The captions, the title card, the notebook and the controls have page tests, and no proofs.
+It's proved that the place that's worked out for the title card is clear of its chef's iris, or a
+lane and a half from the chef (`title_card.stet`). The rest of the card, the captions, the notebook
+and the controls have page tests, and no proofs.
 
 ## The code
 

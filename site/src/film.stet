@@ -3,6 +3,7 @@ import ./buns { Buns }
 import ./diner { RaccoonId }
 import ./ranking { Order }
 import ./scenes { Scene }
+import ./spotlight
 import ./stack { stacks_at }
 
 // There's time in this for the longest scramble, and then to read the caption.
@@ -20,11 +21,27 @@ pub live earlier_stacks =
 
 pub live is_over = @scene.next() is none
 pub live champion = if @is_over { ranking.winner(@stacks)?.id } else { none }
-pub live lineup = ranking.lined_up(@stacks, @order)
+
+// The buns that the lanes go by. A chef keeps its lane while it's being fed, since it would
+// otherwise walk behind its card, or take the card's buttons away with it.
+var counted_extras = Buns()
+
+task count_buns {
+  restart on @scene, @order, spotlight.held
+
+  @counted_extras = @extras
+}
+
+pub live counted_stacks = stacks_at(@scene, extras: @counted_extras)
+pub live lineup = ranking.lined_up(@counted_stacks, @order).map(stack => @stacks[stack.id])
 
 pub fn give_bun(raccoon: RaccoonId) { @extras.give(raccoon) }
 pub fn take_bun_back(raccoon: RaccoonId) { @extras.take_back(raccoon) }
-pub fn confiscate_buns() { @extras = Buns() }
+
+pub fn confiscate_buns() {
+  @extras = Buns()
+  @counted_extras = Buns()
+}
 
 pub fn sort_by(chosen: Order) { @order = chosen }
 

@@ -18,8 +18,10 @@ pub const width = first_lane_left + cast.diners.size * lane_width + right_margin
 pub const height = 580
 pub const floor = 490
 
-// Each chef's cue, in the same order as the stacks.
-pub fn cues(stacks: [Stack], order: Order) -> List<Cue> {
+// Each chef's cue, in the same order as the stacks. The lanes go by `ranked_as`, if that's given.
+pub fn cues(stacks: [Stack], order: Order, ranked_as: [Stack]? = none) -> List<Cue> {
+  require (ranked_as else stacks).size == stacks.size
+  spec ranked = ranked_as else stacks
   claim result.size == stacks.size
   claim every id in 0..stacks.size { result[id].shape == layout.shape_of(stacks[id]) }
 
@@ -30,18 +32,18 @@ pub fn cues(stacks: [Stack], order: Order) -> List<Cue> {
   }
 
   // Whoever goes first is at least a whole lane further left, so no two chefs share one.
-  claim if are_in_id_order(stacks) { have_own_lanes(result) }
-  claim if are_in_id_order(stacks) {
+  claim if are_in_id_order(ranked) { have_own_lanes(result) }
+  claim if are_in_id_order(ranked) {
     every one in 0..stacks.size {
       every other in 0..stacks.size {
-        if goes_before(stacks[one], stacks[other], order) {
+        if goes_before(ranked[one], ranked[other], order) {
           result[one].x + lane_width <= result[other].x
         }
       }
     }
   }
 
-  lanes = ranking.places(stacks, order)
+  lanes = ranking.places(ranked_as else stacks, order)
   List.filled_by(stacks.size, id => Cue {
     shape: layout.shape_of(stacks[id]),
     x: lane_middle(lanes[id]),
@@ -52,17 +54,25 @@ fn lane_middle(place: Int) -> Int { first_lane_left + place * lane_width + lane_
 
 // From the script to the bars: whatever the scene, the order and the buns, every raccoon is cued at
 // four units to a point, in a stack or as a hat, and slips one unit to an ounce.
-pub proof fn scales_are_honest(scene: Scene, order: Order, extras: Buns, raccoon: RaccoonId) {
+pub proof fn scales_are_honest(
+  scene: Scene,
+  order: Order,
+  extras: Buns,
+  counted: Buns,
+  raccoon: RaccoonId,
+) {
   require raccoon.diner < cast.diners.size
   claim if stacks_at(scene, extras: extras) returns stacks {
-    if cues(stacks, order) returns all_cues {
-      (script, level) = (cast.diners[raccoon.diner], Int(raccoon.part))
-      shape = all_cues[raccoon.diner].shape
-      bars = shape.stacked()
-      beneath = if level == 0 { 0 } else { bars[level - 1].middle }
-      bars[level].height == 4 * earned(script, level, scene)
-        and shape.as_hats()[level].height == 4 * earned(script, level, scene)
-        and bars[level].middle - beneath == slipped(script, level, scene, extras.held_by(raccoon))
+    if stacks_at(scene, extras: counted) returns ranked {
+      if cues(stacks, order, ranked_as: ranked) returns all_cues {
+        (script, level) = (cast.diners[raccoon.diner], Int(raccoon.part))
+        shape = all_cues[raccoon.diner].shape
+        bars = shape.stacked()
+        beneath = if level == 0 { 0 } else { bars[level - 1].middle }
+        bars[level].height == 4 * earned(script, level, scene)
+          and shape.as_hats()[level].height == 4 * earned(script, level, scene)
+          and bars[level].middle - beneath == slipped(script, level, scene, extras.held_by(raccoon))
+      }
     }
   }
 }

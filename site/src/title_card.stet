@@ -14,13 +14,19 @@ import ./words
 const card_width = 560
 const margin = 16
 
-// The card stands beside the iris, on the side that has more room.
+// The card stands beside the iris, on the side that has more room. If it's parked, it stays
+// where it is until the iris comes that way.
 fn left_edge(circle: iris.Circle, parked_left: Int?) -> Int {
   // It leaves the iris clear, or for a wide iris, at least a lane and a half each side of the chef.
   spec room = min(circle.radius, 174)
   claim result + card_width <= circle.x - room or result >= circle.x + room
 
-  if parked_left is some(left) { return left }
+  if parked_left is some(left) {
+    if left + card_width <= circle.x - circle.radius or left >= circle.x + circle.radius {
+      return left
+    }
+  }
+
   if circle.x < stage.width / 2 {
     min(circle.x + circle.radius + margin, stage.width - card_width - margin)
   } else {
@@ -29,7 +35,7 @@ fn left_edge(circle: iris.Circle, parked_left: Int?) -> Int {
 }
 
 pub view TitleCard(id: Size) {
-  // A bun can send the chef to another lane, and the card mustn't slide out from under the pointer.
+  // The film can send the chef to another lane, which needn't take the card from under the pointer.
   var parked_left: Int? = none
 
   left = left_edge(iris.circle_around(troupe.actors[id]), @parked_left)

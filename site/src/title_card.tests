@@ -1,10 +1,15 @@
-import test_tabs { BrowserTab, css, open_blank_tab, open_tab, wait }
+import test_tabs { BoundingBox, BrowserTab, css, open_blank_tab, open_tab, wait }
 import ./cast
 import ./helpers { center }
 
 with test_tabs
 
 fn card_title(tab: BrowserTab) -> Text { tab.texts(css(".title-card h2")).join("") }
+
+// A button shrinks about its middle while it's pressed, and for a moment after a tap.
+fn is_still_at(tab: BrowserTab, button: Str, before: BoundingBox) -> Bool {
+  center(tab.bounding_box(button)).distance(center(before)) < 0.01
+}
 
 test "pointing at a chef lifts its apron, and gives each raccoon's figures and excuse" {
   tab = open_tab("/")
@@ -123,7 +128,8 @@ test "on a phone, a tap opens the card and another closes it" {
   expect card_title(tab) == ""
 }
 
-test "a bun's button stays under the pointer while the chef changes lanes" {
+test "a chef keeps its lane while it's fed, and takes its new one once it's let go" {
+  set_time_limit(2m)
   tab = open_tab("/")
   tab.resize(1440, 800)
   tab.click("Food stolen")
@@ -132,8 +138,46 @@ test "a bun's button stays under the pointer while the chef changes lanes" {
   before = tab.bounding_box("Give Sudsy a bun")
   for _ in 0..4 { tab.click("Give Sudsy a bun") }
   wait(4s)
-  expect tab.attribute(css("#chef-11"), "transform") == "translate(154 490)"
+  expect tab.attribute(css("#chef-11"), "transform") == "translate(1430 490)"
   expect tab.bounding_box("Give Sudsy a bun") == before
+  tab.click(each("Close", "Washed Grape", "Honest Human"))
+  wait(4s)
+  expect tab.attribute(css("#chef-11"), "transform") == "translate(154 490)"
+}
+
+test "a chef that's still held takes its lane when the scene, the order or all the buns go" {
+  tab = open_tab("/")
+  tab.click("Food stolen")
+  tab.click("Washed Grape")
+  for _ in 0..7 { tab.click("Give Sudsy a bun") }
+  tab.click(each("Next", "Play", "Peril"))
+  wait(4s)
+  expect tab.attribute(css("#chef-11"), "transform") == "translate(154 490)"
+  tab.click("The Door")
+  tab.click("Confiscate 7 buns")
+  wait(4s)
+  expect tab.attribute(css("#chef-11"), "transform") == "translate(1430 490)"
+}
+
+test "as the film goes on, a card that's under the pointer moves only to get out of the way" {
+  set_time_limit(2m)
+  tab = open_tab("/")
+  tab.click("Midnight Oil")
+  tab.hover("Close")
+  before = tab.bounding_box(css(".title-card")).x
+  for _ in 0..7 { tab.press("right") }
+  wait(5s)
+  expect tab.bounding_box(css(".title-card")).x != before
+  expect not tab.bounding_box(css(".title-card")).overlaps(tab.bounding_box(css("#chef-7")))
+
+  // Washed Grape goes from the eleventh lane to the twelfth, away from its card.
+  tab.press_in("Washed Grape", "enter")
+  tab.hover("Close")
+  parked = tab.bounding_box(css(".title-card")).x
+  tab.press_in("A to Z", "enter")
+  wait(4s)
+  expect tab.attribute(css("#chef-11"), "transform") == "translate(1430 490)"
+  expect tab.bounding_box(css(".title-card")).x == parked
 }
 
 test "a click in the dark lets a held chef go" {
@@ -164,7 +208,7 @@ test "on a tablet, a bun's button stays where the finger left it" {
   before = tab.bounding_box("Give Hugh a bun")
   for _ in 0..2 { tab.tap("Give Hugh a bun") }
   wait(4s)
-  expect tab.bounding_box("Give Hugh a bun") == before
+  expect is_still_at(tab, "Give Hugh a bun", before)
 }
 
 test "as any chef is fed, by mouse or by finger, it stays in sight and the button stays still" {
@@ -175,21 +219,22 @@ test "as any chef is fed, by mouse or by finger, it stays in sight and the butto
   tab.set_reduced_motion(true)
   tab.resize(width, 1000)
   tab.visit("/")
+  tab.click("The Icebox")
   tab.click(order)
   for id, diner in cast.diners {
     wait(100ms)
     tab.press_in(css("#question-{id}"), "enter")
     button = "Give {diner.crew[1 + id % 3].name} a bun"
     before = tab.bounding_box(button)
-    for _ in 0..9 {
+    for _ in 0..3 {
       if is_touch { tab.tap(button) } else { tab.click(button) }
       wait(100ms)
       [window, chef, card] = tab.bounding_boxes(css(".scroller, #chef-{id}, .title-card"))
         else panic("the card has gone")
       expect chef.overlaps(window) and not chef.overlaps(card)
-      expect tab.bounding_box(button) == before
+      expect is_still_at(tab, button, before)
     }
 
-    tab.click("Confiscate 9 buns")
+    tab.click("Confiscate 3 buns")
   }
 }

@@ -6,7 +6,7 @@ import ./stage
 // That's about 18 frames a second, as a silent film was cranked.
 const frame_time = 55ms
 
-live cues = stage.cues(film.stacks, film.order)
+live cues = stage.cues(film.stacks, film.order, ranked_as: film.counted_stacks)
 
 pub var actors: List<Actor> = @cues.map(cue => Actor(cue))
 
