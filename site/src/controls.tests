@@ -1,10 +1,7 @@
-import test_tabs { BrowserTab, css, open_tab, wait }
+import test_tabs { css, open_tab, wait }
+import ./helpers { scene_shown }
 
 with test_tabs
-
-fn scene_shown(tab: BrowserTab) -> Text {
-  tab.texts(css("[role=tab][aria-selected=true]")).join("")
-}
 
 test "Next and Back step through the inspection, and stop at its ends" {
   tab = open_tab("/")

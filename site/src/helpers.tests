@@ -3,6 +3,10 @@ import test_tabs { BoundingBox, BrowserTab, css }
 import ./cast
 import ./stage
 
+pub fn scene_shown(tab: BrowserTab) -> Text {
+  tab.texts(css("[role=tab][aria-selected=true]")).join("")
+}
+
 pub fn number(tab: BrowserTab, selector: Str, name: Str) -> F64 {
   tab.attribute(css(selector), name)?.to_float() else panic("that isn't a number")
 }
