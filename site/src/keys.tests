@@ -1,5 +1,6 @@
 import test_tabs { open_tab, wait }
 import ./helpers { scene_shown }
+import ./scenes { Scene }
 
 with test_tabs
 
@@ -35,4 +36,44 @@ test "holding P down starts the film once" {
   for _ in 0..9 { tab.key_repeat("p") }
   tab.key_up("p")
   expect scene_shown(tab) == "The Sink" and tab.is_visible("Pause")
+}
+
+type Move = left | right | p(is_held: Bool) | watch | pick(Scene) | sort
+type Moves = List<Move> where it.size <= 10
+
+test "the keys follow the scene that's showing, whatever came before" (moves: Moves) {
+  set_time_limit(2m)
+  tab = open_tab("/")
+  var scene = 0, is_playing = false
+  for move in moves {
+    match move {
+      :left | :right => {
+        tab.press(if move == :left { "left" } else { "right" })
+        scene = (scene + (if move == :left { -1 } else { 1 })).clamp(0, 7)
+        is_playing = false
+      }
+      :p(is_held) => {
+        tab.key_down("p")
+        if is_held { tab.key_repeat("p") }
+        tab.key_up("p")
+        is_playing = not is_playing
+        if is_playing { scene = (scene + 1) % 8 }
+      }
+      :watch => {
+        if is_playing {
+          wait(5s)
+          scene += 1
+        }
+      }
+      :pick(chosen) => {
+        tab.click(chosen.title)
+        scene = Int(chosen)
+        is_playing = false
+      }
+      :sort => tab.click("Peril")
+    }
+
+    if scene == 7 { is_playing = false }
+    expect scene_shown(tab) == Scene.all[scene].title and tab.is_visible("Pause") == is_playing
+  }
 }
