@@ -14,6 +14,7 @@ It's written in Stet, whose pages are experimental. It has been tried only in Ch
 ## Using it
 
 - **Play** the eight scenes, or step through them with the buttons, the film strip or the arrow keys.
+  The arrows stop at the ends, except in the strip, where they wrap around as in any row of tabs.
 - **Line up** the chefs by points, food stolen, peril, length of knees or name.
 - **Point at a chef,** or tab to it, to close the iris, lift the apron and read the excuses.
 - **Click a chef** to hold it. Then slip a raccoon a bun, which can topple the stack or save it, or

@@ -1,11 +1,27 @@
 // The projector's buttons, the strip of scenes and the ways to sort.
 import icons { Icon }
+import page
 import widgets/tabs
 import ./film
 import ./ranking { Order }
 import ./scenes { Scene }
 
+const strip_tabs = ".strip [role=tab]"
+
 pub view Projector() {
+  // In the strip, the arrow keys count from the tab with the focus, so that keeps up with the film.
+  task focus_scene {
+    restart on film.scene
+
+    focused = Window.find(strip_tabs, "").find_where(((_, has_focus)) => has_focus) else return
+    if focused == Int(film.scene) { return }
+
+    // Moving the focus would also scroll the page, if the strip is out of sight.
+    whole_page = page.rect("html") else panic("a page has a root")
+    Window.focus_match(strip_tabs, Int(film.scene))
+    Window.scroll("html", 0, (-whole_page.y).round().to_int_clamped())
+  }
+
   <div class="projector">
     <div class="transport">
       <button disabled={film.scene.previous() is none} on.click={film.step_back()}>
@@ -24,6 +40,7 @@ pub view Projector() {
         "Next"<Icon name={icons.chevron_right}/>
       </button>
     </div>
+    // The tabs don't report a click on the scene that's showing, which should stop the film too.
     <tabs.Tabs
       id="scenes"
       class="strip"
@@ -31,6 +48,7 @@ pub view Projector() {
       items={Scene.all}
       selected={film.scene}
       on.select={film.go_to(value)}
+      on.pointerup={film.pause()}
     >
       view label(scene) { {scene.title} }
     </tabs.Tabs>

@@ -29,7 +29,12 @@ test "the film plays to its end and stops, and can be replayed" {
 }
 
 test "pausing or choosing a scene stops the projector" {
-  (button, scene) = each(("Pause", "The Sink"), ("Next", "The Pantry"), ("The Bins", "The Bins"))
+  (button, scene) = each(
+    ("Pause", "The Sink"),
+    ("Next", "The Pantry"),
+    ("The Bins", "The Bins"),
+    ("The Sink", "The Sink"),
+  )
   tab = open_tab("/")
   tab.click("Play")
   tab.click(button)

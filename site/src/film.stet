@@ -45,9 +45,11 @@ pub fn confiscate_buns() {
 
 pub fn sort_by(chosen: Order) { @order = chosen }
 
+pub fn pause() { @is_playing = false }
+
 // Choosing a scene by hand takes over from the projector.
 pub fn go_to(chosen: Scene) {
-  @is_playing = false
+  pause()
   @scene = chosen
 }
 
@@ -55,7 +57,7 @@ pub fn step_back() { go_to(@scene.previous() else @scene) }
 pub fn step_forward() { go_to(@scene.next() else @scene) }
 
 pub fn toggle_playing() {
-  if @is_playing { @is_playing = false } else { play_next_scene() }
+  if @is_playing { pause() } else { play_next_scene() }
 }
 
 // The projector stops at the last scene, and starts from there by rewinding.

@@ -19,7 +19,7 @@ pub fn press(event: KeyEvent) {
   match shortcut {
     :back => film.step_back()
     :next => film.step_forward()
-    :play => film.toggle_playing()
+    :play => if not event.repeat { film.toggle_playing() }
     :release => spotlight.release()
   }
 }

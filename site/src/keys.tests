@@ -1,4 +1,5 @@
-import test_tabs { open_tab, wait }
+import random
+import test_tabs { css, open_blank_tab, open_tab, wait }
 import ./helpers { scene_shown }
 import ./scenes { Scene }
 
@@ -20,14 +21,25 @@ test "P plays and pauses, but not in the search box" {
   expect tab.is_visible("Play")
 }
 
-test "the right arrow goes on from the scene that's showing, after the film has left the focused one" {
+test "an arrow counts from the scene that's showing, and not the one that was clicked" {
+  set_time_limit(2m)
+  (key, scene) = each(("left", "The Icebox"), ("right", "The Pie Case"))
   tab = open_tab("/")
   tab.click("The Door")
   tab.press("p")
   wait(16s)
   expect scene_shown(tab) == "The Griddle"
-  tab.press("right")
-  expect scene_shown(tab) == "The Pie Case"
+  tab.press(key)
+  expect scene_shown(tab) == scene
+}
+
+test "a film that's playing doesn't pull a reader back up from the notebook" {
+  tab = open_tab("/")
+  tab.click("The Door")
+  tab.press("p")
+  tab.scroll_by(css(".caption"), 0.0, 900.0)
+  wait(6s)
+  expect tab.is_focused("The Pantry") and tab.bounding_box(css("html")).y == -900.0
 }
 
 test "holding P down starts the film once" {
@@ -39,17 +51,38 @@ test "holding P down starts the film once" {
 }
 
 type Move = left | right | p(is_held: Bool) | watch | pick(Scene) | sort
-type Moves = List<Move> where it.size <= 10
 
-test "the keys follow the scene that's showing, whatever came before" (moves: Moves) {
-  set_time_limit(2m)
-  tab = open_tab("/")
-  var scene = 0, is_playing = false
-  for move in moves {
+// One long session is much cheaper than many short ones, which would each load the page.
+fn drawn_moves() -> List<Move> {
+  var rng = random.new(1), moves = List<Move>()
+  for _ in 0..250 {
+    choices: List<Move> = [
+      :left,
+      :right,
+      :p(false),
+      :p(true),
+      :watch,
+      :pick(Scene.all[rng.below(8)]),
+      :sort,
+    ]
+    moves.push(choices[rng.below(choices.size)])
+  }
+
+  moves
+}
+
+test "the keys follow the scene that's showing, whatever came before" {
+  set_time_limit(3m)
+  tab = open_blank_tab()
+  tab.set_reduced_motion(true)
+  tab.visit("/")
+  var scene = 0, is_playing = false, is_in_strip = false
+  for move in drawn_moves() {
     match move {
       :left | :right => {
         tab.press(if move == :left { "left" } else { "right" })
-        scene = (scene + (if move == :left { -1 } else { 1 })).clamp(0, 7)
+        scene += if move == :left { -1 } else { 1 }
+        scene = if is_in_strip { scene.floor_mod(8) } else { scene.clamp(0, 7) }
         is_playing = false
       }
       :p(is_held) => {
@@ -68,9 +101,13 @@ test "the keys follow the scene that's showing, whatever came before" (moves: Mo
       :pick(chosen) => {
         tab.click(chosen.title)
         scene = Int(chosen)
+        is_in_strip = true
         is_playing = false
       }
-      :sort => tab.click("Peril")
+      :sort => {
+        tab.click("Peril")
+        is_in_strip = false
+      }
     }
 
     if scene == 7 { is_playing = false }
