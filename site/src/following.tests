@@ -1,0 +1,40 @@
+// Whoever is held or followed has to stay in sight.
+import test_tabs { BrowserTab, css, open_blank_tab, wait }
+
+with test_tabs
+
+fn open_at_width(width: Int) -> BrowserTab {
+  tab = open_blank_tab()
+  tab.set_reduced_motion(true)
+  tab.resize(width, 900)
+  tab.visit("/")
+  tab
+}
+
+// All that matches is inside the part of the chart that shows, and none of it is behind the card.
+fn is_in_sight(tab: BrowserTab, selector: Str) -> Bool {
+  frames = tab.bounding_boxes(css(".scroller, .title-card"))
+  tab.bounding_boxes(css(selector)).all(box => {
+    frames[0].x <= box.x
+      and box.x + box.width <= frames[0].x + frames[0].width
+      and not frames[1..].any(card => card.overlaps(box))
+  })
+}
+
+test "on a phone, a held chef doesn't walk out of the picture" {
+  tab = open_at_width(390)
+  tab.set_reduced_motion(false)
+  tab.tap("Tall Paul's")
+  tab.tap("A to Z")
+  for _ in 0..10 {
+    wait(250ms)
+    expect is_in_sight(tab, "#chef-10 .fur")
+  }
+}
+
+test "a raccoon that's picked in the notebook isn't left behind another chef's card" {
+  tab = open_at_width(1280)
+  tab.click("Tall Paul's")
+  tab.click("Follow Clatter")
+  expect is_in_sight(tab, ".halo")
+}
