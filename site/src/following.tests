@@ -1,5 +1,8 @@
 // Whoever is held or followed has to stay in sight.
 import test_tabs { BrowserTab, css, open_blank_tab, wait }
+import ./cast
+import ./ranking { Order }
+import ./scenes { Scene }
 
 with test_tabs
 
@@ -37,4 +40,26 @@ test "a raccoon that's picked in the notebook isn't left behind another chef's c
   tab.click("Tall Paul's")
   tab.click("Follow Clatter")
   expect is_in_sight(tab, ".halo")
+}
+
+test "whoever was last held or followed is lit and in sight, in each scene and order" {
+  set_time_limit(3m)
+  tab = open_at_width(each(320, 768, 1280))
+  for id, diner in cast.diners {
+    // Each is picked while the one before is still held or followed.
+    if id % 2 == 0 {
+      tab.press_in(css("#question-{id}"), "enter")
+    } else {
+      name = diner.crew[id / 2 % 4].name
+      tab.type("Search the notebook", name)
+      wait(1s)
+      tab.press_in("Follow {name}", "enter")
+    }
+
+    for button in [Scene.all[(id + 1) % 8].title, Order.all[(id + 1) % 5].label] {
+      tab.press_in(css(".strip button, .sorter button", text: button), "enter")
+      wait(100ms)
+      expect is_in_sight(tab, "#chef-{id} .fur") and tab.count(css("#chef-{id}.upstaged")) == 0
+    }
+  }
 }
