@@ -22,7 +22,8 @@ It's written in Stet, whose pages are experimental. It has been tried only in Ch
 - **The notebook** under the chart has all 48 raccoons, to search and sort.
 
 The flicker has a switch. If your device asks for less motion, it starts off, and the chefs cut
-straight to their places. On a phone, the chart scrolls sideways. Nothing is kept after a reload.
+straight to their places. On a phone, the chart scrolls sideways, and keeps up with a chef that's
+held or followed. Nothing is kept after a reload.
 
 ## Where the brief was open
 
@@ -81,6 +82,7 @@ of the plumb line are only tested.
   each proved frame in turn is only tested, with interruptions from the controls (`troupe.tests`).
 - Only tested: in every frame that's watched, the name tag is on its raccoon, and hats and raccoons in
   midair are in front. Screenshots show that each part has its own fur, and keeps it as a hat.
+  Whoever is held or followed stays in sight, on a phone too (`following.tests`).
 
 **The chefs stand in rank order.**
 
@@ -108,7 +110,7 @@ It's all in `site/src`.
 | The script | `scenes`, `diner`, `cast` |
 | The rules, with no vars or views | `balance`, `buns`, `stack`, `ranking`, `layout`, `stage`, `actor`, `pose`, `words` |
 | The state | `film`, `troupe`, `spotlight` |
-| The drawing | `chart`, `scenery`, `chef`, `raccoon`, `costume`, `loot`, `chalk`, `following`, `iris`, `flicker` |
+| The drawing | `chart`, `scenery`, `chef`, `raccoon`, `costume`, `loot`, `chalk`, `following`, `iris`, `panning`, `flicker` |
 | The rest of the page | `app`, `controls`, `keys`, `title_card`, `guide`, `ledger` |
 
 It uses Stet's look, icons, tabs, tooltips, shortcuts and data table. The title card isn't the

@@ -4,8 +4,6 @@
 .news { color: var(--silver); }
 
 .screen { position: relative; z-index: 1; container-type: inline-size; }
-.scroller { overflow-x: auto; }
-.picture { position: relative; min-width: 940px; }
 
 .chart {
   display: block;

@@ -7,6 +7,7 @@ import ./flicker { Flicker }
 import ./following { NameTag }
 import ./guide { OpeningTitle }
 import ./iris { Iris }
+import ./panning { Scroller }
 import ./scenery { Scenery }
 import ./spotlight
 import ./stage
@@ -25,13 +26,11 @@ pub view Caption() {
 
 pub view Screen() {
   <div class="screen">
-    <div class="scroller">
-      <div class="picture">
-        <Chart/>
-        <Flicker/>
-        <Iris/>
-      </div>
-    </div>
+    <Scroller>
+      <Chart/>
+      <Flicker/>
+      <Iris/>
+    </Scroller>
     if spotlight.subject is some(id) {
       <TitleCard key={id} id={id}/>
     } else if film.scene == :door {

@@ -7,13 +7,14 @@ import ./spotlight
 import ./stage
 import ./troupe
 
-var followed: RaccoonId? = none
+pub var followed: RaccoonId? = none
 
 fn toggle(raccoon: RaccoonId) {
   @followed = if @followed == raccoon { none } else { raccoon }
 
   // Someone who picks a raccoon in the notebook is taken up to see it.
   if @followed is not none and spotlight.held != raccoon.diner {
+    spotlight.open_iris()
     Window.scroll_into_view("question-{raccoon.diner}")
   }
 }

@@ -21,6 +21,10 @@ pub fn toggle_hold(id: Size) {
 // The focus may be on the title card, which is about to go, so it returns to the chef.
 pub fn release() {
   if @held is some(id) { Window.focus("question-{id}") }
+  open_iris()
+}
+
+pub fn open_iris() {
   @held = none
   @pointed = none
 }
