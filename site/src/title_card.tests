@@ -238,3 +238,12 @@ test "as any chef is fed, by mouse or by finger, it stays in sight and the butto
     tab.click("Confiscate 3 buns")
   }
 }
+
+test "on a phone, the film can be paused while a chef is held" {
+  tab = open_tab("/")
+  tab.resize(390, 800)
+  tab.tap("Play")
+  tab.tap("Tall Paul's")
+  tab.tap("Pause")
+  expect card_title(tab) == "Tall Paul's" and tab.is_visible("Play")
+}
