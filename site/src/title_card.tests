@@ -247,3 +247,19 @@ test "on a phone, the film can be paused while a chef is held" {
   tab.tap("Pause")
   expect card_title(tab) == "Tall Paul's" and tab.is_visible("Play")
 }
+
+test "at any width, a held chef's card leaves the film's controls free" {
+  set_time_limit(2m)
+  tab = open_blank_tab()
+  tab.set_reduced_motion(true)
+  tab.visit("/")
+  tab.click("The Handshake")
+  tab.press_in(each("Tall Paul's", "Ringtail Room", "Honest Human"), "enter")
+  for width in 320..=1920 by 110 {
+    tab.resize(width, 800)
+    wait(100ms)
+    card = tab.bounding_box(css(".title-card"))
+    controls = tab.bounding_boxes(css(".sorter button, .projector button, .small-print label"))
+    expect controls.size == 17 and not controls.any(control => control.overlaps(card))
+  }
+}
