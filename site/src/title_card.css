@@ -11,7 +11,7 @@
   outline: 1px solid #55554f;
   outline-offset: -10px;
   background: var(--ink);
-  font-size: max(14px, 1.2cqw);
+  font-size: clamp(1.2cqw, 14px, 1.38cqw);
   line-height: 1.25;
   text-align: center;
 }
@@ -35,8 +35,9 @@ li button.give { width: 3.6em; }
 b { margin-right: 0.3em; color: var(--paper); }
 .excuse { grid-area: 2 / 2 / 3 / -1; font-size: 1.1em; font-style: italic; }
 
-/* Where the chart has to scroll, the card hangs below it. */
+/* Where the chart has to scroll, the card hangs below it. One that's held makes room for itself. */
 @container (width < 940px) {
   .title-card { top: 100%; left: 50%; width: min(100%, 34rem); translate: -50% 0; padding-inline: 1.1em; font-size: 14px; }
+  .title-card.held { position: relative; top: 0; }
   h2 { font-size: 1.2em; }
 }
