@@ -1,0 +1,41 @@
+import test_tabs { BrowserTab, css, open_blank_tab, wait }
+import ./cast
+
+with test_tabs
+
+fn open_without_motion() -> BrowserTab {
+  tab = open_blank_tab()
+  tab.set_reduced_motion(true)
+  tab.visit("/")
+  tab
+}
+
+// The counts go from the feet up.
+fn feed(tab: BrowserTab, id: Int, counts: [Int]) {
+  tab.press_in(css("#question-{id}"), "enter")
+  for level, count in counts {
+    for _ in 0..count { tab.click("Give {cast.diners[id].crew[level].name} a bun") }
+  }
+
+  tab.press("escape")
+  wait(100ms)
+}
+
+// Points just inside each side of each match.
+fn expect_card_for(tab: BrowserTab, selector: Str, name: Str) {
+  picture = tab.bounding_box(css(".picture"))
+  for box in tab.bounding_boxes(css(selector)) {
+    for x in [box.x + 2.0, box.x + box.width - 2.0] {
+      tab.point_at(css(".picture"), x - picture.x, box.y + box.height / 2.0 - picture.y)
+      expect tab.texts(css(".title-card h2")) == [name]
+    }
+  }
+}
+
+test "pointing at feet that have slipped into the next lane questions their own chef" {
+  tab = open_without_motion()
+  tab.click("The Bins")
+  tab.click("A to Z")
+  feed(tab, 10, [9])
+  expect_card_for(tab, "#chef-10 .feet .fur", "Tall Paul's")
+}
