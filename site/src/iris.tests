@@ -39,3 +39,14 @@ test "pointing at feet that have slipped into the next lane questions their own 
   feed(tab, 10, [9])
   expect_card_for(tab, "#chef-10 .feet .fur", "Tall Paul's")
 }
+
+test "pointing at any raccoon questions its own chef, standing or fallen" {
+  set_time_limit(3m)
+  tab = open_without_motion()
+  tab.click("The Bins")
+  for id, diner in cast.diners {
+    feed(tab, id, [9])
+    expect_card_for(tab, "#chef-{id} .fur", diner.name)
+    tab.click("Confiscate 9 buns")
+  }
+}
