@@ -93,9 +93,9 @@ of the plumb line are only tested.
 - Only tested: which figure each order scores by, that the cast is in alphabetical order, the rank
   that's skipped after a tie, who is named in a tie for the lead, and what the signs show.
 
-**Pointing at a chef closes an iris and lifts the apron.** That's only tested. Page tests measure the
-iris around each chef, and `test/colors.py` reads screenshots of one, to see that it's dark outside
-the iris and that the fur shows where the apron was.
+**Pointing at a chef closes an iris and lifts the apron.** That's only tested. Page tests point at
+each raccoon and measure the iris around each chef, and `test/colors.py` reads screenshots of one, to
+see that it's dark outside the iris and that the fur shows where the apron was.
 
 It's proved that the place that's worked out for the title card is clear of its chef's iris, or a
 lane and a half from the chef (`title_card.stet`). The rest of the card, the captions, the notebook

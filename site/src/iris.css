@@ -15,6 +15,7 @@
 
 button, button:hover { position: absolute; bottom: 0; height: auto; background: none; cursor: pointer; transition: none; }
 button:focus-visible { outline: none; }
+.silhouette { position: absolute; }
 
 /* The focus ring goes around the diner's sign. */
 button:focus-visible::after { content: ""; position: absolute; inset: auto 0 0; aspect-ratio: 116 / 64; border: 2px solid white; }

@@ -21,8 +21,9 @@ pub fn circle_around(actor: Actor) -> Circle {
   Circle { x: actor.x, y: (top + stage.height) / 2, radius: (stage.height - top) / 2 + 22 }
 }
 
-pub fn percent_across(x: Int) -> F64 { F64(x) * 100.0 / F64(stage.width) }
-fn percent_down(y: Int) -> F64 { F64(y) * 100.0 / F64(stage.height) }
+fn percent(part: Int, whole: Int) -> F64 { F64(part) * 100.0 / F64(whole) }
+pub fn percent_across(x: Int) -> F64 { percent(x, stage.width) }
+fn percent_down(y: Int) -> F64 { percent(y, stage.height) }
 
 pub view Iris() {
   live circle = if spotlight.subject is some(id) {
@@ -63,5 +64,23 @@ view ChefButton(stack: Stack, actor: Actor) {
     on.click={spotlight.toggle_hold(stack.id)}
   >
     <span id="summary-{stack.id}" hidden>"{words.totals(stack)}. {words.balance(stack)}"</span>
+    if actor.tumble == 0 { <Silhouette id={stack.id} actor={actor}/> }
   </button>
+}
+
+// A raccoon that has slipped into the next lane is still part of its own chef's button. Where two
+// overlap, the later diner's is drawn in front.
+view Silhouette(id: Size, actor: Actor) {
+  button_height = stage.height - top_of(actor)
+
+  for level, bar in actor.shape.stacked() key level {
+    <span
+      class="silhouette"
+      style.left="{percent(bar.left() + lane_width / 2, lane_width)}%"
+      style.top="{percent(stage.floor - bar.top() - top_of(actor), button_height)}%"
+      style.width="{percent(bar.width, lane_width)}%"
+      style.height="{percent(bar.height, button_height)}%"
+      style.z-index="{id + 1}"
+    ></span>
+  }
 }

@@ -50,3 +50,17 @@ test "pointing at any raccoon questions its own chef, standing or fallen" {
     tab.click("Confiscate 9 buns")
   }
 }
+
+test "where two chefs lean into each other, a click holds the one in front" {
+  set_time_limit(2m)
+  tab = open_without_motion()
+  tab.click("Food stolen")
+  feed(tab, 6, [9, 0, 9])
+  feed(tab, 0, [9, 0, 8])
+  tab.set_reduced_motion(false)
+  expect_card_for(tab, "#chef-6 .belly .fur", "Loose Lid")
+  tab.pointer_down()
+  wait(300ms)
+  tab.pointer_up()
+  expect tab.texts(css(".title-card.held h2")) == ["Loose Lid"]
+}

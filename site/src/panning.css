@@ -1,2 +1,2 @@
 .scroller { overflow-x: auto; }
-.picture { position: relative; min-width: 940px; }
+.picture { position: relative; min-width: 940px; isolation: isolate; }
