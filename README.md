@@ -48,8 +48,8 @@ held or followed. Nothing is kept after a reload.
 that the code's answer is that of the textbook center of mass (`balance.stet`). Apart from that, it's
 proved that a stack never falls while each raccoon is over the shoulders of all those below, and
 that a head never sits on thin air. In the animation, a standing chef is proved to start its tumble
-in the very frame that its weight goes over (`actor.stet`). The margin that's printed and the place
-of the plumb line are only tested.
+in the very frame that its weight goes over (`actor.stet`). The center that the margin and the plumb
+line go by is proved right, to a tenth of an ounce. Printing and drawing it are only tested.
 
 **Heights and slips share honest scales.**
 

@@ -48,10 +48,8 @@ fn Actor.is_in_shape(self, cue: Cue) -> Bool {
 }
 
 pub fn Actor.has_finished(self, cue: Cue) -> Bool {
-  claim if result { @shape == cue.shape and @x == cue.x }
-  claim if result {
-    @tumble == if topples(@shape.slips) { tumble_frames } else { 0 }
-  }
+  spec has_settled = @tumble == if topples(@shape.slips) { tumble_frames } else { 0 }
+  claim result == (@shape == cue.shape and has_settled and @x == cue.x and @stride == 0)
 
   @is_in_shape(cue) and @x == cue.x and @stride == 0
 }

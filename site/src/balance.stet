@@ -79,6 +79,21 @@ fn lean_on(slips: Slips, bearer: Bearer) -> Lean {
   }
 }
 
+// A lean is the textbook center of mass, on its true side, and rounded away from the middle.
+pub proof fn leans_are_honest(slips: Slips, bearer: Bearer) {
+  spec knees = weight_on(slips, bearer, 1)
+  spec belly = weight_on(slips, bearer, 2)
+  spec head = weight_on(slips, bearer, 3)
+  spec weight = knees + belly + head
+  spec moment = knees * middle_of(slips, 1)
+    + belly * middle_of(slips, 2)
+    + head * middle_of(slips, 3)
+    - weight * middle_of(slips, bearer)
+  spec lean = lean_on(slips, bearer)
+  claim lean.is_leftward == (moment < 0)
+  claim (lean.tenths - 1) * weight < 10 * moment.abs() <= lean.tenths * weight
+}
+
 // The lean on the raccoon that's worst off, or on the lowest of those that tie.
 pub fn worst_lean(slips: Slips) -> Lean {
   claim result == lean_on(slips, result.bearer)
