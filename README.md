@@ -11,6 +11,15 @@ It's written in Stet, whose pages are experimental. It has been tried only in Ch
     stet test --scripts   # also checks the colors in screenshots, and needs Python 3
     stet prove            # proves the claims
 
+## Open questions
+
+- **May one chef hide another while both are walking?** An interruption can send two the same way, one
+  behind the other. The longest that's been found is 0.7 seconds. One could hang back instead.
+- **May neighbors lean into each other?** With some 35 buns between them, one's belly hides most of the
+  other's. Wider lanes would stop that, at the cost of smaller raccoons, and so would fewer buns.
+- **Should buns and the name tag outlast a reload?** They don't, and Confiscate has no undo.
+- **Should a tie for the lead name both diners?** It names the first. The final scores can't tie.
+
 ## Using it
 
 - **Play** the eight scenes, or step through them with the buttons, the film strip or the arrow keys.
@@ -69,7 +78,8 @@ line go by is proved right, to a tenth of an ounce. Printing and drawing it are 
   a short step toward its goal, even if that goal has just changed, and a scramble that's left alone
   comes to an end (`actor.stet`).
 - Proved: if the chefs that are standing still are a lane or more apart, the same is true in the next
-  frame, even after an interruption (`actor.stet`). No claim says how long a passing chef hides another.
+  frame, even after an interruption (`actor.stet`). No claim limits how long one that's walking hides
+  another, or how far two neighbors lean into each other.
 - Proved: all of those steps together, with the arc through the air, move a raccoon by less than a
   stack's width across, and less than that up or down (`pose.stet`). That's for raccoons of up to 26
   points and 60 oz. That the cast is within those is only tested, as is the same limit on a diagonal,
@@ -91,7 +101,8 @@ line go by is proved right, to a tenth of an ounce. Printing and drawing it are 
   score has rank 1, equal scores share a rank, and a higher score has a better one. The winner is a
   standing chef whom no other standing chef beats on points.
 - Only tested: which figure each order scores by, that the cast is in alphabetical order, the rank
-  that's skipped after a tie, who is named in a tie for the lead, and what the signs show.
+  that's skipped after a tie, who is named in a tie for the lead, what the signs show, and when buns
+  begin to count toward the lanes.
 
 **Pointing at a chef closes an iris and lifts the apron.** That's only tested. Page tests point at
 each raccoon and measure the iris around each chef, and `test/colors.py` reads screenshots of one, to
