@@ -1,6 +1,7 @@
 // Whoever is held or followed has to stay in sight.
-import test_tabs { BrowserTab, css, open_blank_tab, wait }
+import test_tabs { BrowserTab, css, open_blank_tab, open_tab, wait }
 import ./cast
+import ./helpers { ids_from_the_back, ids_from_the_left }
 import ./ranking { Order }
 import ./scenes { Scene }
 
@@ -62,4 +63,27 @@ test "whoever was last held or followed is lit and in sight, in each scene and o
       expect is_in_sight(tab, "#chef-{id} .fur") and tab.count(css("#chef-{id}.upstaged")) == 0
     }
   }
+}
+
+test "Hamlet's chef and its sign are in front in every frame of a shuffle" {
+  tab = open_tab("/")
+  for button in ["Al's Alibi", css(".title-card .knees [aria-pressed]"), "Close", "A to Z"] {
+    tab.click(button)
+  }
+
+  for _ in 0..45 {
+    expect ids_from_the_back(tab) == [1, 2, 3, 4, 5, 6, 7, 8, 9, 10, 11, 0]
+    wait(50ms)
+  }
+
+  expect tab.texts(css(".name-tag")) == ["Hamlet"] and ids_from_the_left(tab)[0] == 0
+}
+
+test "a followed chef doesn't fade, which would show the one in the iris through its tag" {
+  tab = open_tab("/")
+  tab.click("Follow Clatter")
+  tab.click("Tall Paul's")
+  expect tab.count(css("#chef-6.upstaged")) == 0 and tab.count(css(".upstaged")) == 10
+  tab.click("Follow Clatter")
+  expect tab.count(css(".upstaged")) == 11
 }

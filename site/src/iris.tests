@@ -1,5 +1,6 @@
 import test_tabs { BrowserTab, css, open_blank_tab, wait }
 import ./cast
+import ./helpers { boxes, ids_from_the_back }
 
 with test_tabs
 
@@ -63,4 +64,27 @@ test "where two chefs lean into each other, a click holds the one in front" {
   wait(300ms)
   tab.pointer_up()
   expect tab.texts(css(".title-card.held h2")) == ["Loose Lid"]
+}
+
+fn toggle_tag(tab: BrowserTab, id: Int, part: Str) {
+  tab.press_in(css("#question-{id}"), "enter")
+  tab.click(css(".title-card .{part} [aria-pressed]"))
+  tab.click("Close")
+}
+
+test "Jelly is in front of Bubbles, to see and to point at, for as long as it's followed" {
+  set_time_limit(2m)
+  tab = open_without_motion()
+  tab.click("The Sink")
+  feed(tab, 6, [9, 0, 9])
+  feed(tab, 11, [9, 0, 8])
+  toggle_tag(tab, 6, "belly")
+  (jelly, bubbles) = ("#chef-6 .belly .fur", "#chef-11 .belly .fur")
+  (left, right) = (boxes(tab, jelly)[0], boxes(tab, bubbles)[0])
+  expect tab.count(css(".chef .hat")) == 0 and (left.x + left.width - right.x).is_near(37.0, 0.1)
+  expect ids_from_the_back(tab).last() == 6
+  expect_card_for(tab, jelly, "Loose Lid")
+  toggle_tag(tab, 6, "belly")
+  expect ids_from_the_back(tab).last() == 11
+  expect_card_for(tab, bubbles, "Washed Grape")
 }
