@@ -1,5 +1,4 @@
 // The chart, and the caption over it.
-import ./actor { tumble_frames }
 import ./chef { Chef }
 import ./controls { Confiscator }
 import ./film
@@ -48,15 +47,9 @@ view Chart() {
     aria-label="A stacked bar chart of raccoons"
   >
     <Scenery/>
-    for stack in film.stacks.sorted_by(stack => nearness(stack.id)) {
-      <Chef stack={stack} actor={troupe.actors[stack.id]}/>
+    for id in troupe.back_to_front {
+      <Chef stack={film.stacks[id]} actor={troupe.actors[id]}/>
     }
     <NameTag/>
   </svg>
-}
-
-// Tall chefs are drawn behind hats, and those behind raccoons in midair, so that nobody is lost.
-fn nearness(id: Size) -> Int {
-  tumble = troupe.actors[id].tumble
-  if tumble == 0 { 0 } else if tumble == tumble_frames { 1 } else { 2 }
 }

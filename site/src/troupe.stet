@@ -1,6 +1,8 @@
 // The chefs as they are in this frame, which is always catching up with the film.
 import ./actor { Actor }
+import ./depth
 import ./film
+import ./following
 import ./stage
 
 // That's about 18 frames a second, as a silent film was cranked.
@@ -9,6 +11,8 @@ const frame_time = 55ms
 live cues = stage.cues(film.stacks, film.order, ranked_as: film.counted_stacks)
 
 pub var actors: List<Actor> = @cues.map(cue => Actor(cue))
+
+pub live back_to_front = depth.back_to_front(@actors, following.followed?.diner)
 
 task crank {
   run while not actor.all_finished(@actors, @cues)

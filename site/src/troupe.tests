@@ -115,6 +115,30 @@ test "hats are drawn in front of standing chefs, and raccoons in midair in front
   expect has_seen_all_three
 }
 
+test "a followed chef is in front in every frame, and the others keep their order" {
+  set_time_limit(2m)
+
+  // The first of these stands throughout, the second falls, and the third is already a hat.
+  (name, followed) = each(("Pockets", 4), ("Fats", 1), ("Clatter", 6))
+  tab = open_tab("/")
+  tab.click("The Pantry")
+  wait(5s)
+  tab.click("Follow {name}")
+  tab.click("The Griddle")
+  var has_seen_all_three = false
+  for _ in 0..50 {
+    wait(glance)
+    layers = [":not(:has(.chalk))", ":has(.placard)", ":has(.chalk):not(:has(.placard))"].map(
+      kind => tab.texts(css(".chef:not(#chef-{followed}){kind} .name")).sorted()
+    )
+    expect ids_from_the_back(tab).last() == followed
+    expect tab.texts(css(".chef .name"))[..11] == layers[0] + layers[1] + layers[2]
+    if layers.all(layer => not layer.is_empty()) { has_seen_all_three = true }
+  }
+
+  expect has_seen_all_three
+}
+
 test "the name tag is on its raccoon in every frame of a tumble, a shuffle and getting up" {
   set_time_limit(2m)
   (name, part) = each(("Hamlet", "knees"), ("Alphonse", "head"))
