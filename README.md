@@ -50,6 +50,8 @@ held or followed. Nothing is kept after a reload.
 - A bun is 3 oz, and counts as stolen in every scene. A raccoon can hold nine.
 - A chef keeps its lane while it's being fed, though its sign changes at once. It takes its new lane
   when it's let go, or when the scene or the order changes.
+- A followed raccoon's whole chef, with its sign, is in front of all the others, and doesn't fade when
+  the iris is on another. Where two standing chefs' raccoons overlap, pointing finds the one in front.
 
 ## The rules, and how they're kept
 
@@ -90,8 +92,11 @@ line go by is proved right, to a tenth of an ounce. Printing and drawing it are 
 - Proved: the page's crank makes a chef afresh, already on its cue, only for someone who asks for
   less motion (`troupe.stet`). That relies on Stet's experimental model of pages. That the page shows
   each proved frame in turn is only tested, with interruptions from the controls (`troupe.tests`).
-- Only tested: in every frame that's watched, the name tag is on its raccoon, and hats and raccoons in
-  midair are in front. Screenshots show that each part has its own fur, and keeps it as a hat.
+- Proved: the order of drawing has each chef once, and the followed raccoon's last, so no other chef
+  hides it. Behind that come raccoons in midair, then hats, then standing chefs, each with the later
+  diners in front (`depth.stet`). That the page draws and points by that order is only tested.
+- Only tested: in every frame that's watched, the name tag is on its raccoon. Screenshots show that
+  each part has its own fur, and keeps it as a hat.
   Whoever is held or followed stays in sight, on a phone too (`following.tests`).
 
 **The chefs stand in rank order.**

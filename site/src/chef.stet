@@ -3,6 +3,7 @@ import ./actor { Actor, tumble_frames }
 import ./chalk
 import ./costume
 import ./film
+import ./following
 import ./layout { lane_width }
 import ./loot { Loot }
 import ./pose { pose_of }
@@ -15,10 +16,12 @@ import ./words
 
 pub view Chef(stack: Stack, actor: Actor) {
   live is_exposed = spotlight.subject == stack.id
+  live is_followed = following.followed?.diner == stack.id
 
+  // A followed chef never fades, since whoever is behind it would show through the name tag.
   <g
     class="chef"
-    class.upstaged={spotlight.subject is not none and not @is_exposed}
+    class.upstaged={spotlight.subject is not none and not @is_exposed and not @is_followed}
     id="chef-{stack.id}"
     transform="translate({actor.x} {stage.floor})"
   >

@@ -6,6 +6,8 @@ fn nearness(chef: Actor) -> Int {
   if chef.tumble == 0 { 0 } else if chef.tumble == tumble_frames { 1 } else { 2 }
 }
 
+const nearest = 3
+
 // The diners' ids, in the order that their chefs are drawn.
 pub fn back_to_front(actors: [Actor], followed: Size?) -> List<Size> {
   claim result.size == actors.size and every id in 0..actors.size { result.has(id) }
@@ -24,5 +26,5 @@ pub fn back_to_front(actors: [Actor], followed: Size?) -> List<Size> {
   }
 
   ids: List<Size> = List.filled_by(actors.size, id => id)
-  ids.sorted_by(id => nearness(actors[id]))
+  ids.sorted_by(id => if followed == id { nearest } else { nearness(actors[id]) })
 }

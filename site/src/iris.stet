@@ -69,9 +69,10 @@ view ChefButton(stack: Stack, actor: Actor) {
 }
 
 // A raccoon that has slipped into the next lane is still part of its own chef's button. Where two
-// overlap, the later diner's is drawn in front.
+// overlap, the pointer finds the one that's drawn in front.
 view Silhouette(id: Size, actor: Actor) {
   button_height = stage.height - top_of(actor)
+  layer = troupe.back_to_front.find(id) else panic("every chef is drawn")
 
   for level, bar in actor.shape.stacked() key level {
     <span
@@ -80,7 +81,7 @@ view Silhouette(id: Size, actor: Actor) {
       style.top="{percent(stage.floor - bar.top() - top_of(actor), button_height)}%"
       style.width="{percent(bar.width, lane_width)}%"
       style.height="{percent(bar.height, button_height)}%"
-      style.z-index="{id + 1}"
+      style.z-index="{layer + 1}"
     ></span>
   }
 }
