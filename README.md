@@ -11,15 +11,6 @@ It's written in Stet, whose pages are experimental. It has been tried only in Ch
     stet test --scripts   # also checks the colors in screenshots, and needs Python 3
     stet prove            # proves the claims
 
-## Open questions
-
-- **May one chef hide another while both are walking?** An interruption can send two the same way, one
-  behind the other. The longest that's been found is 0.7 seconds. One could hang back instead.
-- **May neighbors lean into each other?** With some 35 buns between them, one's belly hides most of the
-  other's. Wider lanes would stop that, at the cost of smaller raccoons, and so would fewer buns.
-- **Should buns and the name tag outlast a reload?** They don't, and Confiscate has no undo.
-- **Should a tie for the lead name both diners?** It names the first. The final scores can't tie.
-
 ## Using it
 
 - **Play** the eight scenes, or step through them with the buttons, the film strip or the arrow keys.
@@ -43,11 +34,13 @@ held or followed. Nothing is kept after a reload.
 - Being down depends only on the present figures, so a counterweight puts a fallen chef back up.
 - Hats go on earning points and keep their rank, but only a standing chef can lead or win. A chalk
   outline shows their stack as it would stand.
-- Diners that tie share a rank, and stand in alphabetical order. In a tie for the lead, the first of
-  them is named.
+- Diners that tie share a rank, and stand in alphabetical order. A tied lead names every standing
+  diner that has the top points, in that order. Hats never share it, and the final scores can't tie.
+- Walking chefs may hide each other, and neighbors may lean into each other.
 - A chef that's interrupted on its way to a lane walks on, but slowly while it stretches or tumbles.
   The others then set off at once, to clear the way.
 - A bun is 3 oz, and counts as stolen in every scene. A raccoon can hold nine.
+- Buns and the name tag don't outlast a reload, and Confiscate has no undo.
 - A chef keeps its lane while it's being fed, though its sign changes at once. It takes its new lane
   when it's let go, or when the scene or the order changes.
 - A followed raccoon's whole chef, with its sign, is in front of all the others, and doesn't fade when
@@ -104,10 +97,10 @@ line go by is proved right, to a tenth of an ounce. Printing and drawing it are 
 - Proved: a lineup has each diner once, with the higher scores first and ties in the cast's order
   (`ranking.stet`), and each chef is cued to a lane of its own in that order (`stage.stet`). The top
   score has rank 1, equal scores share a rank, and a higher score has a better one. The winner is a
-  standing chef whom no other standing chef beats on points.
+  standing chef whom no other standing chef beats on points, and the leaders are exactly all of those.
 - Only tested: which figure each order scores by, that the cast is in alphabetical order, the rank
-  that's skipped after a tie, who is named in a tie for the lead, what the signs show, and when buns
-  begin to count toward the lanes.
+  that's skipped after a tie, what the signs show, and when buns begin to count toward the lanes. The
+  caption's wording of the lead is tested in every scene, with every choice of who is standing.
 
 **Pointing at a chef closes an iris and lifts the apron.** That's only tested. Page tests point at
 each raccoon and measure the iris around each chef, and `test/colors.py` reads screenshots of one, to

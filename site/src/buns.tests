@@ -50,3 +50,35 @@ test "buns on the other side put a fallen chef back on its feet" with test_tabs 
   wait(3s)
   expect tab.count(css("#chef-0 .hat")) == 0
 }
+
+test "a bun that topples the leader leaves two sharing the lead" with test_tabs {
+  tab = open_tab("/")
+  for button in ["The Pie Case", "Tall Paul's", "Give Ladder a bun"] { tab.click(button) }
+  expect tab.texts(css(".news")) == [
+    "Sudden hats at Tall Paul's! The chef is back at Al's Alibi. Chez Poubelle and Ringtail Room share the lead with 80 points.",
+  ]
+  tab.click("Take a bun back from Ladder")
+  expect tab.texts(css(".news"))
+    == ["The chef is back at Al's Alibi. Tall Paul's leads with 89 points."]
+}
+
+test "three share the lead, until one of them falls with the same points" with test_tabs {
+  tab = open_tab("/")
+  tab.click("The Sink")
+  tab.click("Tall Paul's")
+  for _ in 0..6 { tab.click("Give Ladder a bun") }
+  tab.press_in("Bandit's Rest", "enter")
+  for _ in 0..7 { tab.click("Give Lefty a bun") }
+  expect tab.texts(css(".news")) == [
+    "Sudden hats at Bandit's Rest and Tall Paul's! Five Fingers and Loose Lid and Washed Grape share the lead with 53 points.",
+  ]
+  tab.press_in("Loose Lid", "enter")
+  for _ in 0..9 { tab.click("Give Wobbles a bun") }
+  wait(4s)
+  expect tab.count(css("#chef-6 .hat")) == 4 and tab.texts(css("#chef-6 .figure")) == ["53 points"]
+
+  // Its hats aren't sudden, since those buns would have toppled it at The Door too.
+  expect tab.texts(css(".news")) == [
+    "Sudden hats at Bandit's Rest and Tall Paul's! Five Fingers and Washed Grape share the lead with 53 points.",
+  ]
+}

@@ -14,7 +14,15 @@
 }
 
 /* The caption keeps room for its longest lines, so that the chart doesn't jump between scenes. */
+@media (width <= 940px) {
+  .caption { display: grid; align-content: center; min-height: 6rem; }
+}
+
 @media (width <= 740px) {
-  .caption { display: grid; align-content: center; min-height: 6.8rem; padding-inline: 0; }
+  .caption { min-height: 6.8rem; padding-inline: 0; }
   .news { font-size: 15px; line-height: 1.25; }
+}
+
+@media (width <= 440px) {
+  .caption { min-height: 8rem; }
 }

@@ -87,3 +87,18 @@ pub fn winner(stacks: [Stack]) -> Stack? {
 
   stacks.filter(stack => not stack.is_toppled()).max_by(stack => stack.points())
 }
+
+// Those who share the lead are just the standing diners whom no standing diner beats, in the order
+// that they were given.
+pub fn leaders(stacks: [Stack]) -> List<Stack> {
+  claim result == stacks.filter(stack => is_unbeaten_chef(stack, stacks))
+  claim result.is_empty() == every stack in stacks { stack.is_toppled() }
+
+  best = winner(stacks) else return []
+  stacks.filter(stack => not stack.is_toppled() and stack.points() == best.points())
+}
+
+spec fn is_unbeaten_chef(stack: Stack, stacks: [Stack]) -> Bool {
+  not stack.is_toppled()
+    and every other in stacks { other.is_toppled() or other.points() <= stack.points() }
+}

@@ -24,7 +24,11 @@ test "hats can't win, however many points they have" {
   expect winner(stacks.filter(stack => stack.is_toppled())) is none
 }
 
-test "of two chefs that tie for the lead, the first in the alphabet is named" {
-  tied = stacks_at(:door).filter(stack => stack.points() == 47)
-  expect tied.size == 2 and winner(tied)?.name == "Dave's, Really"
+test "chefs that tie for the lead share it, in alphabetical order" {
+  tied = stacks_at(:door).filter(stack => stack.points() <= 47)
+  expect leaders(tied).map(stack => stack.name) == ["Dave's, Really", "Loose Lid"]
+}
+
+test "no two final scores tie, so there's never more than one winner" {
+  expect Set.of(stacks_at(:handshake).map(stack => stack.points())).size == 12
 }

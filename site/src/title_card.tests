@@ -263,3 +263,20 @@ test "at any width, a held chef's card leaves the film's controls free" {
     expect controls.size == 17 and not controls.any(control => control.overlaps(card))
   }
 }
+
+test "the longer caption of a shared lead doesn't push a bun's button from under the finger" {
+  set_time_limit(2m)
+  tab = open_blank_tab()
+  tab.set_reduced_motion(true)
+  tab.visit("/")
+  tab.click("The Pie Case")
+  tab.click("Tall Paul's")
+  for width in [320, 390, 430, 450, 740, 768, 820, 950, 1280] {
+    tab.resize(width, 1400)
+    wait(100ms)
+    before = tab.bounding_box("Give Ladder a bun")
+    tab.tap("Give Ladder a bun")
+    expect is_still_at(tab, "Give Ladder a bun", before)
+    tab.tap("Take a bun back from Ladder")
+  }
+}

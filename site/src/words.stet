@@ -51,7 +51,12 @@ pub fn news(before: [Stack], after: [Stack], is_final: Bool) -> Text {
 }
 
 fn standing(stacks: [Stack], is_final: Bool) -> Text {
-  best = ranking.winner(stacks) else return "There is nobody here but hats."
+  leaders = ranking.leaders(stacks)
+  best = leaders.first() else return "There is nobody here but hats."
+  if leaders.size > 1 {
+    return "{names(leaders)} share the lead with {best.points()} points."
+  }
+
   "{best.name} {if is_final { "wins" } else { "leads" }} with {best.points()} points."
 }
 
