@@ -29,8 +29,9 @@ held or followed. Nothing is kept after a reload.
 
 - A slip is measured from the raccoon beneath, or for the feet from the chef's mark on the floor.
   Each raccoon always slips to the same side, so its slip is all that it has stolen.
-- A raccoon weighs 160 oz plus its loot, however tall it is. Its shoulders reach 24 oz of slip each
+- A raccoon weighs 160 oz plus its loot, however tall it is. Its shoulders reach 24 steps each
   way. Weight that's exactly on the edge stands.
+- An ounce of food is a step of slip. Food is given in ounces, and a margin in steps.
 - Being down depends only on the present figures, so a counterweight puts a fallen chef back up.
 - Hats go on earning points and keep their rank, but only a standing chef can lead or win. A chalk
   outline shows their stack as it would stand.
@@ -53,7 +54,7 @@ that the code's answer is that of the textbook center of mass (`balance.stet`). 
 proved that a stack never falls while each raccoon is over the shoulders of all those below, and
 that a head never sits on thin air. In the animation, a standing chef is proved to start its tumble
 in the very frame that its weight goes over (`actor.stet`). The center that the margin and the plumb
-line go by is proved right, to a tenth of an ounce. Printing and drawing it are only tested.
+line go by is proved right, to a tenth of a step. Printing and drawing it are only tested.
 
 **Heights and slips share honest scales.**
 

@@ -13,7 +13,8 @@ test "eight buns leave an honest head on the very edge, and the ninth topples it
   tab.click("Honest Human")
   for _ in 0..8 { tab.click("Give Hugh a bun") }
   wait(4s)
-  expect tab.texts(css(".verdict")) == ["Teetering: 0.0 oz to spare on the shoulders of the belly."]
+  expect tab.texts(css(".verdict"))
+    == ["Teetering: 0.0 steps to spare on the shoulders of the belly."]
   expect tab.count(css(".chef .hat")) == 0
   tab.click("Give Hugh a bun")
   wait(4s)
@@ -81,4 +82,17 @@ test "three share the lead, until one of them falls with the same points" with t
   expect tab.texts(css(".news")) == [
     "Sudden hats at Bandit's Rest and Tall Paul's! Five Fingers and Washed Grape share the lead with 53 points.",
   ]
+}
+
+test "a margin is given in steps, and food in ounces" with test_tabs {
+  tab = open_tab("/")
+  tab.click("The Handshake")
+  tab.click("Five Fingers")
+  verdict = "Teetering: 1.5 steps to spare on the shoulders of the feet."
+  expect tab.texts(css(".verdict")) == [verdict]
+  tab.click("Give Dodger a bun")
+  expect tab.texts(css(".verdict")) == [verdict.replace("1.5", "0.5")]
+  tab.click("Give Dodger a bun")
+  expect tab.texts(css(".verdict")) == ["Toppled: 0.5 steps too far on the shoulders of the feet."]
+  expect tab.texts(css(".title-card .head .figures")) == ["Dodger 21 points, stole 20 oz →"]
 }

@@ -6,3 +6,4 @@ text { text-anchor: middle; }
 .sign .rank { fill: var(--ink); font-size: 14px; font-weight: bold; }
 .sign .name { fill: var(--paper); font-size: 15px; font-weight: bold; }
 .sign .figure { fill: var(--silver); font-size: 15px; font-style: italic; }
+.sign .margin { font-size: 13.5px; }

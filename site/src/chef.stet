@@ -71,6 +71,8 @@ view Sign(stack: Stack) {
       <text class="rank" y="34">"{ranking.rank(stack, film.stacks, film.order)}"</text>
     }
     <text class="name" y="57">{stack.name}</text>
-    <text class="figure" y="77">{words.sorted_figure(stack, film.order)}</text>
+    <text class="figure" class.margin={film.order == :peril} y="77">
+      {words.sorted_figure(stack, film.order)}
+    </text>
   </g>
 }

@@ -1,5 +1,6 @@
 import test_tabs { css, open_tab, wait }
-import ./helpers { scene_shown }
+import ./helpers { boxes, ids_from_the_left, scene_shown }
+import ./ranking { Order }
 
 with test_tabs
 
@@ -50,9 +51,30 @@ test "a sign gives the rank and the figure for the chosen order" {
   tab.click("Food stolen")
   expect tab.texts(sign) == ["2", "Ringtail Room", "66 oz stolen"]
   tab.click("Peril")
-  expect tab.texts(sign) == ["5", "Ringtail Room", "0.2 oz to spare"]
+  expect tab.texts(sign) == ["5", "Ringtail Room", "0.2 steps to spare"]
   tab.click("Longest knees")
   expect tab.texts(sign) == ["5", "Ringtail Room", "23 in the knees"]
   tab.click("A to Z")
   expect tab.texts(sign) == ["Ringtail Room", "94 points"]
+}
+
+test "the words fit inside every sign, in every order, on a small screen or a large one" {
+  set_time_limit(2m)
+  tab = open_tab("/")
+  tab.set_reduced_motion(true)
+  tab.resize(each(390, 1280, 1920), 1000)
+  tab.click("The Handshake")
+  tab.click("Peril")
+  wait(100ms)
+  figures = ids_from_the_left(tab).flat_map(id => tab.texts(css("#chef-{id} .figure")))
+  expect figures[0] == "4.4 steps too far" and figures[11] == "23.0 steps to spare"
+  for order in Order.all {
+    tab.click(css(".sorter button", text: order.label))
+    wait(100ms)
+    frames = boxes(tab, ".sign rect")
+    for at, words in boxes(tab, ".sign .figure") {
+      expect frames[at].x + 2.0 < words.x
+      expect words.x + words.width < frames[at].x + frames[at].width - 2.0
+    }
+  }
 }

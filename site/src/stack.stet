@@ -41,7 +41,7 @@ pub fn Stack.is_toppled(self) -> Bool {
   balance.topples(@slips())
 }
 
-// It's standing, with less than three ounces to spare.
+// It's standing, with less than three steps to spare.
 pub fn Stack.is_teetering(self) -> Bool { 0 <= @lean().spare_tenths() < 30 }
 
 pub fn Stack.slips(self) -> Slips { [@crew[0].slip, @crew[1].slip, @crew[2].slip, @crew[3].slip] }

@@ -29,7 +29,7 @@ test "the stacks that are down in each scene" {
   expect down == ["", "", "6", "0 6", "0 1 6 8", "1 6 8", "1 2 6", "1 2 6 10"]
 }
 
-test "the six best performers, and Loose Lid, end fallen or within three ounces of it" {
+test "the six best performers, and Loose Lid, end fallen or within three steps of it" {
   for stack in stacks_at(:handshake) {
     expect (stack.points() >= 84 or stack.name == "Loose Lid") == (stack.lean().spare_tenths() < 30)
   }

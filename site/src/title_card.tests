@@ -28,7 +28,7 @@ test "pointing at a chef lifts its apron, and gives each raccoon's figures and e
     "Gumshoe 17 points, stole nothing",
     "“The feet had been elsewhere.”",
   ]
-  expect tab.texts(css(".verdict")) == ["Steady: 5.8 oz to spare on the shoulders of the feet."]
+  expect tab.texts(css(".verdict")) == ["Steady: 5.8 steps to spare on the shoulders of the feet."]
   tab.hover("Play")
   expect tab.count(css(".title-card, .lifted")) == 0
 }
@@ -38,7 +38,7 @@ test "the plumb line and the card show whose shoulders a fallen stack went past"
   tab.click("The Pantry")
   wait(5s)
   tab.hover("Loose Lid")
-  expect tab.texts(css(".verdict")) == ["Toppled: 3.0 oz too far on the shoulders of the belly."]
+  expect tab.texts(css(".verdict")) == ["Toppled: 3.0 steps too far on the shoulders of the belly."]
   expect tab.attribute(css("#chef-6 .plumb"), "transform") == "translate(0 -168)"
   expect tab.attribute(css("#chef-6 .plumb path"), "transform") == "translate(-27 0)"
 }
@@ -62,7 +62,8 @@ test "a held chef stays in the iris through other scenes and orders" {
   wait(5s)
   tab.hover("Al's Alibi")
   expect card_title(tab) == "Tall Paul's"
-  expect tab.texts(css(".verdict")) == ["Teetering: 0.1 oz to spare on the shoulders of the feet."]
+  expect tab.texts(css(".verdict"))
+    == ["Teetering: 0.1 steps to spare on the shoulders of the feet."]
   tab.click("Al's Alibi")
   expect card_title(tab) == "Al's Alibi"
   tab.click("Al's Alibi")

@@ -15,7 +15,7 @@ pub fn sorted_figure(stack: Stack, order: Order) -> Text {
 
 fn margin(stack: Stack) -> Text {
   spare = stack.lean().spare_tenths()
-  amount = "{spare.abs() / 10}.{spare.abs() % 10} oz"
+  amount = "{spare.abs() / 10}.{spare.abs() % 10} steps"
   if spare < 0 { "{amount} too far" } else { "{amount} to spare" }
 }
 

@@ -8,9 +8,9 @@ test "the news names only those who have just fallen or got up" {
     == "Sudden hats at Chez Poubelle! The chef is back at One Guy Grill. Tall Paul's leads with 97 points."
 }
 
-test "a margin under one ounce keeps its side of the edge" {
-  expect margin(stacks_at(:bins)[10]) == "0.1 oz to spare"
-  expect margin(stacks_at(:handshake)[10]) == "0.9 oz too far"
+test "a margin under one step keeps its side of the edge" {
+  expect margin(stacks_at(:bins)[10]) == "0.1 steps to spare"
+  expect margin(stacks_at(:handshake)[10]) == "0.9 steps too far"
 }
 
 test "nobody wins if everyone is down" {
