@@ -79,7 +79,10 @@ line go by is proved right, to a tenth of a step. Printing and drawing it are on
 - Proved: all of those steps together, with the arc through the air, move a raccoon by less than a
   stack's width across, and less than that up or down (`pose.stet`). That's for raccoons of up to 26
   points and 60 oz. That the cast is within those is only tested, as is the same limit on a diagonal,
-  with buns and interruptions. The turn of a somersault has no claim.
+  with buns and interruptions.
+- Proved: in one whole fall, each raccoon above the feet turns exactly one somersault, and the feet
+  don't turn. Nobody turns by over 45 degrees between frames, even when interrupted (`pose.stet`).
+  Drawing that turn is only tested, in one fall.
 - Partly proved: a standing chef that's going to stand doesn't stumble on the way. The proof covers
   each frame in which some raccoon has a safe step to take, and a test tries every other frame that
   this cast and its buns can reach (`actor.tests`). Another script could fail that test.

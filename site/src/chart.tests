@@ -103,3 +103,33 @@ test "pressing Next during a shuffle doesn't leave one chef standing behind anot
   marks = ids_from_the_left(tab).map(id => position(tab, "#chef-{id}").0)
   for at in 1..12 { expect marks[at] - marks[at - 1] >= 48.0 }
 }
+
+// How far each of a chef's raccoons is turned on the page, in degrees, from the feet up.
+fn angles(tab: BrowserTab, id: Int) -> List<F64> {
+  ["feet", "knees", "belly", "head"].map(part => {
+    transform = tab.attribute(css("#chef-{id} .{part} > g"), "transform") else panic("it's missing")
+    transform.cut(' ').0.strip_prefix("rotate(")?.to_float() else panic("that isn't a turn")
+  })
+}
+
+test "as Loose Lid falls, all but its feet turn one somersault, at most 45 degrees at a time" {
+  tab = open_tab("/")
+  tab.click("The Sink")
+  wait(5s)
+  var before = angles(tab, 6), totals = [0.0; 4]
+  tab.click("The Pantry")
+  for _ in 0..60 {
+    wait(50ms)
+    now = angles(tab, 6)
+    for level in 0..4 {
+      turn = (now[level] - before[level]).abs()
+      expect turn <= 45.0
+      totals[level] += turn
+    }
+
+    before = now
+  }
+
+  expect tab.count(css("#chef-6 .hat")) == 4
+  expect totals[0] == 0.0 and totals[1..].all(total => total.is_near(360.0, 0.001))
+}

@@ -13,7 +13,9 @@ pub fn back_to_front(actors: [Actor], followed: Size?) -> List<Size> {
   claim result.size == actors.size and every id in 0..actors.size { result.has(id) }
 
   // No other chef ever hides the raccoon that's being followed.
-  claim every id in 0..actors.size { if followed == id { result.last() == id } }
+  claim every id in 0..actors.size {
+    if followed == id { result.last() == id }
+  }
 
   // The others keep their order among themselves, whoever is followed.
   claim every later in 0..result.size {

@@ -38,6 +38,12 @@ fn top_at(tumble: Tumble, level: Level, bottom: Int, height: Int) -> Int {
 // This peaks halfway through a tumble, and those higher up are flung further.
 fn fling(tumble: Tumble, level: Level) -> Int { 4 * tumble * (tumble_frames - tumble) * level }
 
+// How much of a somersault has been turned at each frame of a tumble. It starts and ends slowly.
+const somersault: List<F64> = List.filled_by(
+  tumble_frames + 1,
+  tumble => (1.0 - (pi * (F64(tumble) / F64(tumble_frames))).cos()) / 2.0,
+)
+
 // `x` and `y` are the middle of the top edge, from the chef's mark, with y pointing down.
 // `disguise` runs from 0 for a raccoon to 1 for a hat.
 pub data Pose { x: F64, y: F64, width: F64, height: F64, degrees: F64, disguise: F64 }
@@ -49,24 +55,39 @@ pub fn pose_of(chef: Actor, level: Level) -> Pose {
   // A raccoon keeps its height even in midair.
   claim result.height == F64(chef.shape.heights[level])
 
+  // A whole fall is one somersault for all but the feet, which never turn.
+  claim if level == 0 or chef.tumble == 0 { result.degrees == 0.0 }
+  claim if level > 0 and chef.tumble == tumble_frames { result.degrees.abs() == 360.0 }
+
   (bar, hat) = (chef.shape.stacked()[level], chef.shape.as_hats()[level])
   point = arc_point(chef, level)
   progress = F64(chef.tumble) / F64(tumble_frames)
   direction = if chef.falls_left { -1.0 } else { 1.0 }
-
-  // All but the feet turn a somersault.
-  turns = if level == 0 { 0.0 } else { (1.0 - (pi * progress).cos()) / 2.0 }
+  turns = if level == 0 { 0.0 } else { somersault[chef.tumble] }
   Pose {
     x: F64(point.middle) / F64(fineness),
     y: -F64(point.top) / F64(fineness),
     width: between(bar.width, hat.width, progress * progress),
     height: F64(bar.height),
-    degrees: (direction * turns * 360.0).floor_mod(360.0),
+    degrees: direction * turns * 360.0,
     disguise: max(0.0, progress * 4.0 - 3.0),
   }
 }
 
 fn between(from: Int, to: Int, share: F64) -> F64 { F64(from) + F64(to - from) * share }
+
+// A somersault goes one way as the chef falls, and back as it gets up, by at most 45 degrees in a
+// frame.
+pub proof fn nobody_spins(from: Actor, to: Actor, level: Level) {
+  require is_short_move(from, to)
+
+  spec turn = pose_of(to, level).degrees - pose_of(from, level).degrees
+  spec is_clockwise = (to.tumble > from.tumble) != to.falls_left
+  claim if is_clockwise { 0.0 <= turn <= 45.0 } else { -45.0 <= turn <= 0.0 } by {
+    cases from.tumble
+    cases to.tumble
+  }
+}
 
 // No raccoon has over 26 points or 60 oz. A taller stack would fall faster.
 fn is_life_size(shape: Shape) -> Bool {
