@@ -35,6 +35,9 @@ held or followed. Nothing is kept after a reload.
 - Being down depends only on the present figures, so a counterweight puts a fallen chef back up.
 - Hats go on earning points and keep their rank, but only a standing chef can lead or win. A chalk
   outline shows their stack as it would stand.
+- A diner's four hats are a group. At rest there are at least 16 steps of bare floor between groups,
+  counting brims and tails, and fewer within one. Each is a buckled hat with its raccoon peeking from
+  under the brim, and its points are measured from the floor to its flat top.
 - Diners that tie share a rank, and stand in alphabetical order. A tied lead names every standing
   diner that has the top points, in that order. Hats never share it, and the final scores can't tie.
 - Walking chefs may hide each other, and neighbors may lean into each other.
@@ -62,10 +65,12 @@ line go by is proved right, to a tenth of a step. Printing and drawing it are on
   (`stack.stet`), and giving or taking a bun changes nobody else's (`buns.stet`). In any scene and
   order, with any buns, its bar is laid out at four units to a point and one to an ounce
   (`stage.stet`). The bars go from the floor up, with no gaps. A hat's bar keeps its height, stays in
-  its lane and overlaps no other (`layout.stet`).
+  its lane and overlaps no other, and the bars are spaced so that brims of the set width make those
+  groups (`layout.stet`).
 - Only tested: the drawing. All 48 raccoons, their crowns and their chalk outlines are measured on the
   screen against the pole and the ruler, in all eight scenes, with no buns and with one handout of
-  them (`chef.tests`). Ears, tails, brims and toques are decoration, and reach outside the bars.
+  them (`chef.tests`). So is the floor between the hats, with everyone down. Ears, tails, toques
+  and a hat's taper, brim and face are decoration, and reach outside the bars.
 - Checked as it runs: that no raccoon carries over 160 oz. A test shows that none can pass 60.
 
 **Every animal stays traceable.**

@@ -16,7 +16,7 @@ CHART_WIDTH = 1528
 # These points are in the chart's units, from the feet up, in The Griddle as lined up by points.
 # On Tall Paul's, each is on fur that the apron covers. On Bandit's Rest, each is on a hat's crown.
 UNDER_APRON = [(138, 455), (151, 362), (159, 290), (165, 225)]
-CROWNS = [(228, 440), (256, 440), (284, 440), (312, 440)]
+CROWNS = [(234, 440), (258, 440), (282, 440), (306, 440)]
 
 WALL_BESIDE_PAUL = [(115, 150), (205, 150)]
 WALL_FAR_FROM_PAUL = [(154, 40), (420, 150), (800, 30), (1200, 150), (1500, 440)]

@@ -28,7 +28,7 @@ test "in every scene, every raccoon is drawn to the script's figures on the same
         thefts = diner.thefts.filter(it => it.part.name == part and Int(it.scene) <= Int(scene))
         x += F64(thefts.sum(it => it.ounces) * diner.crew[level].side.sign)
         top += height
-        place = if is_down { (F64(level * 28 - 42), -height) } else { (x, -top) }
+        place = if is_down { (F64(level * 24 - 36), -height) } else { (x, -top) }
         expect number(tab, "#chef-{id} .raccoon.{part} .fur", "height") == height
         expect position(tab, "#chef-{id} .raccoon.{part}") == place
         if is_down {

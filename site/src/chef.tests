@@ -2,7 +2,7 @@
 import test_tabs { BoundingBox, BrowserTab, css, open_blank_tab, wait }
 import ./cast
 import ./diner { Diner }
-import ./helpers { boxes, center }
+import ./helpers { boxes, center, ids_from_the_left }
 import ./scenes { Scene }
 
 with test_tabs
@@ -46,9 +46,9 @@ fn read_scales(tab: BrowserTab) -> Scales {
   Scales { floor: lines[0].y + 20.0 * point, point, ounce: (marks[2].x - marks[0].x) / 48.0 }
 }
 
-fn Scales.expect_points(self, box: BoundingBox, bottom: F64, top: F64, tolerance: F64 = 0.05) {
-  expect ((@floor - box.y - box.height) / @point).is_near(bottom, tolerance)
-  expect ((@floor - box.y) / @point).is_near(top, tolerance)
+fn Scales.expect_points(self, box: BoundingBox, bottom: F64, top: F64) {
+  expect ((@floor - box.y - box.height) / @point).is_near(bottom, 0.05)
+  expect ((@floor - box.y) / @point).is_near(top, 0.05)
 }
 
 fn Scales.expect_stacked(self, box: BoundingBox, mark: F64, raccoon: Model) {
@@ -66,11 +66,7 @@ fn expect_honest(tab: BrowserTab, scales: Scales, id: Int, crew: [Model]) {
     for level, raccoon in crew {
       scales.expect_stacked(outlines[level], mark, raccoon)
       scales.expect_points(furs[level], 0.0, raccoon.points)
-
-      // A crown is a tube with an oval lid, whose tops are a quarter of a point to either side.
-      (lid, tube) = (crowns[2 * level], crowns[2 * level + 1])
-      scales.expect_points(tube, 0.0, raccoon.points, tolerance: 0.3)
-      scales.expect_points(lid, raccoon.points - 1.0, raccoon.points, tolerance: 0.3)
+      scales.expect_points(crowns[level], 0.0, raccoon.points)
     }
   } else {
     expect tab.count(css("#chef-{id} .hat, #chef-{id} .chalk")) == 0
@@ -117,5 +113,58 @@ test "on the screen, each bar, crown and chalk outline measures up, with buns or
     for id, diner in cast.diners {
       expect_honest(tab, scales, id, model_of(diner, scene, buns[id]))
     }
+  }
+}
+
+// A box leaves out the width of its lines. None of a hat's reaches past the brim, apart from the
+// tail's, which might.
+const tail_stroke = 2.1
+
+// Checks so many lanes from the left, all of which have to hold hats.
+fn expect_groups(tab: BrowserTab, lanes: Int) {
+  var last_right = 0.0
+  for id in ids_from_the_left(tab)[..lanes] {
+    tails = boxes(tab, "#chef-{id} .tail").reversed()
+    crowns = boxes(tab, "#chef-{id} .crown").reversed()
+    for level, hat in boxes(tab, "#chef-{id} .raccoon").reversed() {
+      tail = tails[level]
+      gap = min(hat.x, tail.x - tail_stroke) - last_right
+      expect if level == 0 { gap >= 16.0 } else { 0.0 < gap < 16.0 }
+      last_right = max(hat.x + hat.width, tail.x + tail.width + tail_stroke)
+
+      // Nothing sticks up that could be taken for the top.
+      expect hat.y.is_near(crowns[level].y, 0.1)
+    }
+  }
+}
+
+test "four fallen neighbors are four groups of hats, and Tall Paul's add up to 100 points" {
+  tab = open_blank_tab()
+  tab.set_reduced_motion(true)
+  tab.visit("/")
+  tab.click("The Handshake")
+  tab.click("Peril")
+  wait(100ms)
+  expect_groups(tab, 4)
+  var total = 0.0
+  for crown in boxes(tab, "#chef-10 .crown") { total += crown.height }
+  expect (total / read_scales(tab).point).is_near(100.0, 0.05)
+}
+
+test "with everyone down, the hats are in twelve groups, from the shortest to the tallest" {
+  set_time_limit(3m)
+  tab = open_blank_tab()
+  tab.set_reduced_motion(true)
+  tab.visit("/")
+  for id, diner in cast.diners {
+    tab.press_in(css("#question-{id}"), "enter")
+    for _ in 0..9 { tab.click("Give {diner.crew[3].name} a bun") }
+  }
+
+  tab.press("escape")
+  for scene in ["The Door", "The Handshake"] {
+    tab.click(scene)
+    wait(100ms)
+    expect_groups(tab, 12)
   }
 }

@@ -11,8 +11,10 @@ pub const lane_width = 116
 // The shoulders that are drawn are the ones that the rule of balance uses.
 pub const raccoon_width = 2 * shoulder_reach * ounce_width
 
-const hat_width = 14
-const hat_spacing = 28
+// A hat's bar is as wide as its top, and nothing on it reaches past its brim.
+pub const hat_width = 8
+pub const brim_width = 23
+const hat_spacing = 24
 
 pub type Height = Int where 0 <= it <= Int(u16.max_value()) * point_height
 
@@ -69,6 +71,13 @@ pub fn Shape.as_hats(self) -> [Bar; crew_size] {
   // No hat hides another, or strays into the next diner's lane.
   claim every level in 1..crew_size { result[level - 1].right() < result[level].left() }
   claim every hat in result { -lane_width / 2 < hat.left() < hat.right() < lane_width / 2 }
+
+  // The four are a group. There are at least 16 steps of bare floor between their brims and those
+  // in the next lane, and fewer between each other's.
+  claim every hat in result { lane_width - 2 * hat.middle.abs() - brim_width >= 16 }
+  claim every level in 1..crew_size {
+    0 < result[level].middle - result[level - 1].middle - brim_width < 16
+  }
 
   [@hat(0), @hat(1), @hat(2), @hat(3)]
 }

@@ -1,9 +1,8 @@
-.fur, .ear, .ruff, .crown, .brim { stroke: var(--ink); stroke-width: 1.5; stroke-linejoin: round; }
+.fur, .ear, .ruff, .crown { stroke: var(--ink); stroke-width: 1.5; stroke-linejoin: round; }
 .fur { fill: var(--fur); }
-.brim { fill: var(--ink); stroke: var(--paper); stroke-width: 0.8; }
 .ear, .crown { fill: var(--fur); }
 .ruff { fill: #dededa; stroke-width: 1; }
-.shine { fill: none; stroke: white; stroke-opacity: 0.55; stroke-width: 1.6; stroke-linecap: round; }
+.buckle { fill: none; stroke: var(--paper); stroke-width: 1.4; }
 
 /* Each part glances about at its own pace. */
 @media (prefers-reduced-motion: no-preference) {

@@ -1,17 +1,23 @@
 // One raccoon, which is one segment of a bar. It's drawn downward from the middle of its top edge.
-import ./layout { raccoon_width }
+import ./layout { brim_width, hat_width, raccoon_width }
 import ./pose { Pose }
 import ./stack { Figures }
 
+// A hat's brim is this far off the floor, which leaves room to peek out.
+const brim_lift = 16.0
+
 pub view Raccoon(figures: Figures, pose: Pose) {
   live squeeze = pose.width / F64(raccoon_width)
+
+  // On a hat, the tail passes for a tassel, and is short enough to leave the brim clear.
   live tail_root = pose.height * (1.0 - pose.disguise)
-  live tail_lift = 1.0 - 2.0 * pose.disguise
+  live tail_width = max(@squeeze, 0.35)
+  live tail_lift = 1.0 - 1.42 * pose.disguise
 
   <g class="raccoon {figures.part.name}" transform="translate({pose.x} {pose.y})">
     // It eyes its loot, and sticks its tail out the other way for balance.
     <g transform="rotate({pose.degrees} 0 {pose.height / 2.0}) scale({figures.side.sign} 1)">
-      <g transform="translate({-pose.width / 2.0} {@tail_root}) scale({@squeeze} {@tail_lift})">
+      <g transform="translate({-pose.width / 2.0} {@tail_root}) scale({@tail_width} {@tail_lift})">
         <Tail/>
       </g>
       <rect
@@ -49,18 +55,26 @@ view Face() {
   <path class="ink" d="M-4 22q4-2 8 0q-1 5-4 5t-4-5z"/>
 }
 
-// The mask has slid down to be a hatband, the ruff is the brim, and the tail passes for a tassel.
+// A pilgrim's hat, which still looks like one however tall it gets. The fur is the crown, and the
+// face has slid down under the brim.
 view Hat(height: F64) {
+  top_reach = hat_width / 2
+
   <g class="hat">
-    <path class="ear" d="M-9 2q-2-8 2-7t3 6zM9 2q2-8-2-7t-3 6z"/>
-    <path class="crown" d="M-9.5 1Q-7 {height / 2.0}-7.5 {height}h15Q7 {height / 2.0} 9.5 1z"/>
-    <ellipse class="crown" cy="1" rx="9.5" ry="2"/>
-    <path class="shine" d="M5 9Q3.5 {height / 2.5} 3.5 {height - 25.0}"/>
-    <g transform="translate(0 {height})">
-      <rect class="ruff" x="-8" y="-23" width="16" height="18"/>
-      <rect class="ink" x="-8" y="-20.5" width="16" height="11"/>
-      <Eyes spread={3.8} y={-15.0}/>
-      <path class="brim" d="M-8-11q-10-2-9 3t17 7.5t17-7.5t-9-3v4q-8 3-16 0z"/>
+    <path
+      class="crown"
+      d="M{-top_reach} 0H{top_reach}L6.2 {height - brim_lift}L{top_reach} {height}H{-top_reach}L-6.2 {height - brim_lift}z"
+    />
+    <g class="peek" transform="translate(0 {height})">
+      <path class="ruff" d="M-8-15h16l2.5 9q-4 6-10.5 6t-10.5-6z"/>
+      <path class="ink" d="M0-10.5q-4-3-8-1l-2 5q5 3 10-.5q5 3.5 10 .5l-2-5q-4-2-8 1z"/>
+      <g transform="scale(0.7)"><Eyes spread={6.0} y={-12.7}/></g>
+      <path class="ink" d="M-2.4-4.6q2.4-1.2 4.8 0q-.6 3-2.4 3t-2.4-3z"/>
+    </g>
+    <g transform="translate(0 {height - brim_lift})">
+      <ellipse class="ink brim" rx={F64(brim_width) / 2.0} ry="2.8"/>
+      <path class="ink" d="M-6.3-9.5h12.6l.6 9h-13.8z"/>
+      <rect class="buckle" x="-2.6" y="-7.6" width="5.2" height="5"/>
     </g>
   </g>
 }
