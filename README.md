@@ -25,7 +25,7 @@ The flicker has a switch. If your device asks for less motion, it starts off, an
 straight to their places. On a phone, the chart scrolls sideways, and keeps up with a chef that's
 held or followed. Nothing is kept after a reload.
 
-## Where the brief was open
+## Rules beyond the brief
 
 - A slip is measured from the raccoon beneath, or for the feet from the chef's mark on the floor.
   Each raccoon always slips to the same side, so its slip is all that it has stolen.
@@ -95,11 +95,12 @@ line go by is proved right, to a tenth of a step. Printing and drawing it are on
   less motion (`troupe.stet`). That relies on Stet's experimental model of pages. That the page shows
   each proved frame in turn is only tested, with interruptions from the controls (`troupe.tests`).
 - Proved: the order of drawing has each chef once, and the followed raccoon's last, so no other chef
-  hides it. Behind that come raccoons in midair, then hats, then standing chefs, each with the later
-  diners in front (`depth.stet`). That the page draws and points by that order is only tested.
-- Only tested: in every frame that's watched, the name tag is on its raccoon. Screenshots show that
-  each part has its own fur, and keeps it as a hat.
-  Whoever is held or followed stays in sight, on a phone too (`following.tests`).
+  hides it. The others keep their order, whoever is followed (`depth.stet`). That the page draws and
+  points by that order is only tested.
+- Only tested: in every frame that's watched, the name tag is on its raccoon, and among the other
+  chefs, hats and raccoons in midair are in front. Screenshots show that each part has its own fur,
+  and keeps it as a hat. Whoever is held or followed stays in sight, on a phone too
+  (`following.tests`).
 
 **The chefs stand in rank order.**
 
@@ -126,7 +127,7 @@ It's all in `site/src`.
 | | |
 |-|-|
 | The script | `scenes`, `diner`, `cast` |
-| The rules, with no vars or views | `balance`, `buns`, `stack`, `ranking`, `layout`, `stage`, `actor`, `pose`, `words` |
+| The rules, with no vars or views | `balance`, `buns`, `stack`, `ranking`, `layout`, `stage`, `actor`, `pose`, `depth`, `words` |
 | The state | `film`, `troupe`, `spotlight` |
 | The drawing | `chart`, `scenery`, `chef`, `raccoon`, `costume`, `loot`, `chalk`, `following`, `iris`, `panning`, `flicker` |
 | The rest of the page | `app`, `controls`, `keys`, `title_card`, `guide`, `ledger` |
