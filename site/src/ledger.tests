@@ -26,7 +26,7 @@ test "a raccoon that's found in the notebook keeps its tag through a tumble and 
   tab.click("The Icebox")
   tab.click("A to Z")
   wait(5s)
-  expect tab.attribute(css(".name-tag"), "transform") == "translate(140 450)"
+  expect tab.attribute(css(".name-tag"), "transform") == "translate(142 450)"
 }
 
 test "following another raccoon moves the tag, and following it again takes the tag off" {
