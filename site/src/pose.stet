@@ -51,6 +51,7 @@ pub data Pose { x: F64, y: F64, width: F64, height: F64, degrees: F64, disguise:
 pub fn pose_of(chef: Actor, level: Level) -> Pose {
   claim result.x == F64(arc_point(chef, level).middle) / F64(fineness)
   claim result.y == -F64(arc_point(chef, level).top) / F64(fineness)
+  claim result.degrees == angle(chef.tumble, level, chef.falls_left)
 
   // A raccoon keeps its height even in midair.
   claim result.height == F64(chef.shape.heights[level])
@@ -76,15 +77,21 @@ pub fn pose_of(chef: Actor, level: Level) -> Pose {
 
 fn between(from: Int, to: Int, share: F64) -> F64 { F64(from) + F64(to - from) * share }
 
+// A pose's turn, apart from its arc, which would only slow the proof below.
+spec fn angle(tumble: Tumble, level: Level, falls_left: Bool) -> F64 {
+  (if falls_left { -1.0 } else { 1.0 }) * (if level == 0 { 0.0 } else { somersault[tumble] })
+    * 360.0
+}
+
 // A somersault goes one way as the chef falls, and back as it gets up, by at most 45 degrees in a
 // frame.
 pub proof fn nobody_spins(from: Actor, to: Actor, level: Level) {
   require is_short_move(from, to)
 
-  spec turn = pose_of(to, level).degrees - pose_of(from, level).degrees
+  spec turn = angle(to.tumble, level, to.falls_left) - angle(from.tumble, level, from.falls_left)
   spec is_clockwise = (to.tumble > from.tumble) != to.falls_left
   claim if is_clockwise { 0.0 <= turn <= 45.0 } else { -45.0 <= turn <= 0.0 } by {
-    cases from.tumble
+    cases from.tumble  // For any two frames, the angles are just numbers from the table.
     cases to.tumble
   }
 }
