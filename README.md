@@ -19,11 +19,13 @@ It's written in Stet, whose pages are experimental. It has been tried only in Ch
 - **Point at a chef,** or tab to it, to close the iris, lift the apron and read the excuses.
 - **Click a chef** to hold it. Then slip a raccoon a bun, which can topple the stack or save it, or
   give one a name tag and follow it through the film. Escape lets the chef go.
-- **The notebook** under the chart has all 48 raccoons, to search and sort.
+- **The case files** have the whole day so far. In the race, click a name to open that diner's file,
+  or a mark to see that moment on the chart. Tab goes down the names, and along the open file's marks.
+- **The notebook** under them has all 48 raccoons, to search and sort.
 
 The flicker has a switch. If your device asks for less motion, it starts off, and the chefs cut
 straight to their places. On a phone, the chart scrolls sideways, and keeps up with a chef that's
-held or followed. Nothing is kept after a reload.
+held or followed, or else goes to one that's about to fall. Nothing is kept after a reload.
 
 ## Rules beyond the brief
 
@@ -49,6 +51,31 @@ held or followed. Nothing is kept after a reload.
   when it's let go, or when the scene or the order changes.
 - A followed raccoon's whole chef, with its sign, is in front of all the others, and doesn't fade when
   the iris is on another. Where two standing chefs' raccoons overlap, pointing finds the one in front.
+- After a change of scene, the caption's news and the signs' ranks are blank until every chef has
+  stretched, leaned and tumbled. They keep their room, and don't wait for the walk. A change of buns
+  or order shows them at once, but a press that changes nothing doesn't.
+- With nobody held or followed, a change of scene scrolls the chart sideways to a chef that it topples,
+  or to the first of several in the alphabet. That's one who stood in the scene that was showing, so
+  going back or skipping ahead counts too. The chart stays with it until it has landed.
+
+### The case files
+
+- They cover The Door through the furthest scene that has been reached, skipped scenes included, and
+  mark the present one. Going back and Replay don't shorten them. They follow the order and the buns
+  at once, even while a chef keeps its lane, and don't wait for a fall.
+- In the race, the rows are the lineup. A mark has the rank that the sign would, and is a hat where
+  the diner is down. Clicking one opens the file, goes to its scene, pauses, holds the chef and brings
+  the chart into view.
+- One file is open, at first Al's Alibi's. Holding a chef or following a raccoon opens its file, which
+  stays open afterward. Pointing, letting go and taking a tag off open none.
+- Each scene's frame has a still, the totals and their gains, the balance and the scene's theft. All
+  stills have one scale, in the chart's proportion, and mark a followed raccoon. Buns are in every
+  total, but are no scene's theft.
+- A fall or a recovery is put down to that scene's thief, and a diner that's down at The Door "arrived
+  as hats". It's down or up "only because of buns" wherever it would be the opposite with none.
+- A diner passes another when it has the better rank now, and had the worse in the last scene in which
+  their ranks differed. So drawing level isn't passing, and neither is breaking a tie that dates from
+  The Door. Hats pass and are passed.
 
 ## The rules, and how they're kept
 
