@@ -1,5 +1,6 @@
 import widgets/tabs
 import widgets/tooltips
+import ./case_files { CaseFiles }
 import ./chart { Caption, Screen }
 import ./controls { Projector, Sorter }
 import ./flicker { FlickerSwitch }
@@ -20,6 +21,7 @@ view Page() {
     <Projector/>
     <div class="small-print"><keys.Reminder/><FlickerSwitch/></div>
     <Guide/>
+    <CaseFiles/>
     <Ledger/>
     <tooltips.Tooltips/>
   </main>

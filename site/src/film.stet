@@ -10,6 +10,7 @@ import ./stack { stacks_at }
 const scene_time = 5s
 
 pub var scene = Scene.door
+pub var furthest = Scene.door
 pub var order = Order.points
 pub var is_playing = false
 pub var extras = Buns()
@@ -47,10 +48,15 @@ pub fn sort_by(chosen: Order) { @order = chosen }
 
 pub fn pause() { @is_playing = false }
 
+fn show(chosen: Scene) {
+  @scene = chosen
+  if Int(chosen) > Int(@furthest) { @furthest = chosen }
+}
+
 // Choosing a scene by hand takes over from the projector.
 pub fn go_to(chosen: Scene) {
   pause()
-  @scene = chosen
+  show(chosen)
 }
 
 pub fn step_back() { go_to(@scene.previous() else @scene) }
@@ -62,7 +68,7 @@ pub fn toggle_playing() {
 
 // The projector stops at the last scene, and starts from there by rewinding.
 fn play_next_scene() {
-  @scene = @scene.next() else Scene.door
+  show(@scene.next() else Scene.door)
   @is_playing = not @is_over
 }
 

@@ -1,0 +1,1 @@
+p { margin: 0; color: var(--silver); font-style: italic; }

@@ -1,0 +1,33 @@
+// The day so far: how the diners stood at the end of each scene that has been reached.
+import ./buns { Buns }
+import ./ranking { Order }
+import ./scenes { Scene }
+import ./stack { Stack, stacks_at }
+
+// Each list is in the order of the diners' ids. A row is a place in the lineup, counting from 0.
+pub data Round { key scene: Scene, stacks: List<Stack>, ranks: List<Int>, rows: List<Int> }
+
+// These are the figures that the chart is drawn from, the ranks on its signs, and its lanes.
+pub spec fn is_as_charted(round: Round, order: Order, extras: Buns) -> Bool {
+  round.stacks.size == 12
+    and round.ranks == round.stacks.map(stack => ranking.rank(stack, round.stacks, order))
+    and (if stacks_at(round.scene, extras: extras) returns stacks { round.stacks == stacks })
+    and (if ranking.places(round.stacks, order) returns lanes { round.rows == lanes })
+}
+
+pub fn rounds_through(furthest: Scene, order: Order, extras: Buns) -> List<Round> {
+  // There's one for each scene from The Door on, and none beyond the furthest.
+  claim result.size == Int(furthest) + 1
+  claim every at in 0..result.size { Int(result[at].scene) == at }
+  claim every round in result { is_as_charted(round, order, extras) }
+
+  List.filled_by(Int(furthest) + 1, at => round_at(Scene.all[at], order, extras))
+}
+
+fn round_at(scene: Scene, order: Order, extras: Buns) -> Round {
+  claim result.scene == scene and is_as_charted(result, order, extras)
+
+  stacks = stacks_at(scene, extras: extras)
+  ranks = stacks.map(stack => ranking.rank(stack, stacks, order))
+  Round { scene, stacks, ranks, rows: ranking.places(stacks, order) }
+}
