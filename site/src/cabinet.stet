@@ -1,10 +1,12 @@
 // What's in the case files, and whose file is open.
 import ./day
+import ./dossier
 import ./film
 
 pub var open_id: Size = 0
 
 // These go by all the buns, even those that the lanes don't count yet.
 pub live rounds = day.rounds_through(film.furthest, film.order, film.extras)
+pub live frames = dossier.frames(@open_id, @rounds)
 
 pub fn open_file(id: Size) { @open_id = id }

@@ -1,4 +1,5 @@
 // The whole day at once, as far as it has been watched.
+import ./file_frames { OpenFile }
 import ./film
 import ./race_chart { Race }
 
@@ -7,5 +8,6 @@ pub view CaseFiles() {
     <h2 id="case-files">"The case files"</h2>
     <p>"The day so far, through “{film.furthest.title}.”"</p>
     <Race/>
+    <OpenFile/>
   </section>
 }

@@ -10,3 +10,9 @@ test "each diner's thefts are listed in the order that they happen" {
     expect scenes == scenes.sorted()
   }
 }
+
+test "no diner has two thefts in a scene, so a frame of its file needs room for only one" {
+  for diner in diners {
+    expect Set.of(diner.thefts.map(theft => theft.scene)).size == diner.thefts.size
+  }
+}

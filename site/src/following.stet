@@ -1,5 +1,6 @@
 // One raccoon can be followed. It then wears a name tag wherever it goes.
 import icons { Icon }
+import ./cabinet
 import ./diner { RaccoonId }
 import ./film
 import ./pose { pose_of }
@@ -11,9 +12,11 @@ pub var followed: RaccoonId? = none
 
 fn toggle(raccoon: RaccoonId) {
   @followed = if @followed == raccoon { none } else { raccoon }
+  if @followed is none { return }
+  cabinet.open_file(raccoon.diner)
 
   // Someone who picks a raccoon in the notebook is taken up to see it.
-  if @followed is not none and spotlight.held != raccoon.diner {
+  if spotlight.held != raccoon.diner {
     spotlight.open_iris()
     Window.scroll_into_view("question-{raccoon.diner}")
   }

@@ -3,7 +3,7 @@ import icons { Icon }
 import ./diner { Food, Side }
 import ./layout { Bar }
 
-table picture(food: Food) -> icons.Drawing {
+pub table picture(food: Food) -> icons.Drawing {
   :apple     => icons.apple
   :banana    => icons.banana
   :cake      => icons.cake_slice

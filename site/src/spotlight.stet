@@ -1,4 +1,5 @@
 // Which chef the iris is closed on.
+import ./cabinet
 
 // The chef that's under the pointer or has been tabbed to.
 var pointed: Size? = none
@@ -14,8 +15,13 @@ pub fn point_away_from(id: Size) {
   if @pointed == id { @pointed = none }
 }
 
+pub fn hold(id: Size) {
+  @held = id
+  cabinet.open_file(id)
+}
+
 pub fn toggle_hold(id: Size) {
-  if @held == id { release() } else { @held = id }
+  if @held == id { release() } else { hold(id) }
 }
 
 // The focus may be on the title card, which is about to go, so it returns to the chef.

@@ -1,5 +1,6 @@
 // The sentences and labels that are worked out from the figures.
-import ./diner { Part }
+import ./diner { Part, Theft }
+import ./dossier { Frame }
 import ./ranking { Order }
 import ./stack { Figures, Stack }
 
@@ -36,6 +37,20 @@ pub fn balance(stack: Stack) -> Text {
   }
 
   "{state}: {margin(stack)} on the shoulders of the {Part.all[stack.lean().bearer].name}."
+}
+
+pub fn points_with_gain(frame: Frame) -> Text {
+  "{frame.stack.points()} points{gain(frame.gains?.points)}"
+}
+
+pub fn ounces_with_gain(frame: Frame) -> Text {
+  "{frame.stack.ounces()} oz stolen{gain(frame.gains?.ounces)}"
+}
+
+fn gain(amount: Int?) -> Text { amount.map(gained => " (+{gained})") else "" }
+
+pub fn charge(theft: Theft, stack: Stack) -> Text {
+  "{stack.crew[theft.part.level].name} stole {theft.ounces} oz."
 }
 
 // Who fell and who got up between two scenes, and who's ahead.

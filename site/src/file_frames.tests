@@ -1,0 +1,103 @@
+import test_tabs { BrowserTab, css, open_tab }
+import ./scenes { Scene }
+
+with test_tabs
+
+fn open_name(tab: BrowserTab) -> Text { tab.texts(css(".file h3"))[0].replace("The file on ", "") }
+fn findings(tab: BrowserTab, scene: Scene) -> List<Text> { tab.texts(css("#frame-{scene.name} p")) }
+
+test "at first Al's Alibi's file is open, with one frame and no gains" {
+  tab = open_tab("/")
+  expect open_name(tab) == "Al's Alibi" and tab.texts(css(".file h4")) == ["The Door"]
+  expect findings(tab, :door) == [
+    "45 points",
+    "6 oz stolen",
+    "Steady: 18.0 steps to spare on the shoulders of the belly.",
+    "Alphonse stole 6 oz.",
+    "The head thought the mints were a welcome gift.",
+  ]
+  expect tab.name_of(css("#frame-door .food")) == "candy"
+}
+
+test "a file has a frame for each scene reached, through going back and Replay" {
+  tab = open_tab("/")
+  tab.click("The Icebox")
+  tab.click("The Sink")
+  expect tab.texts(css(".file h4")) == ["The Door", "The Sink", "The Pantry", "The Icebox"]
+  expect tab.texts(css(".file [aria-current=true] h4")) == ["The Sink"]
+  tab.click("The Handshake")
+  tab.click("Replay")
+  expect tab.count(css(".file li")) == 8
+}
+
+test "at The Handshake, each frame still has its own scene's gains, theft and excuse" {
+  tab = open_tab("/")
+  tab.click("The Handshake")
+  expect findings(tab, :icebox) == [
+    "61 points (+7)",
+    "30 oz stolen (+16)",
+    "Toppled: 2.0 steps too far on the shoulders of the feet.",
+    "Hamlet stole 16 oz.",
+    "The knees had found a ham.",
+  ]
+  expect tab.name_of(css("#frame-icebox .food")) == "ham"
+  expect findings(tab, :griddle)[1] == "30 oz stolen (+0)"
+  expect findings(tab, :griddle)[3] == "Nothing went missing."
+  expect findings(tab, :sink)[4] == "The knees were only rinsing those carrots."
+}
+
+test "all 62 thefts are on file, each with its excuse" {
+  tab = open_tab("/")
+  tab.click("The Handshake")
+  var count = 0
+  for diner in cast.diners {
+    tab.click("The file on {diner.name}")
+    expect tab.texts(css(".file q"))
+      == diner.thefts.map(theft => "The {theft.part.name} {theft.excuse}")
+    count += tab.count(css(".file .food"))
+  }
+
+  expect count == 62
+}
+
+test "a bun is in every total, but is no scene's theft" {
+  tab = open_tab("/")
+  tab.click("The Sink")
+  tab.press_in("Tall Paul's", "enter")
+  tab.click("Give Ladder a bun")
+  expect findings(tab, :door)[1] == "9 oz stolen" and findings(tab, :door)[3] == "Paul stole 6 oz."
+  expect findings(tab, :sink)[1] == "15 oz stolen (+6)"
+  expect findings(tab, :sink)[3] == "Ladder stole 6 oz."
+}
+
+test "holding a chef opens its file, which stays open, and pointing opens none" {
+  tab = open_tab("/")
+  tab.hover("Loose Lid")
+  tab.hover("The file on Five Fingers")
+  expect open_name(tab) == "Al's Alibi"
+  tab.click("Tall Paul's")
+  tab.click("Close")
+  expect open_name(tab) == "Tall Paul's"
+
+  // A name opens another file without letting the chef go, and letting it go opens none.
+  tab.click("Loose Lid")
+  tab.click("The file on Five Fingers")
+  expect open_name(tab) == "Five Fingers" and tab.texts(css(".title-card h2")) == ["Loose Lid"]
+  tab.click("Loose Lid")
+  expect open_name(tab) == "Five Fingers"
+}
+
+test "following a raccoon opens its file, and taking the tag off opens none" {
+  tab = open_tab("/")
+  tab.click("Follow Clatter")
+  expect open_name(tab) == "Loose Lid"
+  tab.click("The file on Five Fingers")
+  tab.click("Follow Clatter")
+  expect open_name(tab) == "Five Fingers"
+
+  // That goes for a raccoon whose chef is already held, too.
+  tab.click("Tall Paul's")
+  tab.click("The file on Five Fingers")
+  tab.click(css(".title-card .knees [aria-pressed]"))
+  expect open_name(tab) == "Tall Paul's"
+}
