@@ -17,7 +17,7 @@ import ./words
 pub view Caption() {
   live news = words.news(film.earlier_stacks, film.stacks, film.is_over)
 
-  <div class="caption" role="status">
+  <div class="caption" id="caption" role="status">
     <p class="remark">"“{film.scene.remark}”"</p>
     <p class="news">{@news}</p>
   </div>

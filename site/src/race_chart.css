@@ -21,7 +21,7 @@ polyline { fill: none; stroke-linejoin: round; vector-effect: non-scaling-stroke
 .name, .mark { position: absolute; z-index: 2; top: calc(var(--row) * var(--row-height)); height: var(--row-height); min-height: 0; padding: 0; pointer-events: auto; cursor: pointer; }
 .name, .name:hover { right: 100%; width: var(--names); padding-right: 0.4em; justify-content: end; background: var(--face); color: var(--figure); font-size: 16px; text-align: right; white-space: nowrap; }
 
-.mark { left: calc((var(--column) + 0.5) * 100% / var(--columns)); width: min(var(--row-height), 100% / var(--columns)); translate: -50% 0; }
+.mark, .mark:hover { background: none; left: calc((var(--column) + 0.5) * 100% / var(--columns)); width: min(var(--row-height), 100% / var(--columns)); translate: -50% 0; }
 .mark svg { display: block; width: 100%; height: 100%; overflow: visible; }
 circle, .down { fill: var(--face); stroke: var(--shade); stroke-width: 1.5; stroke-linejoin: round; }
 text { fill: var(--figure); font-size: 13px; font-weight: bold; text-anchor: middle; dominant-baseline: central; }

@@ -4,7 +4,9 @@ import ./cast
 import ./day { Round }
 import ./film
 import ./ranking
-import ./scenes { scene_count }
+import ./scenes { Scene, scene_count }
+import ./spotlight
+import ./words
 
 pub view Race() {
   // The names stand where the lines begin, so this is their order from the top.
@@ -63,15 +65,34 @@ view Line(id: Size, name: Str) {
   </li>
 }
 
+// The focus goes up with the view, even if the chef was already held.
+fn show_on_chart(id: Size, scene: Scene) {
+  film.go_to(scene)
+  spotlight.hold(id)
+  Window.focus("close-card")
+  Window.scroll_to("caption")
+  Window.scroll_into_view("question-{id}")
+}
+
+// Tab stops only at the open file's marks, since there can be 96 in all.
 view Mark(id: Size, round: Round) {
-  <span class="mark" style.--column="{Int(round.scene)}" style.--row="{round.rows[id]}">
+  live rank = if film.order == :alphabet { none } else { round.ranks[id] }
+
+  <button
+    class="plain mark"
+    aria-label={words.mark_label(round.stacks[id], round.scene, @rank)}
+    tabindex={if cabinet.open_id == id { 0 } else { -1 }}
+    style.--column="{Int(round.scene)}"
+    style.--row="{round.rows[id]}"
+    on.click={show_on_chart(id, round.scene)}
+  >
     <svg viewBox="-15 -15 30 30" aria-hidden="true">
       if round.stacks[id].is_toppled() {
         <path class="down" d="M-7.5-14h15l2.5 20q5 .5 5 3q0 4-15 4t-15-4q0-2.5 5-3z"/>
       } else {
         <circle r="11.5"/>
       }
-      if film.order != :alphabet { <text>"{round.ranks[id]}"</text> }
+      if @rank is some(rank) { <text>"{rank}"</text> }
     </svg>
-  </span>
+  </button>
 }

@@ -1,5 +1,5 @@
-import test_tabs { BrowserTab, css, open_tab, wait }
-import ./helpers { center }
+import test_tabs { BrowserTab, css, open_blank_tab, open_tab, wait }
+import ./helpers { center, scene_shown }
 
 with test_tabs
 
@@ -101,4 +101,70 @@ test "the open file's line stands out, and so does one that's pointed at" {
   tab.click("The file on Ringtail Room")
   tab.hover("Replay")
   expect tab.texts(open) == ["Ringtail Room"] and tab.count(pointed) == 0
+}
+
+fn is_in_window(tab: BrowserTab, selector: Str, width: Int, height: Int) -> Bool {
+  tab.bounding_boxes(css(selector)).all(box => {
+    0.0 <= box.x
+      and box.x + box.width <= F64(width)
+      and 0.0 <= box.y
+      and box.y + box.height <= F64(height)
+  })
+}
+
+test "a mark goes to its scene, pauses, holds the chef and brings it into view" {
+  set_time_limit(2m)
+  (width, height) = each((1280, 800), (390, 800), (844, 390))
+  tab = open_tab("/")
+  tab.resize(width, height)
+  for button in ["The Handshake", "Replay", "Tall Paul's at The Bins, rank 1"] { tab.click(button) }
+  expect is_in_window(tab, "#chef-10", width, height)
+  wait(6s)
+  expect scene_shown(tab) == "The Bins" and tab.is_visible("Play")
+  expect tab.texts(css(".title-card.held h2, .race .open .name")) == ["Tall Paul's", "Tall Paul's"]
+  expect is_in_window(tab, "#chef-10", width, height)
+
+  // A chef that's held already stays held, and its file opens again.
+  tab.click("The file on Loose Lid")
+  tab.click("Tall Paul's at The Handshake, rank 1, as hats")
+  expect tab.texts(css(".title-card.held h2, .race .open .name")) == ["Tall Paul's", "Tall Paul's"]
+  expect is_in_window(tab, "#chef-10", width, height) and tab.is_focused("Close")
+
+  // This one is at the far end of the chart.
+  tab.click("Honest Human at The Door, rank 10")
+  wait(5s)
+  expect is_in_window(tab, "#chef-5", width, height)
+}
+
+test "Tab goes down the names, and along the marks of the open file" {
+  tab = open_tab("/")
+  tab.click("The Sink")
+  tab.focus("The file on Tall Paul's")
+  tab.press("tab")
+  expect tab.is_focused("The file on Bandit's Rest")
+  for key in ["enter", "tab", "tab", "tab"] { tab.press(key) }
+  expect tab.is_focused("The file on Dave's, Really")
+  for key in ["shift+tab", "shift+tab"] { tab.press(key) }
+  expect tab.is_focused("Bandit's Rest at The Door, rank 2")
+  tab.press("enter")
+  expect scene_shown(tab) == "The Door"
+    and tab.texts(css(".title-card.held h2")) == ["Bandit's Rest"]
+  expect tab.is_focused("Close") and is_in_window(tab, ".chart", 1280, 800)
+}
+
+test "at any width, the case files fit, and no mark or name covers another" {
+  set_time_limit(2m)
+  tab = open_blank_tab()
+  tab.set_reduced_motion(true)
+  tab.visit("/")
+  tab.click("The Handshake")
+  for width in [320, 390, 600, 601, 768, 980, 981, 1100, 1920] {
+    tab.resize(width, 800)
+    expect not tab.overflows_horizontally(css("html, .file li, .stops span, .race .name"))
+    buttons = tab.bounding_boxes(css(".race button"))
+    for at, one in buttons {
+      expect one.width >= 24.0 and one.height >= 24.0
+      expect buttons[..at].all(other => center(one).distance(center(other)) >= 24.0)
+    }
+  }
 }

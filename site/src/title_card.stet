@@ -54,7 +54,13 @@ pub view TitleCard(id: Size) {
     <h2>{stack.name}</h2>
     <p class="billing">"“Chef {stack.chef}” · {words.totals(stack)}"</p>
     if is_held {
-      <button class="ghost icon close" aria-label="Close" autofocus on.click={spotlight.release()}>
+      <button
+        id="close-card"
+        class="ghost icon close"
+        aria-label="Close"
+        autofocus
+        on.click={spotlight.release()}
+      >
         <Icon name={icons.x}/>
       </button>
     }

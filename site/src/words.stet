@@ -2,6 +2,7 @@
 import ./diner { Part, Theft }
 import ./dossier { Frame }
 import ./ranking { Order }
+import ./scenes { Scene }
 import ./stack { Figures, Stack }
 
 // The figure that a diner is being sorted by.
@@ -37,6 +38,11 @@ pub fn balance(stack: Stack) -> Text {
   }
 
   "{state}: {margin(stack)} on the shoulders of the {Part.all[stack.lean().bearer].name}."
+}
+
+pub fn mark_label(stack: Stack, scene: Scene, rank: Int?) -> Text {
+  ranked = rank.map(number => ", rank {number}") else ""
+  "{stack.name} at {scene.title}{ranked}{if stack.is_toppled() { ", as hats" } else { "" }}"
 }
 
 pub fn points_with_gain(frame: Frame) -> Text {
