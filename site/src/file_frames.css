@@ -19,10 +19,11 @@ li[aria-current="true"] { background-color: #2c2c2a; }
 li[aria-current="true"] h4 { background: var(--paper); color: var(--ink); }
 
 p { margin: 0; }
-.totals, .balance, .theft { margin: 0.55rem 0.3rem 0; }
+.totals, .balance, .theft, .turn { margin: 0.55rem 0.3rem 0; }
 .totals { font-weight: bold; }
 .balance, q { color: var(--silver); }
 q { font-style: italic; }
+.turn { padding-top: 0.4rem; border-top: 1px solid #55554f; }
 .theft { display: flow-root; }
 .food { float: right; display: grid; place-items: center; width: 28px; height: 28px; margin-left: 0.2rem; border-radius: 50%; background: var(--paper); color: var(--ink); font-size: 18px; }
 

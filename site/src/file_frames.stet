@@ -40,4 +40,7 @@ view Findings(frame: Frame) {
       <p>"Nothing went missing."</p>
     }
   </div>
+  for sentence in words.turns(frame) {
+    <p class="turn">{sentence}</p>
+  }
 }

@@ -4,7 +4,21 @@ import ./scenes { Scene }
 with test_tabs
 
 fn open_name(tab: BrowserTab) -> Text { tab.texts(css(".file h3"))[0].replace("The file on ", "") }
-fn findings(tab: BrowserTab, scene: Scene) -> List<Text> { tab.texts(css("#frame-{scene.name} p")) }
+
+fn findings(tab: BrowserTab, scene: Scene) -> List<Text> {
+  tab.texts(css("#frame-{scene.name} p:not(.turn)"))
+}
+
+fn turns(tab: BrowserTab, scene: Scene) -> List<Text> {
+  tab.texts(css("#frame-{scene.name} .turn"))
+}
+
+// Only what's said of falls and buns, in each frame from The Door on.
+fn upsets(tab: BrowserTab) -> List<Text> {
+  Scene.all[..tab.count(css(".file li"))].map(
+    scene => turns(tab, scene).filter(sentence => not sentence.starts_with("Passed")).join(" ")
+  )
+}
 
 test "at first Al's Alibi's file is open, with one frame and no gains" {
   tab = open_tab("/")
@@ -100,4 +114,47 @@ test "following a raccoon opens its file, and taking the tag off opens none" {
   tab.click("The file on Five Fingers")
   tab.click(css(".title-card .knees [aria-pressed]"))
   expect open_name(tab) == "Tall Paul's"
+}
+
+test "a fall and a recovery are put down to the thief of that scene, until buns prevent them" {
+  tab = open_tab("/")
+  tab.click("The Pie Case")
+  expect upsets(tab) == ["", "", "", "Brought down by Hamlet.", "", "Saved by Dumpling."]
+  tab.press_in("Al's Alibi", "enter")
+  for _ in 0..3 { tab.click("Give Dumpling a bun") }
+  expect upsets(tab) == ["", "", "", "Up only because of buns.", "Up only because of buns.", ""]
+}
+
+test "one bun for Ladder brings Tall Paul's down two scenes early, by another thief" {
+  tab = open_tab("/")
+  for button in ["The Handshake", "Food stolen"] { tab.click(button) }
+  tab.press_in("Tall Paul's", "enter")
+  expect upsets(tab) == ["", "", "", "", "", "", "", "Brought down by Ladder."]
+  tab.click("Give Ladder a bun")
+  expect upsets(tab)[4..] == [
+    "",
+    "Brought down by Mezzanine. Down only because of buns.",
+    "Down only because of buns.",
+    "",
+  ]
+}
+
+test "with nine buns Honest Human arrives as hats, until they're confiscated" {
+  tab = open_tab("/")
+  tab.click("The Pie Case")
+  tab.press_in("Honest Human", "enter")
+  for _ in 0..9 { tab.click("Give Hugh a bun") }
+  expect findings(tab, :door)[1] == "27 oz stolen"
+  expect findings(tab, :door)[3] == "Nothing went missing."
+  expect turns(tab, :door) == ["Arrived as hats.", "Down only because of buns."]
+  tab.click("Confiscate 9 buns")
+  expect findings(tab, :door)[1] == "0 oz stolen" and turns(tab, :door).is_empty()
+}
+
+test "a diner that's down at The Door has arrived as hats, even if it has a thief there" {
+  tab = open_tab("/")
+  tab.click("Loose Lid")
+  for _ in 0..5 { tab.click("Give Clatter a bun") }
+  expect findings(tab, :door)[3] == "Clatter stole 11 oz."
+  expect turns(tab, :door) == ["Arrived as hats.", "Down only because of buns."]
 }

@@ -1,6 +1,6 @@
 // The sentences and labels that are worked out from the figures.
 import ./diner { Part, Theft }
-import ./dossier { Frame }
+import ./dossier { Frame, Upset }
 import ./ranking { Order }
 import ./scenes { Scene }
 import ./stack { Figures, Stack }
@@ -57,6 +57,25 @@ fn gain(amount: Int?) -> Text { amount.map(gained => " (+{gained})") else "" }
 
 pub fn charge(theft: Theft, stack: Stack) -> Text {
   "{stack.crew[theft.part.level].name} stole {theft.ounces} oz."
+}
+
+// The sentences on how a diner's luck has turned, of which a frame may have none.
+pub fn turns(frame: Frame) -> List<Text> {
+  var sentences = List<Text>()
+  if frame.upset is some(upset) { sentences.push(cause(upset)) }
+  if frame.stack.is_toppled() != frame.is_down_without_buns {
+    sentences.push("{if frame.stack.is_toppled() { "Down" } else { "Up" }} only because of buns.")
+  }
+
+  sentences
+}
+
+fn cause(upset: Upset) -> Text {
+  match upset {
+    :arrived_as_hats => "Arrived as hats."
+    :brought_down(thief) => "Brought down by {thief}."
+    :saved(thief) => "Saved by {thief}."
+  }
 }
 
 // Who fell and who got up between two scenes, and who's ahead.
