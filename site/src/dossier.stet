@@ -2,6 +2,7 @@
 import ./cast
 import ./day { Round }
 import ./diner { Theft }
+import ./passing { passes }
 import ./scenes { Scene }
 import ./stack { Stack, stacks_at }
 
@@ -17,17 +18,20 @@ pub data Frame {
   theft: Theft?,
   upset: Upset?,
   is_down_without_buns: Bool,
+  passed: List<Size>,  // These are ids, so their order is alphabetical.
+  passed_by: List<Size>,
 }
 
-// Each frame is made without sight of the rounds that come after it.
 pub fn frames(id: Size, rounds: [Round]) -> List<Frame> {
-  List.filled_by(rounds.size, at => frame_of(id, rounds[..at], rounds[at]))
+  List.filled_by(rounds.size, at => frame_of(id, rounds, at))
 }
 
-fn frame_of(id: Size, earlier: [Round], now: Round) -> Frame {
+fn frame_of(id: Size, rounds: [Round], at: Size) -> Frame {
+  now = rounds[at]
   stack = now.stacks[id]
-  before = if earlier.is_empty() { none } else { some(earlier[earlier.size - 1].stacks[id]) }
+  before = if at == 0 { none } else { some(rounds[at - 1].stacks[id]) }
   theft = cast.diners[id].thefts.first_where(it => it.scene == now.scene)
+  ids: List<Size> = List.filled_by(now.stacks.size, other => other)
   Frame {
     scene: now.scene,
     stack,
@@ -38,6 +42,8 @@ fn frame_of(id: Size, earlier: [Round], now: Round) -> Frame {
     theft,
     upset: upset_of(before, stack, theft),
     is_down_without_buns: stacks_at(now.scene)[id].is_toppled(),
+    passed: ids.filter(other => passes(rounds, at, id, other)),
+    passed_by: ids.filter(other => passes(rounds, at, other, id)),
   }
 }
 

@@ -158,3 +158,32 @@ test "a diner that's down at The Door has arrived as hats, even if it has a thie
   expect findings(tab, :door)[3] == "Clatter stole 11 oz."
   expect turns(tab, :door) == ["Arrived as hats.", "Down only because of buns."]
 }
+
+test "drawing level with a diner isn't passing it, but pulling ahead afterward is" {
+  tab = open_tab("/")
+  tab.click("The Handshake")
+  expect turns(tab, :icebox)
+    == ["Brought down by Hamlet.", "Passed Dave's, Really and Washed Grape."]
+  expect turns(tab, :griddle)[0] == "Passed Loose Lid."
+  tab.click("The file on Ringtail Room")
+  expect turns(tab, :pies) == ["Passed Five Fingers."]
+  expect turns(tab, :bins) == ["Passed Bandit's Rest.", "Passed by Chez Poubelle."]
+}
+
+test "breaking a tie that dates from The Door isn't passing" {
+  tab = open_tab("/")
+  tab.click("The Handshake")
+  tab.click("The file on Dave's, Really")
+  expect turns(tab, :sink) == ["Passed by Five Fingers and Ringtail Room and Washed Grape."]
+}
+
+test "from A to Z, nobody passes anyone" {
+  tab = open_tab("/")
+  tab.click("The Handshake")
+  expect tab.count(css(".turn"), showing: "Passed") > 0
+  tab.click("A to Z")
+  for diner in cast.diners {
+    tab.click("The file on {diner.name}")
+    expect tab.count(css(".turn"), showing: "Passed") == 0
+  }
+}

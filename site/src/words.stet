@@ -1,4 +1,5 @@
 // The sentences and labels that are worked out from the figures.
+import ./cast
 import ./diner { Part, Theft }
 import ./dossier { Frame, Upset }
 import ./ranking { Order }
@@ -67,8 +68,12 @@ pub fn turns(frame: Frame) -> List<Text> {
     sentences.push("{if frame.stack.is_toppled() { "Down" } else { "Up" }} only because of buns.")
   }
 
+  if not frame.passed.is_empty() { sentences.push("Passed {names_of(frame.passed)}.") }
+  if not frame.passed_by.is_empty() { sentences.push("Passed by {names_of(frame.passed_by)}.") }
   sentences
 }
+
+fn names_of(ids: [Size]) -> Text { ids.map(id => cast.diners[id].name).join(" and ") }
 
 fn cause(upset: Upset) -> Text {
   match upset {
