@@ -5,6 +5,7 @@ import ./cast
 import ./dossier { Frame }
 import ./film
 import ./loot
+import ./still { Still }
 import ./words
 
 pub view OpenFile() {
@@ -14,6 +15,7 @@ pub view OpenFile() {
       for frame in cabinet.frames {
         <li id="frame-{frame.scene.name}" aria-current={frame.scene == film.scene}>
           <h4>{frame.scene.title}</h4>
+          <Still stack={frame.stack}/>
           <Findings frame={frame}/>
         </li>
       }
