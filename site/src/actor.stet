@@ -255,15 +255,23 @@ pub fn next_frame(actors: [Actor], cues: [Cue]) -> List<Actor> {
     work_left(result[id], cues[id]) < work_left(actors[id], cues[id])
   }
 
-  var are_in_shape = true
-  for id, actor in actors {
-    invariant are_in_shape == every seen in 0..id { actors[seen].is_in_shape(cues[seen]) }
+  may_set_off = all_in_shape(actors, cues) or actors.any(actor => actor.stride != 0)
+  List.filled_by(actors.size, id => actors[id].next_frame(cues[id], may_set_off))
+}
 
-    if not actor.is_in_shape(cues[id]) { are_in_shape = false }
+// Every chef has finished stretching, leaning and tumbling, though some may have a way to walk.
+pub fn all_in_shape(actors: [Actor], cues: [Cue]) -> Bool {
+  require cues.size == actors.size
+  claim result == every id in 0..actors.size {
+    actors[id].shape == cues[id].shape
+      and actors[id].tumble == if topples(cues[id].shape.slips) { tumble_frames } else { 0 }
   }
 
-  may_set_off = are_in_shape or actors.any(actor => actor.stride != 0)
-  List.filled_by(actors.size, id => actors[id].next_frame(cues[id], may_set_off))
+  for id, actor in actors {
+    if not actor.is_in_shape(cues[id]) { return false }
+  }
+
+  true
 }
 
 pub fn all_finished(actors: [Actor], cues: [Cue]) -> Bool {

@@ -34,6 +34,7 @@ test "one bun changes the winner, until it's confiscated" with test_tabs {
   tab.click("Ringtail Room")
   tab.click("Give Plié a bun")
   tab.click("The Handshake")
+  wait(5s)
   expect tab.texts(css(".news"))
     == ["Sudden hats at Ringtail Room and Tall Paul's! Five Fingers wins with 90 points."]
   tab.click("Confiscate 1 bun")

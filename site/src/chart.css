@@ -2,6 +2,7 @@
 .caption p { margin: 0; max-width: none; }
 .remark { font-size: clamp(1.2rem, 2vw, 1.7rem); font-style: italic; line-height: 1.25; }
 .news { color: var(--silver); }
+.withheld { visibility: hidden; }
 
 .screen { position: relative; z-index: 1; container-type: inline-size; }
 

@@ -17,9 +17,13 @@ import ./words
 pub view Caption() {
   live news = words.news(film.earlier_stacks, film.stacks, film.is_over)
 
-  <div class="caption" id="caption" role="status">
+  <div class="caption" id="caption" role="status" aria-atomic="false">
     <p class="remark">"“{film.scene.remark}”"</p>
-    <p class="news">{@news}</p>
+    <p class="news">
+      // The news keeps its room while it waits. It's then drawn anew, for a screen reader to
+      // notice.
+      if troupe.is_in_suspense { <span class="withheld">{@news}</span> } else { {@news} }
+    </p>
   </div>
 }
 

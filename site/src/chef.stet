@@ -12,6 +12,7 @@ import ./ranking
 import ./spotlight
 import ./stack { Stack }
 import ./stage
+import ./troupe
 import ./words
 
 pub view Chef(stack: Stack, actor: Actor) {
@@ -68,7 +69,9 @@ view Sign(stack: Stack) {
     <path class="mark" d="M0 1l5 29h-10z"/>
     if film.order != :alphabet {
       <circle cy="29" r="11"/>
-      <text class="rank" y="34">"{ranking.rank(stack, film.stacks, film.order)}"</text>
+      if not troupe.is_in_suspense {
+        <text class="rank" y="34">"{ranking.rank(stack, film.stacks, film.order)}"</text>
+      }
     }
     <text class="name" y="57">{stack.name}</text>
     <text class="figure" class.margin={film.order == :peril} y="77">

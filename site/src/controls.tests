@@ -9,6 +9,7 @@ test "Next and Back step through the inspection, and stop at its ends" {
   expect tab.is_disabled("Back")
   for _ in 0..7 { tab.click("Next") }
   expect tab.is_disabled("Next")
+  wait(5s)
   expect tab.texts(css(".caption p")) == [
     "“What a small, cold hand. Do have a mint.”",
     "Sudden hats at Tall Paul's! Ringtail Room wins with 94 points.",
@@ -46,6 +47,7 @@ test "pausing or choosing a scene stops the projector" {
 test "a sign gives the rank and the figure for the chosen order" {
   tab = open_tab("/")
   tab.click("The Handshake")
+  wait(5s)
   sign = css("#chef-9 .sign text")
   expect tab.texts(sign) == ["3", "Ringtail Room", "94 points"]
   tab.click("Food stolen")

@@ -1,5 +1,5 @@
 // Where the inspection has got to, how the chefs are lined up, and who has been given buns.
-import ./buns { Buns }
+import ./buns { Buns, max_buns }
 import ./diner { RaccoonId }
 import ./ranking { Order }
 import ./scenes { Scene }
@@ -14,6 +14,9 @@ pub var furthest = Scene.door
 pub var order = Order.points
 pub var is_playing = false
 pub var extras = Buns()
+
+// The scene has changed since the buns or the order last did.
+pub var is_scene_fresh = false
 
 pub live stacks = stacks_at(@scene, extras: @extras)
 
@@ -36,20 +39,33 @@ task count_buns {
 pub live counted_stacks = stacks_at(@scene, extras: @counted_extras)
 pub live lineup = ranking.lined_up(@counted_stacks, @order).map(stack => @stacks[stack.id])
 
-pub fn give_bun(raccoon: RaccoonId) { @extras.give(raccoon) }
-pub fn take_bun_back(raccoon: RaccoonId) { @extras.take_back(raccoon) }
+pub fn give_bun(raccoon: RaccoonId) {
+  if @extras.held_by(raccoon) < max_buns { @is_scene_fresh = false }
+  @extras.give(raccoon)
+}
+
+pub fn take_bun_back(raccoon: RaccoonId) {
+  if @extras.held_by(raccoon) > 0 { @is_scene_fresh = false }
+  @extras.take_back(raccoon)
+}
 
 pub fn confiscate_buns() {
   @extras = Buns()
   @counted_extras = Buns()
+  @is_scene_fresh = false
 }
 
-pub fn sort_by(chosen: Order) { @order = chosen }
+pub fn sort_by(chosen: Order) {
+  if chosen != @order { @is_scene_fresh = false }
+  @order = chosen
+}
 
 pub fn pause() { @is_playing = false }
 
 fn show(chosen: Scene) {
+  if chosen == @scene { return }
   @scene = chosen
+  @is_scene_fresh = true
   if Int(chosen) > Int(@furthest) { @furthest = chosen }
 }
 

@@ -1,0 +1,104 @@
+// The news and the ranks wait for a new scene to be acted.
+import test_tabs { BrowserTab, css, open_tab, wait }
+import ./helpers { ids_from_the_left }
+
+with test_tabs
+
+const icebox_news = "Sudden hats at Al's Alibi! Tall Paul's leads with 75 points."
+
+fn by_points() -> Text { css(".sorter button", text: "Points") }
+fn news(tab: BrowserTab) -> Text { tab.texts(css(".news")).join("") }
+fn is_blank(tab: BrowserTab) -> Bool { news(tab) == "" and tab.count(css(".sign .rank")) == 0 }
+fn is_told(tab: BrowserTab) -> Bool { news(tab) != "" and tab.count(css(".sign .rank")) == 12 }
+
+fn open_at_the_pantry() -> BrowserTab {
+  tab = open_tab("/")
+  tab.click("The Pantry")
+  wait(5s)
+  tab
+}
+
+test "the news and the ranks are blank until Al's Alibi is four hats, and don't wait for the walk" {
+  set_time_limit(2m)
+  tab = open_at_the_pantry()
+  lanes = ids_from_the_left(tab)
+  tab.click(each("Next", "Play", "The Icebox"))
+  expect tab.texts(css(".remark")) == ["“My list says that there should be a ham here.”"]
+  expect tab.count(css(".file li")) == 4 and tab.count(css(".race .mark text")) == 48
+  var glances = 0
+  while tab.count(css("#chef-0 .hat")) < 4 {
+    expect is_blank(tab) and glances < 60
+    wait(50ms)
+    glances += 1
+  }
+
+  expect news(tab) == icebox_news and tab.texts(css("#chef-0 .rank")) == ["6"]
+  expect is_told(tab) and glances > 30 and ids_from_the_left(tab) == lanes
+}
+
+test "they wait in a scene where nobody falls, and when the projector changes the scene" {
+  tab = open_tab("/")
+  expect is_told(tab)
+  tab.click("Play")
+  expect is_blank(tab)
+  wait(4900ms)
+  expect is_told(tab)
+  wait(200ms)
+  expect is_blank(tab)
+}
+
+test "a change of order or buns shows them at once, and they stay through the fall" {
+  set_time_limit(2m)
+  tab = open_at_the_pantry()
+  tab.click("Tall Paul's")
+  tab.click("Give Stilts a bun")
+  tab.click("Next")
+  wait(200ms)
+  expect is_blank(tab)
+  tab.click(each("Peril", "Give Stilts a bun", "Take a bun back from Stilts", "Confiscate 1 bun"))
+  expect news(tab) == icebox_news and is_told(tab) and tab.count(css("#chef-0 .hat")) == 0
+  tab.click(by_points())
+  wait(1s)
+  expect is_told(tab)
+}
+
+test "a press that changes nothing neither shows them nor hides them" {
+  set_time_limit(2m)
+  tab = open_at_the_pantry()
+  tab.click("Tall Paul's")
+  for _ in 0..9 { tab.click("Give Stilts a bun") }
+  tab.click("Tall Paul's at The Pantry, rank 1")
+  expect is_told(tab)
+  tab.click("Next")
+  for button in [by_points(), "Give Stilts a bun", "Take a bun back from Ladder"] {
+    tab.press_in(button, "enter")
+    expect is_blank(tab)
+  }
+}
+
+test "with less motion, they show as soon as the chefs have cut to their places" {
+  set_time_limit(2m)
+  tab = open_at_the_pantry()
+  tab.set_reduced_motion(true)
+  tab.click("Next")
+  expect is_blank(tab) and tab.count(css("#chef-0 .hat")) == 0
+  wait(60ms)
+  expect news(tab) == icebox_news and is_told(tab) and tab.count(css("#chef-0 .hat")) == 4
+}
+
+test "nothing moves up or down as the news goes and comes back" {
+  set_time_limit(3m)
+  tab = open_at_the_pantry()
+  tab.set_reduced_motion(true)
+  for width in [320, 390, 450, 768, 950, 1280] {
+    tab.resize(width, 1000)
+    tab.click("The Pantry")
+    wait(100ms)
+    top = tab.bounding_box(css(".chart")).y
+    tab.click("Next")
+    waiting = tab.bounding_boxes(css(".remark, .chart"))
+    expect is_blank(tab) and waiting[1].y == top
+    wait(100ms)
+    expect is_told(tab) and tab.bounding_boxes(css(".remark, .chart")) == waiting
+  }
+}
