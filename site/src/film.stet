@@ -23,6 +23,11 @@ pub live stacks = stacks_at(@scene, extras: @extras)
 pub live earlier_stacks =
   @scene.previous().map(earlier => stacks_at(earlier, extras: @extras)) else []
 
+// The scene that was showing before this one, which needn't be next to it.
+var scene_left = Scene.door
+
+pub live first_toppled = stack.first_toppled(stacks_at(@scene_left, extras: @extras), @stacks)
+
 pub live is_over = @scene.next() is none
 pub live champion = if @is_over { ranking.winner(@stacks)?.id } else { none }
 
@@ -64,6 +69,7 @@ pub fn pause() { @is_playing = false }
 
 fn show(chosen: Scene) {
   if chosen == @scene { return }
+  @scene_left = @scene
   @scene = chosen
   @is_scene_fresh = true
   if Int(chosen) > Int(@furthest) { @furthest = chosen }

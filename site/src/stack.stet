@@ -87,6 +87,27 @@ pub fn stacks_at(scene: Scene, extras: Buns = Buns()) -> List<Stack> {
   List.filled_by(cast.diners.size, id => stack_at(id, scene, extras))
 }
 
+// The id of the first diner in the alphabet that was standing before, and is down after.
+pub fn first_toppled(before: [Stack], after: [Stack]) -> Size? {
+  require before.size == after.size
+  claim (result is none) == every id in 0..after.size { not falls(before[id], after[id]) }
+  claim if result is some(first) {
+    first < after.size
+      and falls(before[first], after[first])
+      and every id in 0..first { not falls(before[id], after[id]) }
+  }
+
+  for id, stack in after {
+    if stack.is_toppled() and not before[id].is_toppled() { return id }
+  }
+
+  none
+}
+
+spec fn falls(before: Stack, after: Stack) -> Bool {
+  not before.is_toppled() and after.is_toppled()
+}
+
 fn stack_at(id: Size, scene: Scene, extras: Buns) -> Stack {
   require id < cast.diners.size
   claim follows_script(result, id, scene, extras)

@@ -1,0 +1,107 @@
+import test_tabs { BrowserTab, css, open_blank_tab, wait }
+
+with test_tabs
+
+// The chart is scrolled back to the left, wherever an earlier fall has taken it.
+fn open_phone_at(scene: Str, width: Int = 390) -> BrowserTab {
+  tab = open_blank_tab()
+  tab.resize(width, 800)
+  tab.visit("/")
+  tab.click(scene)
+  wait(5s)
+  tab.scroll_by(css(".scroller"), -2000.0, 0.0)
+  tab
+}
+
+fn scrolled(tab: BrowserTab) -> F64 {
+  [frame, picture] = tab.bounding_boxes(css(".scroller, .picture")) else panic("there's no chart")
+  frame.x - picture.x
+}
+
+fn is_on_screen(tab: BrowserTab, id: Int) -> Bool {
+  boxes = tab.bounding_boxes(css(".scroller, #chef-{id} .fur"))
+  boxes[1..].all(fur => boxes[0].x <= fur.x and fur.x + fur.width <= boxes[0].x + boxes[0].width)
+}
+
+// All four raccoons are on the screen in every frame until they're hats.
+fn expect_fall_seen(tab: BrowserTab, id: Int) {
+  var frames_in_midair = 0
+  for _ in 0..80 {
+    if tab.count(css("#chef-{id} .chalk")) == 1 {
+      expect is_on_screen(tab, id)
+      frames_in_midair += 1
+    }
+
+    if tab.count(css("#chef-{id} .hat")) == 4 { break }
+    wait(50ms)
+  }
+
+  expect frames_in_midair >= 18 and tab.count(css("#chef-{id} .hat")) == 4
+}
+
+test "a phone sees Al's Alibi fall, and then Bandit's Rest, which is the first of two" {
+  set_time_limit(2m)
+  tab = open_phone_at("The Pantry", width: each(320, 390))
+  expect not is_on_screen(tab, 0)
+  tab.click("Next")
+  expect_fall_seen(tab, 0)
+  wait(5s)
+  expect not is_on_screen(tab, 1)
+  tab.click("Next")
+  expect_fall_seen(tab, 1)
+}
+
+test "a fall is seen when the film plays, skips or goes back" {
+  set_time_limit(2m)
+  (from, button) =
+    each(("The Pantry", "Play"), ("The Sink", "The Griddle"), ("The Pie Case", "Back"))
+  tab = open_phone_at(from)
+  expect not is_on_screen(tab, 0)
+  tab.click(button)
+  expect_fall_seen(tab, 0)
+}
+
+test "a chef that falls while it's walking is kept in sight" {
+  set_time_limit(2m)
+  tab = open_phone_at("The Pantry")
+  tab.click("A to Z")
+  wait(100ms)
+  tab.click("Next")
+  expect_fall_seen(tab, 0)
+}
+
+test "with less motion, the chart goes to where the hats have cut to" {
+  set_time_limit(2m)
+  tab = open_phone_at("The Door")
+  tab.set_reduced_motion(true)
+  tab.click("The Handshake")
+  wait(100ms)
+  expect tab.count(css("#chef-1 .hat")) == 4 and is_on_screen(tab, 1)
+}
+
+test "the chart stays with a chef that's held or followed, whoever falls" {
+  set_time_limit(2m)
+  tab = open_phone_at("The Pantry")
+  tab.press_in(each("Follow Paul", "Tall Paul's"), "enter")
+  for _ in 0..2 {
+    tab.click("Next")
+    for _ in 0..10 {
+      expect is_on_screen(tab, 10) and scrolled(tab) == 0.0
+      wait(400ms)
+    }
+  }
+}
+
+test "once the chef has landed, or if nobody falls, the chart stays where it's put" {
+  set_time_limit(2m)
+  tab = open_phone_at("The Pantry")
+  tab.click("Next")
+  wait(5s)
+  tab.scroll_by(css(".scroller"), 2000.0, 0.0)
+  place = scrolled(tab)
+  for button in ["A to Z", "The Sink"] {
+    tab.click(button)
+    wait(4s)
+    expect scrolled(tab) == place and place > 500.0
+  }
+}
