@@ -1,16 +1,20 @@
 // The day so far: how the diners stood at the end of each scene that has been reached.
 import ./buns { Buns }
+import ./cast
 import ./ranking { Order }
 import ./scenes { Scene }
 import ./stack { Stack, stacks_at }
 
+pub const diner_count = cast.diners.size
+pub type DinerId = Size where it < diner_count
+
 // Each list is in the order of the diners' ids. A row is a place in the lineup, counting from 0.
 pub data Round { key scene: Scene, stacks: List<Stack>, ranks: List<Int>, rows: List<Int> }
+  where stacks.size == diner_count and ranks.size == diner_count and rows.size == diner_count
 
 // These are the figures that the chart is drawn from, the ranks on its signs, and its lanes.
 pub spec fn is_as_charted(round: Round, order: Order, extras: Buns) -> Bool {
-  round.stacks.size == 12
-    and round.ranks == round.stacks.map(stack => ranking.rank(stack, round.stacks, order))
+  round.ranks == round.stacks.map(stack => ranking.rank(stack, round.stacks, order))
     and (if stacks_at(round.scene, extras: extras) returns stacks { round.stacks == stacks })
     and (if ranking.places(round.stacks, order) returns lanes { round.rows == lanes })
 }

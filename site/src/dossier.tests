@@ -1,9 +1,8 @@
 import ./buns { Buns }
-import ./day { rounds_through }
+import ./day { DinerId, rounds_through }
 import ./diner { Part, RaccoonId }
 import ./ranking { Order }
 
-type DinerId = Size where it < 12
 data Handout { diner: DinerId, part: Part, count: buns.Count }
 
 fn handed_out(handouts: [Handout]) -> Buns {

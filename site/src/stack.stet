@@ -139,3 +139,14 @@ fn figures_at(script: Diner, part: Part, scene: Scene, bun_count: Int) -> Figure
     holding: thefts.last_where(theft => theft.scene == scene)?.food,
   }
 }
+
+// Whatever the buns, nobody falls or gets up in a scene in which its diner has no theft.
+pub proof fn only_a_theft_tips_a_stack(id: Size, earlier: Scene, scene: Scene, extras: Buns) {
+  require id < cast.diners.size and Int(scene) == Int(earlier) + 1
+  require every theft in cast.diners[id].thefts { theft.scene != scene }
+  claim if stacks_at(earlier, extras: extras) returns before {
+    if stacks_at(scene, extras: extras) returns after {
+      before[id].is_toppled() == after[id].is_toppled()
+    }
+  }
+}
