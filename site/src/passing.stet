@@ -55,9 +55,8 @@ proof fn a_turned_lead_is_a_pass(
   require any later in at..end { lead(rounds[later], one, other) > 0 }
   claim any later in at..end { passes_at(rounds, later, one, other) }
 
-  if lead(rounds[at], one, other) > 0 {
-    prove passes_at(rounds, at, one, other)
-  } else {
+  // If it's ahead already, that's the pass.
+  if lead(rounds[at], one, other) <= 0 {
     behind = if lead(rounds[at], one, other) < 0 { at } else { last }
     a_turned_lead_is_a_pass(rounds, behind, at + 1, end, one, other)
   }
