@@ -16,7 +16,9 @@ pub view Projector() {
     focused = Window.find(strip_tabs, "").find_where(((_, has_focus)) => has_focus) else return
     if focused == Int(film.scene) { return }
 
-    // Moving the focus would also scroll the page, if the strip is out of sight.
+    // Moving the focus would also scroll the page, if the strip is out of sight. The place to keep
+    // is the one after the case files have grown, since the browser scrolls to make up for that.
+    await next_draw()
     whole_page = page.rect("html") else panic("a page has a root")
     Window.focus_match(strip_tabs, Int(film.scene))
     Window.scroll("html", 0, (-whole_page.y).round().to_int_clamped())
