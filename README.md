@@ -139,6 +139,30 @@ line go by is proved right, to a tenth of a step. Printing and drawing it are on
   that's skipped after a tie, what the signs show, and when buns begin to count toward the lanes. The
   caption's wording of the lead is tested in every scene, with every choice of who is standing.
 
+**The case files agree with the chart, and give nothing away.**
+
+- Proved: there's a round of figures for each scene from The Door to the furthest one that's asked for,
+  and no more. Its stacks, ranks and rows are those that the chart's own rules give for the same buns
+  and order (`day.stet`), and a frame has its round's stack. A frame is the same with or without the
+  rounds after it (`dossier.stet`).
+- Proved: a frame reports a fall, a recovery or an arrival as hats exactly where there is one
+  (`dossier.stet`). With any buns, nobody falls or gets up without a theft in that scene (`stack.stet`).
+- Only tested: how the furthest scene is remembered, which file is open, the gains, the thief's name,
+  "only because of buns", all the wording, and the drawing. With one handout of buns, the race is
+  compared with the chart in every scene and order, and each frame with the title card
+  (`case_files.tests`). Every raccoon in every still is measured against one scale, by its height,
+  and Hamlet by his slip too (`still.tests`).
+
+**Every pass is in both diners' files.** It's proved that a frame lists exactly the passes that the
+rule above defines, that each is in the other diner's frame for that scene, and that nobody passes the
+same diner twice without being passed by it in between (`passing.stet`, `dossier.stet`). Putting
+those lists into words is only tested.
+
+**The news waits for the fall, and a phone sees it.** It's proved that the chefs count as finished
+exactly when all have stretched, leaned and tumbled (`actor.stet`), and that the chef picked from two
+scenes is the first that stands in one and is down in the other (`stack.stet`). The blanking and the
+scrolling are only tested, frame by frame (`film.tests`, `panning.tests`).
+
 **Pointing at a chef closes an iris and lifts the apron.** That's only tested. Page tests point at
 each raccoon and measure the iris around each chef, and `test/colors.py` reads screenshots of one, to
 see that it's dark outside the iris and that the fur shows where the apron was.
@@ -154,11 +178,14 @@ It's all in `site/src`.
 | | |
 |-|-|
 | The script | `scenes`, `diner`, `cast` |
-| The rules, with no vars or views | `balance`, `buns`, `stack`, `ranking`, `layout`, `stage`, `actor`, `pose`, `depth`, `words` |
-| The state | `film`, `troupe`, `spotlight` |
+| The rules, with no vars or views | `balance`, `buns`, `stack`, `ranking`, `layout`, `stage`, `actor`, `pose`, `depth`, `day`, `passing`, `dossier`, `words` |
+| The state | `film`, `troupe`, `spotlight`, `cabinet` |
 | The drawing | `chart`, `scenery`, `chef`, `raccoon`, `costume`, `loot`, `chalk`, `following`, `iris`, `panning`, `flicker` |
+| The case files | `case_files`, `race_chart`, `file_frames`, `still` |
 | The rest of the page | `app`, `controls`, `keys`, `title_card`, `guide`, `ledger` |
 
 It uses Stet's look, icons, tabs, tooltips, shortcuts and data table. The title card isn't the
 tooltips' `HoverCard`, since it stands beside the iris and can be held open. Nor is it a `dialog`,
-which is modal, since the film can go on playing while a chef is held.
+which is modal, since the film can go on playing while a chef is held. The race isn't a data
+table, since a diner changes its row in each column. Its names aren't tabs, since each leads on to its
+own marks and the arrow keys belong to the film. It fits a phone, so it has no need of `zoomable`.
