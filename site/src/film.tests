@@ -96,9 +96,12 @@ test "nothing moves up or down as the news goes and comes back" {
     wait(100ms)
     top = tab.bounding_box(css(".chart")).y
     tab.click("Next")
-    waiting = tab.bounding_boxes(css(".remark, .chart"))
-    expect is_blank(tab) and waiting[1].y == top
+
+    // The chart may scroll sideways to the fall, inside its scroller.
+    waiting = tab.bounding_boxes(css(".remark, .scroller"))
+    expect is_blank(tab) and tab.bounding_box(css(".chart")).y == top
     wait(100ms)
-    expect is_told(tab) and tab.bounding_boxes(css(".remark, .chart")) == waiting
+    expect is_told(tab) and tab.bounding_boxes(css(".remark, .scroller")) == waiting
+    expect tab.bounding_box(css(".chart")).y == top
   }
 }
