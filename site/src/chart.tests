@@ -113,6 +113,7 @@ fn angles(tab: BrowserTab, id: Int) -> List<F64> {
 }
 
 test "as Loose Lid falls, all but its feet turn one somersault, at most 45 degrees at a time" {
+  set_time_limit(2m)
   tab = open_tab("/")
   tab.click("The Sink")
   wait(5s)

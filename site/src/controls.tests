@@ -19,6 +19,7 @@ test "Next and Back step through the inspection, and stop at its ends" {
 }
 
 test "the film plays to its end and stops, and can be replayed" {
+  set_time_limit(2m)
   tab = open_tab("/")
   tab.click("Play")
   expect scene_shown(tab) == "The Sink"

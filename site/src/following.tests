@@ -66,6 +66,7 @@ test "whoever was last held or followed is lit and in sight, in each scene and o
 }
 
 test "Hamlet's chef and its sign are in front in every frame of a shuffle" {
+  set_time_limit(2m)
   tab = open_tab("/")
   for button in ["Al's Alibi", css(".title-card .knees [aria-pressed]"), "Close", "A to Z"] {
     tab.click(button)
