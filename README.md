@@ -51,9 +51,10 @@ held or followed, or else goes to one that's about to fall. Nothing is kept afte
   when it's let go, or when the scene or the order changes.
 - A followed raccoon's whole chef, with its sign, is in front of all the others, and doesn't fade when
   the iris is on another. Where two standing chefs' raccoons overlap, pointing finds the one in front.
-- After a change of scene, the caption's news and the signs' ranks are blank until every chef has
-  stretched, leaned and tumbled. They keep their room, and don't wait for the walk. A change of buns
-  or order shows them at once, but a press that changes nothing doesn't.
+- After a change of scene, the caption's news, the signs' ranks and the winner's rosette are blank
+  until every chef has stretched, leaned and tumbled. They keep their room, and don't wait for the
+  walk. A change of buns or order shows them at once, but a press that changes nothing doesn't. So a
+  winner that's still getting up has its rosette already, beside its chalk outline.
 - With nobody held or followed, a change of scene scrolls the chart sideways to a chef that it topples,
   or to the first of several in the alphabet. That's one who stood in the scene that was showing, so
   going back or skipping ahead counts too. The chart stays with it until it has landed.
@@ -66,6 +67,14 @@ held or followed, or else goes to one that's about to fall. Nothing is kept afte
 - In the race, the rows are the lineup. A mark has the rank that the sign would, and is a hat where
   the diner is down. Clicking one opens the file, goes to its scene, pauses, holds the chef and brings
   the chart into view.
+- Each line is named at its start and at its finish, and either name opens the file. Until The
+  Handshake, the finish is as far as the line has got, so its name moves along with it. A narrow
+  window has only the names at the finish. Tab stops once at each diner, and goes down the names at
+  the start, or those at the finish where there are no others.
+- Nobody has finished until The Handshake has been reached. From then on, whatever the order and the
+  present scene, the diner that the chart crowns there has a rosette at its finish. If everyone is
+  hats, there's none. Each file then says that its diner won, finished standing so many points behind
+  the winner, or finished as hats.
 - One file is open, at first Al's Alibi's. Holding a chef or following a raccoon opens its file, which
   stays open afterward. Pointing, letting go and taking a tag off open none.
 - Each scene's frame has a still, the totals and their gains, the balance and the scene's theft. All
