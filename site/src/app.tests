@@ -1,4 +1,4 @@
-import test_tabs { css, open_blank_tab, open_tab }
+import test_tabs { css, open_blank_tab, open_tab, wait }
 
 with test_tabs
 
@@ -26,8 +26,10 @@ test "only the guide's last example has fallen" {
 test "the best chef still standing gets a rosette, at the end and not before" {
   tab = open_tab("/")
   tab.click("The Bins")
+  wait(5s)
   expect tab.count(css(".rosette")) == 0
   tab.click("Next")
+  wait(5s)
   expect tab.count(css(".rosette")) == 1 and tab.count(css("#chef-9 .rosette")) == 1
 }
 

@@ -32,6 +32,11 @@ pub view Chef(stack: Stack, actor: Actor) {
     } else if not @is_exposed {
       <costume.Placard height={(actor.shape.heights.max() else 0) + 16}/>
     }
+
+    // The rosette comes with the news, even if the winner isn't back in its costume yet.
+    if film.champion == stack.id and not troupe.is_in_suspense {
+      <costume.Rosette head={actor.shape.stacked()[3]}/>
+    }
     if @is_exposed { <chalk.PlumbLine shape={actor.shape}/> }
     <Sign stack={stack}/>
   </g>
@@ -54,7 +59,6 @@ view Costume(stack: Stack, actor: Actor, is_lifted: Bool) {
     <costume.Shoes feet={@bars[0]} stride={actor.stride}/>
     <costume.Apron bars={@bars} is_lifted={is_lifted}/>
     <costume.Headwear head={@bars[3]} points={stack.points()}/>
-    if film.champion == stack.id { <costume.Rosette head={@bars[3]}/> }
     if stack.is_teetering() { <costume.Sweat head={@bars[3]}/> }
     for figures in stack.crew {
       food = figures.holding else continue

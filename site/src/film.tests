@@ -1,4 +1,4 @@
-// The news and the ranks wait for a new scene to be acted.
+// The news, the ranks and the rosette wait for a new scene to be acted.
 import test_tabs { BrowserTab, css, open_tab, wait }
 import ./helpers { ids_from_the_left }
 
@@ -104,4 +104,54 @@ test "nothing moves up or down as the news goes and comes back" {
     expect is_told(tab) and tab.bounding_boxes(css(".remark, .scroller")) == waiting
     expect tab.bounding_box(css(".chart")).y == top
   }
+}
+
+fn crowned(tab: BrowserTab) -> List<Text> { tab.texts(css(".chef:has(.rosette) .name")) }
+
+fn open_at_the_bins() -> BrowserTab {
+  tab = open_tab("/")
+  tab.resize(1440, 900)
+  tab.click("The Bins")
+  wait(5s)
+  tab
+}
+
+test "nobody has the rosette until Tall Paul's is four hats, and it comes in the news's frame" {
+  set_time_limit(2m)
+  tab = open_at_the_bins()
+  tab.click("Next")
+  expect tab.texts(css("#chef-10 .figure")) == ["100 points"]
+  var glances = 0
+  while tab.count(css("#chef-10 .hat")) < 4 {
+    expect is_blank(tab) and crowned(tab).is_empty() and glances < 60
+    wait(50ms)
+    glances += 1
+  }
+
+  expect news(tab) == "Sudden hats at Tall Paul's! Ringtail Room wins with 94 points."
+  expect crowned(tab) == ["Ringtail Room"] and glances > 5
+}
+
+test "a change of order before the fall shows the rosette and the news at once" {
+  set_time_limit(2m)
+  tab = open_at_the_bins()
+  tab.click("Next")
+  tab.click(by_points())
+  expect is_blank(tab) and crowned(tab).is_empty()
+  tab.click("Peril")
+  expect is_told(tab) and crowned(tab) == ["Ringtail Room"] and tab.count(css("#chef-10 .hat")) == 0
+}
+
+test "the rosette follows the buns with the news, even to a winner that's still hats" {
+  set_time_limit(2m)
+  tab = open_at_the_bins()
+  tab.click("Next")
+  tab.press_in("Ringtail Room", "enter")
+  tab.click("Give Plié a bun")
+  expect news(tab).ends_with("Five Fingers wins with 90 points.")
+  expect crowned(tab) == ["Five Fingers"]
+  wait(5s)
+  tab.click("Confiscate 1 bun")
+  expect news(tab).ends_with("Ringtail Room wins with 94 points.")
+  expect crowned(tab) == ["Ringtail Room"] and tab.count(css("#chef-9 .hat")) == 4
 }

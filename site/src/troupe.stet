@@ -14,7 +14,7 @@ pub var actors: List<Actor> = @cues.map(cue => Actor(cue))
 
 pub live back_to_front = depth.back_to_front(@actors, following.followed?.diner)
 
-// The news and the ranks would give a new scene away, so they wait until it has been acted.
+// The news, the ranks and the rosette would give a new scene away, so they wait until it's acted.
 pub live is_in_suspense = film.is_scene_fresh and not actor.all_in_shape(@actors, @cues)
 
 task crank {
