@@ -1,5 +1,6 @@
 .file { container-type: inline-size; }
 h3 { margin: 1.25rem 0 0.6rem; font-size: 1rem; font-weight: normal; letter-spacing: 0.1em; text-transform: uppercase; }
+.ending { margin: -0.4rem 0 0.6rem; font-weight: bold; }
 
 /* The columns are all of one width, however many frames there are. */
 ol { display: grid; grid-template-columns: repeat(8, minmax(0, 1fr)); gap: 0.75rem 0; margin: 0; padding: 0; list-style: none; }

@@ -11,6 +11,9 @@ import ./words
 pub view OpenFile() {
   <div class="file">
     <h3 aria-live="polite">"The file on {cast.diners[cabinet.open_id].name}"</h3>
+    if cabinet.finishes[cabinet.open_id] is some(finish) {
+      <p class="ending">{words.ending(finish)}</p>
+    }
     <ol>
       for frame in cabinet.frames {
         <li id="frame-{frame.scene.name}" aria-current={frame.scene == film.scene}>

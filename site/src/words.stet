@@ -2,6 +2,7 @@
 import ./cast
 import ./diner { Part, Theft }
 import ./dossier { Frame, Upset }
+import ./finish { Finish }
 import ./ranking { Order }
 import ./scenes { Scene }
 import ./stack { Figures, Stack }
@@ -44,6 +45,14 @@ pub fn balance(stack: Stack) -> Text {
 pub fn mark_label(stack: Stack, scene: Scene, rank: Int?) -> Text {
   ranked = rank.map(number => ", rank {number}") else ""
   "{stack.name} at {scene.title}{ranked}{if stack.is_toppled() { ", as hats" } else { "" }}"
+}
+
+pub fn ending(finish: Finish) -> Text {
+  match finish {
+    :won(points) => "Won the day with {points} points."
+    :standing(behind, winner) => "Finished standing, {behind} points behind {winner}."
+    :hats(points) => "Finished as hats, with {points} points."
+  }
 }
 
 pub fn points_with_gain(frame: Frame) -> Text {
