@@ -1,6 +1,6 @@
 import test_tabs { BrowserTab, css, open_blank_tab, open_tab, wait }
 import ./cast
-import ./helpers { center, ids_from_the_left }
+import ./helpers { center, finishers, ids_from_the_left }
 import ./ranking { Order }
 import ./scenes { Scene }
 
@@ -38,14 +38,15 @@ test "in every scene and order, the race has the chart's lanes, ranks and hats" 
     wait(100ms)
     mark = ":nth-child({Int(scene) + 3})"
     signs = if order == :alphabet { List.filled(12, Text()) } else { tab.texts(css(".sign .rank")) }
-    names = tab.texts(css(".race .name"))
+    names = tab.texts(css(".race .start"))
     heights =
       tab.bounding_boxes(css(".lines li > {mark}")).map(box => center(box).y.to_int_clamped())
     from_the_top = paired(names, heights).sorted_by(pair => pair.1).map(pair => pair.0)
     expect from_the_top == ids_from_the_left(tab).map(id => cast.diners[id].name)
+    if scene == :handshake { expect finishers(tab) == from_the_top }
     expect paired(names, tab.texts(css(".lines li > {mark}"))).sorted()
       == paired(tab.texts(css(".sign .name")), signs).sorted()
-    expect tab.texts(css(".lines li:has(> {mark} .down) .name")).sorted()
+    expect tab.texts(css(".lines li:has(> {mark} .down) .start")).sorted()
       == tab.texts(css(".chef:has(.hat) .name")).sorted()
   }
 }

@@ -53,3 +53,10 @@ pub fn ids_from_the_back(tab: BrowserTab) -> List<Size> {
   names = cast.diners.map(diner => diner.name)
   tab.texts(css(".chef .sign .name")).map(name => names.find(name) else panic("that isn't a diner"))
 }
+
+// The names at the race's finish from the top, as the browser has placed them.
+pub fn finishers(tab: BrowserTab) -> List<Text> {
+  names = tab.texts(css(".race .finish"))
+  tops = tab.bounding_boxes(css(".race .finish")).map(box => box.y.to_int_clamped())
+  List.filled_by(names.size, at => at).sorted_by(at => tops[at]).map(at => names[at])
+}

@@ -1,5 +1,5 @@
 /* There's room for all eight scenes from the start, so no mark moves when another is reached. */
-.race { --names: 9rem; --row-height: 2rem; --heading: 2rem; position: relative; isolation: isolate; margin: 0.75rem 0 0 var(--names); padding-top: var(--heading); }
+.race { --start: 9rem; --finish: 8rem; --row-height: 2rem; --heading: 2rem; position: relative; isolation: isolate; margin: 0.75rem var(--finish) 0 var(--start); padding-top: var(--heading); }
 ol, ul, li { margin: 0; padding: 0; list-style: none; }
 
 .stops { position: absolute; inset: 0; display: grid; grid-template-columns: repeat(var(--columns), minmax(0, 1fr)); }
@@ -19,7 +19,11 @@ polyline { fill: none; stroke-linejoin: round; vector-effect: non-scaling-stroke
 .reach { stroke-width: 10px; pointer-events: stroke; }
 
 .name, .mark { position: absolute; z-index: 2; top: calc(var(--row) * var(--row-height)); height: var(--row-height); min-height: 0; padding: 0; pointer-events: auto; cursor: pointer; }
-.name, .name:hover { right: 100%; width: var(--names); padding-right: 0.4em; justify-content: end; background: var(--face); color: var(--figure); font-size: 16px; text-align: right; white-space: nowrap; }
+.name, .name:hover { background: var(--face); color: var(--figure); font-size: 16px; }
+.start { right: 100%; width: var(--start); padding-right: 0.4em; justify-content: end; text-align: right; white-space: nowrap; }
+
+/* The finish is as far as the lines have got. In a wider font than Times, a name takes two lines. */
+.finish { left: calc(var(--reached) * 100% / var(--columns)); width: var(--finish); padding-left: 0.25em; justify-content: start; line-height: 1; text-align: left; white-space: normal; }
 
 .mark, .mark:hover { background: none; left: calc((var(--column) + 0.5) * 100% / var(--columns)); width: min(var(--row-height), 100% / var(--columns)); translate: -50% 0; }
 .mark svg { display: block; width: 100%; height: 100%; overflow: visible; }
@@ -27,13 +31,13 @@ circle, .down { fill: var(--face); stroke: var(--shade); stroke-width: 1.5; stro
 text { fill: var(--figure); font-size: 13px; font-weight: bold; text-anchor: middle; dominant-baseline: central; }
 
 /* On a phone the scenes' titles stand on end, so that the whole race still fits. */
-@media (width <= 980px) {
+@media (width <= 1100px) {
   .race { --heading: 6.4rem; }
   .stops span { width: 100%; justify-content: start; padding-top: 0.3rem; font-size: 14px; writing-mode: vertical-rl; }
 }
 
 @media (width <= 600px) {
-  .race { --names: 6rem; }
+  .race { --start: 0px; --finish: 6.75rem; }
   .name, .name:hover { font-size: 14px; }
   .mark svg { scale: 0.78; }
   text { font-size: 15px; }

@@ -8,18 +8,37 @@ import ./scenes { Scene, scene_count }
 import ./spotlight
 import ./words
 
-pub view Race() {
-  // The names stand where the lines begin, so this is their order from the top.
-  live starters = ranking.lined_up(cabinet.rounds[0].stacks, film.order)
+// The style sheet has this width too. It's needed here because it changes where Tab goes.
+const narrow_window = "(max-width: 600px)"
 
-  <div class="race" style.--columns="{scene_count}" style.--rows="{cast.diners.size}">
+// There's no room for the names at the start.
+var is_narrow = Window.matches_media(narrow_window)
+
+task watch_width {
+  loop {
+    await Window.wait_for(["resize"])
+    @is_narrow = Window.matches_media(narrow_window)
+  }
+}
+
+pub view Race() {
+  // Tab goes down the leftmost names, so this is their order from the top.
+  live first_named = if @is_narrow { cabinet.latest } else { cabinet.rounds[0] }
+  live lineup = ranking.lined_up(@first_named.stacks, film.order)
+
+  <div
+    class="race"
+    style.--columns="{scene_count}"
+    style.--reached="{cabinet.rounds.size}"
+    style.--rows="{cast.diners.size}"
+  >
     <ol class="stops" aria-label="Scenes on file">
       for round in cabinet.rounds {
         <li aria-current={round.scene == film.scene}><span>{round.scene.title}</span></li>
       }
     </ol>
     <ul class="lines" aria-label="Diners">
-      for stack in @starters {
+      for stack in @lineup {
         <Line id={stack.id} name={stack.name}/>
       }
     </ul>
@@ -31,8 +50,9 @@ view Line(id: Size, name: Str) {
 
   live is_open = cabinet.open_id == id
   live first_row = cabinet.rounds[0].rows[id]
+  live last_row = cabinet.latest.rows[id]
   live corners = cabinet.rounds.map(round => "{Int(round.scene)},{round.rows[id]}")
-  live points = "-0.5,{@first_row} {@corners.join(" ")}"
+  live points = "-0.5,{@first_row} {@corners.join(" ")} {Int(film.furthest)}.5,{@last_row}"
 
   <li
     id="line-{id}"
@@ -50,19 +70,29 @@ view Line(id: Size, name: Str) {
       <polyline class="reach" points={@points}/>
       <polyline class="thread" points={@points}/>
     </svg>
-    <button
-      class="plain name"
-      aria-label="The file on {name}"
-      aria-current={@is_open}
-      style.--row="{@first_row}"
-      on.click={cabinet.open_file(id)}
-    >
-      {name}
-    </button>
+    <Name id={id} name={name} is_at_finish={@is_narrow}/>
     for round in cabinet.rounds {
       <Mark id={id} round={round}/>
     }
+    if not @is_narrow {
+      <Name id={id} name={name} is_at_finish={true} is_repeat={true}/>
+    }
   </li>
+}
+
+view Name(id: Size, name: Str, is_at_finish: Bool, is_repeat: Bool = false) {
+  live round = if is_at_finish { cabinet.latest } else { cabinet.rounds[0] }
+
+  <button
+    class="plain name {if is_at_finish { "finish" } else { "start" }}"
+    aria-label="The file on {name}{if is_repeat { ", at the finish" } else { "" }}"
+    aria-current={cabinet.open_id == id}
+    tabindex={if is_repeat { -1 } else { 0 }}
+    style.--row="{@round.rows[id]}"
+    on.click={cabinet.open_file(id)}
+  >
+    {name}
+  </button>
 }
 
 // The focus goes up with the view, even if the chef was already held.

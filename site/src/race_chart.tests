@@ -1,5 +1,7 @@
 import test_tabs { BrowserTab, css, open_blank_tab, open_tab, wait }
-import ./helpers { center, scene_shown }
+import ./cast
+import ./helpers { center, finishers, scene_shown }
+import ./scenes { Scene }
 
 with test_tabs
 
@@ -26,7 +28,7 @@ test "the race begins with twelve marks, and two that tie have a rank but not a 
   expect tab.count(css(".race .mark")) == 12 and tab.texts(css(".stops li")) == ["The Door"]
   expect (rows(tab, 3), ranks(tab, 3)) == ([3], "3")
   expect (rows(tab, 6), ranks(tab, 6)) == ([4], "3")
-  expect tab.texts(css(".race .name"))[..4]
+  expect tab.texts(css(".race .start"))[..4]
     == ["Tall Paul's", "Bandit's Rest", "Dave's, Really", "Loose Lid"]
 }
 
@@ -55,7 +57,8 @@ test "Al's Alibi's line runs through its rows, with two hats" {
   tab = open_tab("/")
   tab.click("The Handshake")
   expect rows(tab, 0) == [6, 7, 7, 6, 6, 6, 7, 7]
-  expect tab.attribute(css("#line-0 .thread"), "points") == "-0.5,5 0,5 1,6 2,6 3,5 4,5 5,5 6,6 7,6"
+  expect tab.attribute(css("#line-0 .thread"), "points")
+    == "-0.5,5 0,5 1,6 2,6 3,5 4,5 5,5 6,6 7,6 7.5,6"
   expect scenes_as_hats(tab, 0) == ["The Icebox", "The Griddle"]
 }
 
@@ -90,8 +93,8 @@ test "three buns for Dumpling leave Al's Alibi's line with no hats" {
 test "the open file's line stands out, and so does one that's pointed at" {
   tab = open_tab("/")
   tab.click("The Handshake")
-  (open, pointed) = (css(".race .open .name"), css(".race .pointed .name"))
-  tab.hover(css("#line-4 > :last-child"))
+  (open, pointed) = (css(".race .open .start"), css(".race .pointed .start"))
+  tab.hover("Five Fingers at The Handshake, rank 4")
   expect tab.texts(open) == ["Al's Alibi"] and tab.texts(pointed) == ["Five Fingers"]
 
   // Tall Paul's line is alone in the top row, halfway from The Pie Case to The Bins.
@@ -112,6 +115,10 @@ fn is_in_window(tab: BrowserTab, selector: Str, width: Int, height: Int) -> Bool
   })
 }
 
+fn held_and_open(tab: BrowserTab) -> List<Text> {
+  tab.texts(css(".title-card.held h2, .race .open .finish"))
+}
+
 test "a mark goes to its scene, pauses, holds the chef and brings it into view" {
   set_time_limit(2m)
   (width, height) = each((1280, 800), (390, 800), (844, 390))
@@ -121,13 +128,13 @@ test "a mark goes to its scene, pauses, holds the chef and brings it into view" 
   expect is_in_window(tab, "#chef-10", width, height)
   wait(6s)
   expect scene_shown(tab) == "The Bins" and tab.is_visible("Play")
-  expect tab.texts(css(".title-card.held h2, .race .open .name")) == ["Tall Paul's", "Tall Paul's"]
+  expect held_and_open(tab) == ["Tall Paul's", "Tall Paul's"]
   expect is_in_window(tab, "#chef-10", width, height)
 
   // A chef that's held already stays held, and its file opens again.
   tab.click("The file on Loose Lid")
   tab.click("Tall Paul's at The Handshake, rank 1, as hats")
-  expect tab.texts(css(".title-card.held h2, .race .open .name")) == ["Tall Paul's", "Tall Paul's"]
+  expect held_and_open(tab) == ["Tall Paul's", "Tall Paul's"]
   expect is_in_window(tab, "#chef-10", width, height) and tab.is_focused("Close")
 
   // This one is at the far end of the chart.
@@ -158,7 +165,7 @@ test "at any width, the case files fit, and no mark or name covers another" {
   tab.set_reduced_motion(true)
   tab.visit("/")
   tab.click("The Handshake")
-  for width in [320, 390, 600, 601, 768, 980, 981, 1100, 1920] {
+  for width in [320, 390, 600, 601, 768, 980, 981, 1100, 1101, 1920] {
     tab.resize(width, 800)
     expect not tab.overflows_horizontally(css("html, .file li, .stops span, .race .name"))
     buttons = tab.bounding_boxes(css(".race button"))
@@ -166,5 +173,135 @@ test "at any width, the case files fit, and no mark or name covers another" {
       expect one.width >= 24.0 and one.height >= 24.0
       expect buttons[..at].all(other => center(one).distance(center(other)) >= 24.0)
     }
+  }
+}
+
+const final_lineup: List<Text> = [
+  "Tall Paul's",
+  "Chez Poubelle",
+  "Ringtail Room",
+  "Five Fingers",
+  "Bandit's Rest",
+  "Midnight Oil",
+  "Al's Alibi",
+  "Dave's, Really",
+  "Loose Lid",
+  "One Guy Grill",
+  "Washed Grape",
+  "Honest Human",
+]
+
+fn open_at_the_handshake(width: Int = 1440, height: Int = 900) -> BrowserTab {
+  tab = open_blank_tab()
+  tab.set_reduced_motion(true)
+  if width < 600 { tab.add_touch_screen() }
+  tab.resize(width, height)
+  tab.visit("/")
+  tab.click("The Handshake")
+  tab
+}
+
+fn finish_name(name: Str) -> Text { css(".race .finish", text: name) }
+fn ending(tab: BrowserTab) -> Text { tab.texts(css(".ending")).join("") }
+
+test "each line is named at its finish too, and that name opens the file" {
+  tab = open_at_the_handshake()
+  expect finishers(tab) == final_lineup
+  expect tab.texts(css(".race .start"))[..4]
+    == ["Tall Paul's", "Bandit's Rest", "Dave's, Really", "Loose Lid"]
+  tab.click(finish_name("Ringtail Room"))
+  expect ending(tab) == "Won the day with 94 points."
+  tab.click(finish_name("Tall Paul's"))
+  expect ending(tab) == "Finished as hats, with 100 points."
+  tab.hover(finish_name("Loose Lid"))
+  expect tab.texts(css(".race .open .name")) == ["Tall Paul's", "Tall Paul's"]
+  expect tab.texts(css(".race .pointed .name")) == ["Loose Lid", "Loose Lid"]
+}
+
+test "the names at the finish follow the order, and the buns of a chef that's still held" {
+  tab = open_at_the_handshake()
+  tab.click("Food stolen")
+  expect finishers(tab)[..4] == ["Five Fingers", "Ringtail Room", "Chez Poubelle", "Tall Paul's"]
+  tab.press_in("Tall Paul's", "enter")
+  for _ in 0..4 { tab.click("Give Ladder a bun") }
+  expect finishers(tab)[..4] == ["Five Fingers", "Ringtail Room", "Tall Paul's", "Chez Poubelle"]
+  tab.click("A to Z")
+  expect finishers(tab) == final_lineup.sorted()
+    and finishers(tab) == tab.texts(css(".race .start"))
+}
+
+test "however far the day has gone, each name at the finish is at the end of its own line" {
+  set_time_limit(3m)
+  tab = open_blank_tab()
+  tab.set_reduced_motion(true)
+  (width, order) = each((320, "Food stolen"), (1440, "Peril"))
+  tab.resize(width, 900)
+  tab.visit("/")
+  tab.click(order)
+  for scene in Scene.all {
+    tab.click(scene.title)
+    tab.click("The Door")
+    names = tab.bounding_boxes(css(".race .finish"))
+    marks = tab.bounding_boxes(css(".lines li > :nth-child({Int(scene) + 3})"))
+    threads = tab.bounding_boxes(css(".race .thread"))
+    expect names.size == 12 and tab.count(css(".race .mark")) == 12 * (Int(scene) + 1)
+    for at, name in names {
+      expect name.y == marks[at].y and name.x >= marks[at].x + marks[at].width - 0.1
+      expect name.x.is_near(threads[at].x + threads[at].width, 0.1)
+    }
+
+    for id, diner in cast.diners { expect tab.texts(css("#line-{id} .finish")) == [diner.name] }
+  }
+}
+
+test "a phone has only the names at the finish, each of them whole and clear of the marks" {
+  set_time_limit(2m)
+  width = each(390, 320)
+  tab = open_at_the_handshake(width: width, height: 800)
+  expect finishers(tab) == final_lineup and tab.count(css(".race .name")) == 12
+  expect not tab.overflows_horizontally(css("html, .race .name"))
+  marks = tab.bounding_boxes(css(".race .mark"))
+  for name in tab.bounding_boxes(css(".race .name")) {
+    expect name.x + name.width <= F64(width)
+    expect marks.all(mark => mark.x + mark.width <= name.x + 0.1)
+  }
+
+  // Without a pause, a tap that lands where the last press did counts as a double press.
+  wait(1s)
+  tab.tap(finish_name("Bandit's Rest"))
+  expect ending(tab) == "Finished as hats, with 88 points."
+}
+
+test "Tab stops once at each diner, down the leftmost names, and a resize keeps the focus" {
+  set_time_limit(2m)
+  tab = open_at_the_handshake()
+  starters = tab.texts(css(".race .start"))
+  tab.focus("The file on Tall Paul's")
+  for (width, names) in [(390, final_lineup), (1440, starters)] {
+    tab.resize(width, 900)
+    expect tab.count(css(".race .name:focus")) == 1
+    tab.focus("The file on Tall Paul's")
+
+    // That's twelve names, and the eight marks of the open file.
+    var stops = List<Text>()
+    for _ in 0..20 {
+      stops += tab.texts(css(".race .name:focus"))
+      tab.press("tab")
+    }
+
+    expect stops == names and tab.count(css(".race :focus")) == 0
+    tab.focus("The file on Loose Lid")
+  }
+}
+
+test "on a phone, a name keeps the focus as it changes rows" {
+  set_time_limit(2m)
+  tab = open_tab("/")
+  tab.resize(390, 800)
+  name = "The file on {each("Loose Lid", "Five Fingers")}"
+  tab.focus(name)
+  for _ in 0..7 {
+    tab.press("right")
+    expect tab.is_focused(name)
   }
 }
