@@ -1,4 +1,4 @@
-import test_tabs { BrowserTab, css, open_tab }
+import test_tabs { BrowserTab, css, open_tab, wait }
 import ./cast
 import ./ranking { Order }
 import ./scenes { Scene }
@@ -14,6 +14,8 @@ fn open_at_the_handshake() -> BrowserTab {
 
 fn ending(tab: BrowserTab) -> Text { tab.texts(css(".file h3 + .ending")).join("") }
 
+fn with_rosettes(tab: BrowserTab) -> List<Text> { tab.texts(css(".race .finish:has(.prize)")) }
+
 fn ending_of(tab: BrowserTab, name: Str) -> Text {
   tab.click("The file on {name}")
   ending(tab)
@@ -23,7 +25,7 @@ test "each file says how its diner finished, whatever the order, without waiting
   set_time_limit(2m)
   tab = open_at_the_handshake()
   expect ending(tab) == "Finished standing, 16 points behind Ringtail Room."
-  expect tab.texts(css(".news")) == [""]
+  expect tab.texts(css(".news")) == [""] and with_rosettes(tab) == ["Ringtail Room"]
   for order in Order.all {
     tab.click(css(".sorter button", text: order.label))
     expect cast.diners.map(diner => ending_of(tab, diner.name)) == [
@@ -47,12 +49,12 @@ test "nobody has finished until The Handshake is reached, and Replay doesn't und
   tab = open_tab("/")
   tab.click("The file on Ringtail Room")
   for _ in Scene.all[1..] {
-    expect tab.count(css(".ending")) == 0
+    expect tab.count(css(".ending, .prize")) == 0
     tab.click("Next")
   }
 
   tab.click("Replay")
-  expect ending(tab) == "Won the day with 94 points."
+  expect ending(tab) == "Won the day with 94 points." and with_rosettes(tab) == ["Ringtail Room"]
 }
 
 test "a bun at The Sink changes the winner at once, until it's confiscated" {
@@ -81,7 +83,24 @@ test "nobody wins if everyone is hats, and the only chef wins from the last row"
   }
 
   tab.press_in("Honest Human", "enter")
-  expect ending(tab) == "Finished as hats, with 58 points."
+  expect ending(tab) == "Finished as hats, with 58 points." and tab.count(css(".prize")) == 0
   for _ in 0..9 { tab.click("Take a bun back from Hugh") }
-  expect ending(tab) == "Won the day with 58 points."
+  expect ending(tab) == "Won the day with 58 points." and with_rosettes(tab) == ["Honest Human"]
+  expect tab.attribute(css(".finish:has(.prize)"), "style")?.contains("--row: 11") == true
+}
+
+test "as each winner is toppled in turn, the race, the file and the chart agree on the next" {
+  set_time_limit(2m)
+  tab = open_at_the_handshake()
+  wait(5s)
+  tab.click(each("Food stolen", "A to Z"))
+  for diner in [9, 4, 7, 0, 3, 8, 11, 5].map(id => cast.diners[id]) {
+    expect with_rosettes(tab) == [diner.name]
+    expect tab.texts(css(".chef:has(.rosette) .name")) == [diner.name]
+    tab.press_in(diner.name, "enter")
+    expect ending(tab).starts_with("Won the day ")
+    for _ in 0..9 { tab.click("Give {diner.crew[3].name} a bun") }
+  }
+
+  expect tab.count(css(".prize, .rosette")) == 0
 }

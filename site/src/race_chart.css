@@ -23,7 +23,8 @@ polyline { fill: none; stroke-linejoin: round; vector-effect: non-scaling-stroke
 .start { right: 100%; width: var(--start); padding-right: 0.4em; justify-content: end; text-align: right; white-space: nowrap; }
 
 /* The finish is as far as the lines have got. In a wider font than Times, a name takes two lines. */
-.finish { left: calc(var(--reached) * 100% / var(--columns)); width: var(--finish); padding-left: 0.25em; justify-content: start; line-height: 1; text-align: left; white-space: normal; }
+.finish { display: flex; align-items: center; left: calc(var(--reached) * 100% / var(--columns)); width: var(--finish); padding-left: 0.25em; gap: 0.1em; justify-content: start; line-height: 1; text-align: left; white-space: normal; }
+.prize { flex: none; width: 1.25em; height: 1.25em; fill: currentColor; fill-opacity: 0.35; }
 
 .mark, .mark:hover { background: none; left: calc((var(--column) + 0.5) * 100% / var(--columns)); width: min(var(--row-height), 100% / var(--columns)); translate: -50% 0; }
 .mark svg { display: block; width: 100%; height: 100%; overflow: visible; }

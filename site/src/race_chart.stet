@@ -1,4 +1,5 @@
 // The race: the scenes run across, and each diner's line goes through its rows in the lineup.
+import icons { Icon }
 import ./cabinet
 import ./cast
 import ./day { Round }
@@ -82,16 +83,18 @@ view Line(id: Size, name: Str) {
 
 view Name(id: Size, name: Str, is_at_finish: Bool, is_repeat: Bool = false) {
   live round = if is_at_finish { cabinet.latest } else { cabinet.rounds[0] }
+  live has_rosette = is_at_finish and cabinet.finishes[id] is some(:won(_))
 
   <button
     class="plain name {if is_at_finish { "finish" } else { "start" }}"
-    aria-label="The file on {name}{if is_repeat { ", at the finish" } else { "" }}"
+    aria-label={words.name_label(name, is_repeat, @has_rosette)}
     aria-current={cabinet.open_id == id}
     tabindex={if is_repeat { -1 } else { 0 }}
     style.--row="{@round.rows[id]}"
     on.click={cabinet.open_file(id)}
   >
     {name}
+    if @has_rosette { <Icon name={icons.award} class="prize"/> }
   </button>
 }
 

@@ -6,8 +6,10 @@ import ./scenes { Scene }
 with test_tabs
 
 // A diner's row in each scene, counting from 1, as the browser has placed its marks.
-fn rows(tab: BrowserTab, id: Int) -> List<Int> {
-  boxes = tab.bounding_boxes(css(".lines, #line-{id} .mark"))
+fn rows(tab: BrowserTab, id: Int) -> List<Int> { rows_of(tab, "#line-{id} .mark") }
+
+fn rows_of(tab: BrowserTab, selector: Str) -> List<Int> {
+  boxes = tab.bounding_boxes(css(".lines, {selector}"))
   boxes[1..].map(
     mark => 1 + ((center(mark).y - boxes[0].y) / boxes[0].height * 12.0).floor().to_int_clamped()
   )
@@ -202,11 +204,22 @@ fn open_at_the_handshake(width: Int = 1440, height: Int = 900) -> BrowserTab {
 }
 
 fn finish_name(name: Str) -> Text { css(".race .finish", text: name) }
+
+// Whose name each of the race's rosettes is beside, and its row, counting from 1.
+fn rosettes(tab: BrowserTab) -> List<(Text, Int)> {
+  rows = rows_of(tab, ".race .prize")
+  names = tab.texts(css(".race .finish:has(.prize)"))
+  expect names.size == rows.size
+  List.filled_by(rows.size, at => (names[at], rows[at]))
+}
+
 fn ending(tab: BrowserTab) -> Text { tab.texts(css(".ending")).join("") }
 
 test "each line is named at its finish too, and that name opens the file" {
   tab = open_at_the_handshake()
-  expect finishers(tab) == final_lineup
+  expect finishers(tab) == final_lineup and rosettes(tab) == [("Ringtail Room", 3)]
+  expect tab.name_of(finish_name("Ringtail Room"))
+    == "The file on Ringtail Room, at the finish, the winner"
   expect tab.texts(css(".race .start"))[..4]
     == ["Tall Paul's", "Bandit's Rest", "Dave's, Really", "Loose Lid"]
   tab.click(finish_name("Ringtail Room"))
@@ -222,10 +235,12 @@ test "the names at the finish follow the order, and the buns of a chef that's st
   tab = open_at_the_handshake()
   tab.click("Food stolen")
   expect finishers(tab)[..4] == ["Five Fingers", "Ringtail Room", "Chez Poubelle", "Tall Paul's"]
+  expect rosettes(tab) == [("Ringtail Room", 2)]
   tab.press_in("Tall Paul's", "enter")
   for _ in 0..4 { tab.click("Give Ladder a bun") }
   expect finishers(tab)[..4] == ["Five Fingers", "Ringtail Room", "Tall Paul's", "Chez Poubelle"]
   tab.click("A to Z")
+  expect rosettes(tab) == [("Ringtail Room", 10)]
   expect finishers(tab) == final_lineup.sorted()
     and finishers(tab) == tab.texts(css(".race .start"))
 }
@@ -260,6 +275,9 @@ test "a phone has only the names at the finish, each of them whole and clear of 
   tab = open_at_the_handshake(width: width, height: 800)
   expect finishers(tab) == final_lineup and tab.count(css(".race .name")) == 12
   expect not tab.overflows_horizontally(css("html, .race .name"))
+  expect rosettes(tab) == [("Ringtail Room", 3)]
+  (prize, winner) = (tab.bounding_box(css(".prize")), tab.bounding_box(css("#line-9 .finish")))
+  expect prize.width >= 16.0 and prize.x + prize.width <= winner.x + winner.width
   marks = tab.bounding_boxes(css(".race .mark"))
   for name in tab.bounding_boxes(css(".race .name")) {
     expect name.x + name.width <= F64(width)
@@ -304,4 +322,14 @@ test "on a phone, a name keeps the focus as it changes rows" {
     tab.press("right")
     expect tab.is_focused(name)
   }
+}
+
+test "the rosette moves with the buns at once, even from an earlier scene" {
+  tab = open_at_the_handshake()
+  tab.click("The Sink")
+  tab.press_in("Ringtail Room", "enter")
+  tab.click("Give Plié a bun")
+  expect rosettes(tab) == [("Five Fingers", 4)]
+  tab.click("Confiscate 1 bun")
+  expect rosettes(tab) == [("Ringtail Room", 3)] and finishers(tab) == final_lineup
 }
