@@ -19,8 +19,9 @@ It's written in Stet, whose pages are experimental. It has been tried only in Ch
 - **Point at a chef,** or tab to it, to close the iris, lift the apron and read the excuses.
 - **Click a chef** to hold it. Then slip a raccoon a bun, which can topple the stack or save it, or
   give one a name tag and follow it through the film. Escape lets the chef go.
-- **The case files** have the whole day so far. In the race, click a name to open that diner's file,
-  or a mark to see that moment on the chart. Tab goes down the names, and along the open file's marks.
+- **The case files** have the whole day so far. In the race, click a name at either end of a line to
+  open that diner's file, or a mark to see that moment on the chart. Tab goes down the names, and along
+  the open file's marks. Once you've reached The Handshake, each file says how its diner finished.
 - **The notebook** under them has all 48 raccoons, to search and sort.
 
 The flicker has a switch. If your device asks for less motion, it starts off, and the chefs cut
@@ -68,9 +69,9 @@ held or followed, or else goes to one that's about to fall. Nothing is kept afte
   the diner is down. Clicking one opens the file, goes to its scene, pauses, holds the chef and brings
   the chart into view.
 - Each line is named at its start and at its finish, and either name opens the file. Until The
-  Handshake, the finish is as far as the line has got, so its name moves along with it. A narrow
-  window has only the names at the finish. Tab stops once at each diner, and goes down the names at
-  the start, or those at the finish where there are no others.
+  Handshake, the finish is as far as the line has got, so its name moves along with it. A window of
+  600 px or less has only the names at the finish. Tab stops once at each diner, and goes down the
+  names at the start, or those at the finish where there are no others.
 - Nobody has finished until The Handshake has been reached. From then on, whatever the order and the
   present scene, the diner that the chart crowns there has a rosette at its finish. If everyone is
   hats, there's none. Each file then says that its diner won, finished standing so many points behind
@@ -162,6 +163,19 @@ line go by is proved right, to a tenth of a step. Printing and drawing it are on
   (`case_files.tests`). Every raccoon in every still is measured against one scale, by its height,
   and Hamlet by his slip too (`still.tests`).
 
+**At most one diner wins, and it's the one that the chart crowns.**
+
+- Proved: no diner has a finish before The Handshake, and every diner has one there. It finishes as
+  hats exactly when it's down, and the points given for hats or a win are its own. Two diners never
+  both win. In any order and with any buns, the one that wins is the winner by the chart's own rule,
+  and each other standing diner is measured from that one, and is never ahead of it (`finish.stet`).
+- Only tested: the sentences' wording, and that both rosettes are drawn on that diner. They're compared
+  as each of eight winners is toppled in turn (`finish.tests`).
+
+**A name at the finish is at the end of its own line.** That's only tested. It's measured on the screen
+as each scene is reached, at 320 and 1440 px (`race_chart.tests`), and compared with the chart's lanes
+at The Handshake in every order (`case_files.tests`).
+
 **Every pass is in both diners' files.** It's proved that a frame lists exactly the passes that the
 rule above defines, that each is in the other diner's frame for that scene, and that nobody passes the
 same diner twice without being passed by it in between (`passing.stet`, `dossier.stet`). Putting
@@ -169,8 +183,8 @@ those lists into words is only tested.
 
 **The news waits for the fall, and a phone sees it.** It's proved that the chefs count as finished
 exactly when all have stretched, leaned and tumbled (`actor.stet`), and that the chef picked from two
-scenes is the first that stands in one and is down in the other (`stack.stet`). The blanking and the
-scrolling are only tested, frame by frame (`film.tests`, `panning.tests`).
+scenes is the first that stands in one and is down in the other (`stack.stet`). The blanking, the
+rosette's wait and the scrolling are only tested, frame by frame (`film.tests`, `panning.tests`).
 
 **Pointing at a chef closes an iris and lifts the apron.** That's only tested. Page tests point at
 each raccoon and measure the iris around each chef, and `test/colors.py` reads screenshots of one, to
@@ -187,7 +201,7 @@ It's all in `site/src`.
 | | |
 |-|-|
 | The script | `scenes`, `diner`, `cast` |
-| The rules, with no vars or views | `balance`, `buns`, `stack`, `ranking`, `layout`, `stage`, `actor`, `pose`, `depth`, `day`, `passing`, `dossier`, `words` |
+| The rules, with no vars or views | `balance`, `buns`, `stack`, `ranking`, `layout`, `stage`, `actor`, `pose`, `depth`, `day`, `passing`, `dossier`, `finish`, `words` |
 | The state | `film`, `troupe`, `spotlight`, `cabinet` |
 | The drawing | `chart`, `scenery`, `chef`, `raccoon`, `costume`, `loot`, `chalk`, `following`, `iris`, `panning`, `flicker` |
 | The case files | `case_files`, `race_chart`, `file_frames`, `still` |
