@@ -87,7 +87,8 @@ view Name(id: Size, name: Str, is_at_finish: Bool, is_repeat: Bool = false) {
 
   <button
     class="plain name {if is_at_finish { "finish" } else { "start" }}"
-    aria-label={words.name_label(name, is_repeat, @has_rosette)}
+    aria-label="The file on {name}{if is_repeat { ", at the finish" } else { "" }}"
+    aria-description={if @has_rosette { "Won the day" } else { none }}
     aria-current={cabinet.open_id == id}
     tabindex={if is_repeat { -1 } else { 0 }}
     style.--row="{@round.rows[id]}"

@@ -218,8 +218,7 @@ fn ending(tab: BrowserTab) -> Text { tab.texts(css(".ending")).join("") }
 test "each line is named at its finish too, and that name opens the file" {
   tab = open_at_the_handshake()
   expect finishers(tab) == final_lineup and rosettes(tab) == [("Ringtail Room", 3)]
-  expect tab.name_of(finish_name("Ringtail Room"))
-    == "The file on Ringtail Room, at the finish, the winner"
+  expect tab.texts(css(".race [aria-description='Won the day']")) == ["Ringtail Room"]
   expect tab.texts(css(".race .start"))[..4]
     == ["Tall Paul's", "Bandit's Rest", "Dave's, Really", "Loose Lid"]
   tab.click(finish_name("Ringtail Room"))

@@ -42,11 +42,6 @@ pub fn balance(stack: Stack) -> Text {
   "{state}: {margin(stack)} on the shoulders of the {Part.all[stack.lean().bearer].name}."
 }
 
-pub fn name_label(name: Str, is_repeat: Bool, has_rosette: Bool) -> Text {
-  place = if is_repeat { ", at the finish" } else { "" }
-  "The file on {name}{place}{if has_rosette { ", the winner" } else { "" }}"
-}
-
 pub fn mark_label(stack: Stack, scene: Scene, rank: Int?) -> Text {
   ranked = rank.map(number => ", rank {number}") else ""
   "{stack.name} at {scene.title}{ranked}{if stack.is_toppled() { ", as hats" } else { "" }}"
