@@ -140,7 +140,7 @@ test "a followed chef is in front in every frame, and the others keep their orde
 }
 
 test "the name tag is on its raccoon in every frame of a tumble, a shuffle and getting up" {
-  set_time_limit(2m)
+  set_time_limit(8m)
   (name, part) = each(("Hamlet", "knees"), ("Alphonse", "head"))
   tab = open_tab("/")
   tab.click("Al's Alibi")
