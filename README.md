@@ -89,12 +89,17 @@ held or followed, or else goes to one that's about to fall. Nothing is kept afte
 
 ## The rules, and how they're kept
 
-**A stack falls exactly when the weight above some raccoon moves past its shoulders.** It's proved
-that the code's answer is that of the textbook center of mass (`balance.stet`). Apart from that, it's
-proved that a stack never falls while each raccoon is over the shoulders of all those below, and
-that a head never sits on thin air. In the animation, a standing chef is proved to start its tumble
-in the very frame that its weight goes over (`actor.stet`). The center that the margin and the plumb
-line go by is proved right, to a tenth of a step. Printing and drawing it are only tested.
+The proofs are about the figures and places that the code works out. That the page hands it the right
+scene, order and buns, and then draws and words the answers correctly, is only tested. That goes for
+every rule below.
+
+**A stack falls exactly when the weight above some raccoon moves past its shoulders.**
+
+- Proved: falling goes by the textbook center of mass, and the margin and the plumb line have that
+  center to a tenth of a step. A stack never falls while each raccoon is over the shoulders of all
+  those below, and always falls if the head's middle is past the belly's shoulders (`balance.stet`).
+- Proved: in the animation, a standing chef starts to tumble in the very frame that its weight goes
+  over (`actor.stet`).
 
 **Heights and slips share honest scales.**
 
@@ -102,8 +107,8 @@ line go by is proved right, to a tenth of a step. Printing and drawing it are on
   (`stack.stet`), and giving or taking a bun changes nobody else's (`buns.stet`). In any scene and
   order, with any buns, its bar is laid out at four units to a point and one to an ounce
   (`stage.stet`). The bars go from the floor up, with no gaps. A hat's bar keeps its height, stays in
-  its lane and overlaps no other, and the bars are spaced so that brims of the set width make those
-  groups (`layout.stet`).
+  its lane and overlaps no other. Allowing for their brims, a diner's four hats are closer to each
+  other than to a neighbor's (`layout.stet`).
 - Only tested: the drawing. All 48 raccoons, their crowns and their chalk outlines are measured on the
   screen against the pole and the ruler, in all eight scenes, with no buns and with one handout of
   them (`chef.tests`). So is the floor between the hats, with everyone down. Ears, tails, toques
@@ -112,56 +117,56 @@ line go by is proved right, to a tenth of a step. Printing and drawing it are on
 
 **Every animal stays traceable.**
 
-- Proved: a frame loses and swaps no chef. It changes each height, slip, place and tumble by at most
-  a short step toward its goal, even if that goal has just changed, and a scramble that's left alone
-  comes to an end (`actor.stet`).
-- Proved: if the chefs that are standing still are a lane or more apart, the same is true in the next
-  frame, even after an interruption (`actor.stet`). No claim limits how long one that's walking hides
-  another, or how far two neighbors lean into each other.
-- Proved: all of those steps together, with the arc through the air, move a raccoon by less than a
-  stack's width across, and less than that up or down (`pose.stet`). That's for raccoons of up to 26
-  points and 60 oz. That the cast is within those is only tested, as is the same limit on a diagonal,
-  with buns and interruptions.
+- Proved: no chef is lost or swapped from one frame of the animation to the next. Each height, slip,
+  place and tumble changes by at most a short step toward its goal, even if that goal has just
+  changed. A scramble that's left alone comes to an end (`actor.stet`).
+- Proved: chefs that are standing still stay a lane or more apart, even after an interruption
+  (`actor.stet`). No claim limits how long a walking chef hides another, or how far two neighbors lean
+  into each other.
+- Proved: in one frame, a raccoon moves less than a stack's width across, and less than that up or
+  down, even in midair (`pose.stet`). That's for raccoons of up to 26 points and 60 oz. That the cast
+  is within those is only tested, as is the same limit on a diagonal. No claim keeps a raccoon inside
+  the picture, and with buns, one that falls in the last lane can be mostly over the edge for a moment.
 - Proved: in one whole fall, each raccoon above the feet turns exactly one somersault, and the feet
   don't turn. Nobody turns by over 45 degrees between frames, even when interrupted (`pose.stet`).
-  Drawing that turn is only tested, in one fall.
-- Partly proved: a standing chef that's going to stand doesn't stumble on the way. The proof covers
-  each frame in which some raccoon has a safe step to take, and a test tries every other frame that
-  this cast and its buns can reach (`actor.tests`). Another script could fail that test.
-- Proved: the page's crank makes a chef afresh, already on its cue, only for someone who asks for
-  less motion (`troupe.stet`). That relies on Stet's experimental model of pages. That the page shows
-  each proved frame in turn is only tested, with interruptions from the controls (`troupe.tests`).
-- Proved: the order of drawing has each chef once, and the followed raccoon's last, so no other chef
-  hides it. The others keep their order, whoever is followed (`depth.stet`). That the page draws and
-  points by that order is only tested.
-- Only tested: in every frame that's watched, the name tag is on its raccoon, and among the other
-  chefs, hats and raccoons in midair are in front. Screenshots show that each part has its own fur,
-  and keeps it as a hat. Whoever is held or followed stays in sight, on a phone too
-  (`following.tests`).
+  The drawn turn is tested in one fall.
+- Partly proved: a chef that stands before and after a change doesn't stumble on the way. The rule for
+  sliding is proved safe whenever some raccoon has a safe step to take (`actor.stet`). A test tries the
+  other positions that this cast and its buns can reach, and another script could fail it
+  (`actor.tests`). That every frame uses this rule is only tested (`pose.tests`).
+- Proved: the animation cuts straight to its end only for someone who asks for less motion
+  (`troupe.stet`). That relies on Stet's experimental model of pages. That the page otherwise shows
+  each frame in turn is only tested, with interruptions from the controls (`troupe.tests`).
+- Proved: in the order of drawing, each chef comes once, and the followed raccoon's chef is in front.
+  The others keep their order, whoever is followed (`depth.stet`).
+- Only tested: the name tag stays on its raccoon, and pointing finds the chef in front. Hats and
+  raccoons in midair are in front of standing chefs that aren't followed. Screenshots show that each
+  part has its own fur, and keeps it as a hat.
+- Only tested: whoever is held or followed stays in sight, on a phone too (`following.tests`). That
+  fails if the phone is then turned upright, as [REVIEWS.md](REVIEWS.md) describes.
 
 **The chefs stand in rank order.**
 
 - Proved: a lineup has each diner once, with the higher scores first and ties in the cast's order
-  (`ranking.stet`), and each chef is cued to a lane of its own in that order (`stage.stet`). The top
+  (`ranking.stet`), and each chef is sent to a lane of its own in that order (`stage.stet`). The top
   score has rank 1, equal scores share a rank, and a higher score has a better one. The winner is a
   standing chef whom no other standing chef beats on points, and the leaders are exactly all of those.
 - Only tested: which figure each order scores by, that the cast is in alphabetical order, the rank
-  that's skipped after a tie, what the signs show, and when buns begin to count toward the lanes. The
-  caption's wording of the lead is tested in every scene, with every choice of who is standing.
+  that's skipped after a tie, that no final scores tie, and when buns begin to count toward the lanes.
+  The caption's wording of the lead is tested in every scene, with every choice of who is standing.
 
 **The case files agree with the chart, and give nothing away.**
 
-- Proved: there's a round of figures for each scene from The Door to the furthest one that's asked for,
-  and no more. Its stacks, ranks and rows are those that the chart's own rules give for the same buns
-  and order (`day.stet`), and a frame has its round's stack. A frame is the same with or without the
-  rounds after it (`dossier.stet`).
-- Proved: a frame reports a fall, a recovery or an arrival as hats exactly where there is one
-  (`dossier.stet`). With any buns, nobody falls or gets up without a theft in that scene (`stack.stet`).
+- Proved: the case files have figures for each scene from The Door to the furthest one, and no more.
+  Their stacks, ranks and rows are the chart's, for the same buns and order (`day.stet`). Nothing in a
+  scene's frame depends on a later scene (`dossier.stet`).
+- Proved: a scene's frame reports a fall, a recovery or an arrival as hats exactly where there is one
+  (`dossier.stet`). While the buns stay the same, nobody falls or gets up from one scene to the next
+  unless one of its raccoons steals (`stack.stet`).
 - Only tested: how the furthest scene is remembered, which file is open, the gains, the thief's name,
-  "only because of buns", all the wording, and the drawing. With one handout of buns, the race is
-  compared with the chart in every scene and order, and each frame with the title card
-  (`case_files.tests`). Every raccoon in every still is measured against one scale, by its height,
-  and Hamlet by his slip too (`still.tests`).
+  and "only because of buns". With one handout of buns, the race is compared with the chart in every
+  scene and order, and each frame with the title card (`case_files.tests`). Every raccoon in every
+  still is measured against one scale, by its height, and Hamlet by his slip too (`still.tests`).
 
 **At most one diner wins, and it's the one that the chart crowns.**
 
@@ -176,23 +181,25 @@ line go by is proved right, to a tenth of a step. Printing and drawing it are on
 as each scene is reached, at 320 and 1440 px (`race_chart.tests`), and compared with the chart's lanes
 at The Handshake in every order (`case_files.tests`).
 
-**Every pass is in both diners' files.** It's proved that a frame lists exactly the passes that the
-rule above defines, that each is in the other diner's frame for that scene, and that nobody passes the
-same diner twice without being passed by it in between (`passing.stet`, `dossier.stet`). Putting
-those lists into words is only tested.
+**Every pass is in both diners' files.** It's proved that a file lists exactly the passes that the
+rule above defines, that each is in the other diner's file for that scene, and that nobody passes the
+same diner twice without being passed by it in between (`passing.stet`, `dossier.stet`).
 
-**The news waits for the fall, and a phone sees it.** It's proved that the chefs count as finished
-exactly when all have stretched, leaned and tumbled (`actor.stet`), and that the chef picked from two
-scenes is the first that stands in one and is down in the other (`stack.stet`). The blanking, the
-rosette's wait and the scrolling are only tested, frame by frame (`film.tests`, `panning.tests`).
+**The news waits for the fall, and a phone sees it.** It's proved that a scene counts as acted
+exactly when every chef has stretched, leaned and tumbled (`actor.stet`), and that the chef to scroll
+to is the first in the cast that the change of scene topples (`stack.stet`). Holding back the news,
+the ranks and the rosette is only tested, frame by frame, as is the scrolling (`film.tests`,
+`panning.tests`).
 
 **Pointing at a chef closes an iris and lifts the apron.** That's only tested. Page tests point at
 each raccoon and measure the iris around each chef, and `test/colors.py` reads screenshots of one, to
 see that it's dark outside the iris and that the fur shows where the apron was.
 
-It's proved that the place that's worked out for the title card is clear of its chef's iris, or a
-lane and a half from the chef (`title_card.stet`). The rest of the card, the captions, the notebook
-and the controls have page tests, and no proofs.
+**The title card leaves its chef clear.** Where the card stands beside the iris, it's proved to be
+outside the iris or at least a lane and a half from the chef (`title_card.stet`). So it may cover the
+edge of a wide iris. In a narrow window it hangs below the chart, which is only tested.
+
+The rest of the card, the captions, the notebook and the controls have page tests, and no proofs.
 
 ## The code
 
