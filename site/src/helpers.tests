@@ -1,7 +1,30 @@
 // Ways to read the chart back from a page.
-import test_tabs { BoundingBox, BrowserTab, css }
+import test_tabs { BoundingBox, BrowserTab, css, open_blank_tab }
 import ./cast
 import ./stage
+
+pub fn open_window(width: Int, height: Int, has_less_motion: Bool = false) -> BrowserTab {
+  tab = open_blank_tab()
+  tab.set_reduced_motion(has_less_motion)
+  tab.resize(width, height)
+  tab.visit("/")
+  tab
+}
+
+// How far down the window an element begins.
+pub fn top_of(tab: BrowserTab, selector: Str) -> F64 { tab.bounding_box(css(selector)).y }
+
+pub fn scroll_page(tab: BrowserTab, down: F64) { tab.scroll_by(css("html"), 0.0, down) }
+
+pub fn is_in_window(tab: BrowserTab, selector: Str, width: Int, height: Int) -> Bool {
+  found = tab.bounding_boxes(css(selector))
+  not found.is_empty() and found.all(box => {
+    0.0 <= box.x
+      and box.x + box.width <= F64(width)
+      and 0.0 <= box.y
+      and box.y + box.height <= F64(height)
+  })
+}
 
 pub fn scene_shown(tab: BrowserTab) -> Text {
   tab.texts(css("[role=tab][aria-selected=true]")).join("")

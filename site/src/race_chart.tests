@@ -1,6 +1,6 @@
 import test_tabs { BrowserTab, css, open_blank_tab, open_tab, wait }
 import ./cast
-import ./helpers { center, finishers, scene_shown }
+import ./helpers { center, finishers, is_in_window, scene_shown }
 import ./scenes { Scene }
 
 with test_tabs
@@ -106,15 +106,6 @@ test "the open file's line stands out, and so does one that's pointed at" {
   tab.click("The file on Ringtail Room")
   tab.hover("Replay")
   expect tab.texts(open) == ["Ringtail Room"] and tab.count(pointed) == 0
-}
-
-fn is_in_window(tab: BrowserTab, selector: Str, width: Int, height: Int) -> Bool {
-  tab.bounding_boxes(css(selector)).all(box => {
-    0.0 <= box.x
-      and box.x + box.width <= F64(width)
-      and 0.0 <= box.y
-      and box.y + box.height <= F64(height)
-  })
 }
 
 fn held_and_open(tab: BrowserTab) -> List<Text> {
