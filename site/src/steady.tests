@@ -1,4 +1,5 @@
 // A change of scene leaves the page where it was put.
+import random
 import test_tabs { BrowserTab, css, wait }
 import ./helpers { open_window, scene_shown, scroll_page, top_of }
 
@@ -39,4 +40,65 @@ test "the film doesn't pull a reader of the case files up to the chef that was l
   scroll_page(tab, 1000.0)
   expect_still_to_the_end(tab, "#case-files", each("p", "right"))
   expect tab.is_focused("Five Fingers")
+}
+
+// Tab finds everything that can have the focus, including whatever is added later. The case files
+// are full from the start, so that they don't grow.
+test "whatever has the focus, and wherever the page is, a change of scene leaves it there" {
+  set_time_limit(5m)
+  (width, height) = each((1440, 900), (390, 844))
+  tab = open_window(width, height, has_less_motion: true)
+  tab.click("The Handshake")
+  var rng = random.new(1), stops = 0, changes = 0
+  tab.focus(css(".sorter button", text: "Points"))
+  while tab.count(css("main :focus")) == 1 {
+    // The page can't stay at its very foot if the notebook gets shorter.
+    lowest = tab.bounding_box(css("html")).height.to_int_clamped() - height - 300
+    scroll_page(tab, top_of(tab, "html") + F64(rng.below(lowest)))
+    (top, scene) = (top_of(tab, "html"), scene_shown(tab))
+    for key in [["left", "left", "right"], ["right", "right", "left"]][rng.below(2)] {
+      tab.press(key)
+      wait(60ms)
+      expect top_of(tab, "html") == top
+    }
+
+    if scene_shown(tab) != scene { changes += 1 }
+    stops += 1
+    expect stops < 200
+    tab.press("tab")
+  }
+
+  expect changes > 50
+}
+
+test "the projector leaves the page wherever it is, however the lists in sight are shuffled" {
+  set_time_limit(3m)
+  (width, height) = each((1440, 900), (390, 844))
+  tab = open_window(width, height, has_less_motion: true)
+  tab.click("The Handshake")
+  for section in [".chart", ".lines", ".ledger tbody"] {
+    tab.click("Replay")
+    scroll_page(tab, top_of(tab, section) + 100.0)
+    top = top_of(tab, "html")
+    for _ in 1..8 {
+      wait(5s)
+      expect top_of(tab, "html") == top
+    }
+  }
+}
+
+test "nor does the chart go sideways to a chef that only has the focus" {
+  set_time_limit(2m)
+  tab = open_window(390, 844, has_less_motion: true)
+  tab.click(css("#question-{each(0..12)}"))
+  tab.press("escape")
+  tab.scroll_by(css(".scroller"), -2000.0, 0.0)
+  left = tab.bounding_box(css(".chart")).x
+
+  // Nobody falls at The Sink.
+  for key in ["right", "left"] {
+    tab.press(key)
+    wait(100ms)
+    expect tab.bounding_box(css(".chart")).x == left
+  }
 }
