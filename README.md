@@ -56,6 +56,8 @@ held or followed, or else goes to one that's about to fall. Nothing is kept afte
   until every chef has stretched, leaned and tumbled. They keep their room, and don't wait for the
   walk. A change of buns or order shows them at once, but a press that changes nothing doesn't. So a
   winner that's still getting up has its rosette already, beside its chalk outline.
+- A change of scene leaves the page where it is, whatever has the focus. As the case files grow, the
+  notebook stays still for its reader. Only a mark in the race goes to a scene and scrolls up too.
 - With nobody held or followed, a change of scene scrolls the chart sideways to a chef that it topples,
   or to the first of several in the alphabet. That's one who stood in the scene that was showing, so
   going back or skipping ahead counts too. The chart stays with it until it has landed.

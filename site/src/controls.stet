@@ -1,6 +1,5 @@
 // The projector's buttons, the strip of scenes and the ways to sort.
 import icons { Icon }
-import page
 import widgets/tabs
 import ./film
 import ./ranking { Order }
@@ -14,14 +13,7 @@ pub view Projector() {
     restart on film.scene
 
     focused = Window.find(strip_tabs, "").find_where(((_, has_focus)) => has_focus) else return
-    if focused == Int(film.scene) { return }
-
-    // Moving the focus would also scroll the page, if the strip is out of sight. The place to keep
-    // is the one after the case files have grown, since the browser scrolls to make up for that.
-    await next_draw()
-    whole_page = page.rect("html") else panic("a page has a root")
-    Window.focus_match(strip_tabs, Int(film.scene))
-    Window.scroll("html", 0, (-whole_page.y).round().to_int_clamped())
+    if focused != Int(film.scene) { Window.focus_match(strip_tabs, Int(film.scene)) }
   }
 
   <div class="projector">

@@ -2,6 +2,7 @@
 import random
 import test_tabs { BrowserTab, css, wait }
 import ./helpers { open_window, scene_shown, scroll_page, top_of }
+import ./scenes { Scene }
 
 with test_tabs
 
@@ -49,26 +50,27 @@ test "whatever has the focus, and wherever the page is, a change of scene leaves
   (width, height) = each((1440, 900), (390, 844))
   tab = open_window(width, height, has_less_motion: true)
   tab.click("The Handshake")
-  var rng = random.new(1), stops = 0, changes = 0
   tab.focus(css(".sorter button", text: "Points"))
+
+  // The page can't stay at its very foot if the notebook gets shorter.
+  lowest = tab.bounding_box(css("html")).height.to_int_clamped() - height - 300
+  var rng = random.new(1), presses = 0
   while tab.count(css("main :focus")) == 1 {
-    // The page can't stay at its very foot if the notebook gets shorter.
-    lowest = tab.bounding_box(css("html")).height.to_int_clamped() - height - 300
-    scroll_page(tab, top_of(tab, "html") + F64(rng.below(lowest)))
-    (top, scene) = (top_of(tab, "html"), scene_shown(tab))
-    for key in [["left", "left", "right"], ["right", "right", "left"]][rng.below(2)] {
-      tab.press(key)
+    // In these, an arrow doesn't change the scene.
+    if tab.count(css(".ledger :is(input, select):focus")) == 0 {
+      top = -F64(rng.below(lowest))
+      scroll_page(tab, top_of(tab, "html") - top)
+      tab.press(if presses / 7 % 2 == 0 { "left" } else { "right" })
       wait(60ms)
-      expect top_of(tab, "html") == top
+      presses += 1
+      expect top_of(tab, "html") == top and presses < 200
+      expect scene_shown(tab) == Scene.all[(presses % 14 - 7).abs()].title
     }
 
-    if scene_shown(tab) != scene { changes += 1 }
-    stops += 1
-    expect stops < 200
     tab.press("tab")
   }
 
-  expect changes > 50
+  expect presses > 60
 }
 
 test "the projector leaves the page wherever it is, however the lists in sight are shuffled" {
@@ -78,6 +80,7 @@ test "the projector leaves the page wherever it is, however the lists in sight a
   tab.click("The Handshake")
   for section in [".chart", ".lines", ".ledger tbody"] {
     tab.click("Replay")
+    tab.focus(css(".ledger select"))
     scroll_page(tab, top_of(tab, section) + 100.0)
     top = top_of(tab, "html")
     for _ in 1..8 {
@@ -100,5 +103,18 @@ test "nor does the chart go sideways to a chef that only has the focus" {
     tab.press(key)
     wait(100ms)
     expect tab.bounding_box(css(".chart")).x == left
+  }
+}
+
+test "as the case files grow, the notebook stays still for a reader who's among its rows" {
+  set_time_limit(2m)
+  tab = open_window(1440, 900, has_less_motion: true)
+  tab.focus("Follow Hamlet")
+  scroll_page(tab, top_of(tab, ".ledger tbody") + 100.0)
+  top = top_of(tab, ".ledger")
+  for _ in 1..8 {
+    tab.press("right")
+    wait(100ms)
+    expect top_of(tab, ".ledger").is_near(top, 1.0)
   }
 }
