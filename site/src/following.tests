@@ -1,7 +1,9 @@
 // Whoever is held or followed has to stay in sight.
 import test_tabs { BrowserTab, css, open_blank_tab, open_tab, wait }
 import ./cast
-import ./helpers { ids_from_the_back, ids_from_the_left }
+import ./helpers {
+  ids_from_the_back, ids_from_the_left, is_in_window, open_window, scroll_page, top_of,
+}
 import ./ranking { Order }
 import ./scenes { Scene }
 
@@ -87,4 +89,55 @@ test "a followed chef doesn't fade, which would show the one in the iris through
   expect tab.count(css("#chef-6.upstaged")) == 0 and tab.count(css(".upstaged")) == 10
   tab.click("Follow Clatter")
   expect tab.count(css(".upstaged")) == 11
+}
+
+fn follow_from_notebook(tab: BrowserTab, name: Str, is_touch: Bool = false) {
+  tab.type("Search the notebook", name)
+  wait(1s)
+  button = css(".ledger [aria-label='Follow {name}']")
+  if is_touch { tab.tap(button) } else { tab.click(button) }
+}
+
+test "Odette is in the window from The Door to her win" {
+  set_time_limit(3m)
+  (width, height, is_touch) = each((1440, 900, false), (390, 844, true))
+  tab = open_window(width, height)
+  follow_from_notebook(tab, "Odette", is_touch: is_touch)
+  if is_touch { tab.tap("Play") } else { tab.click("Play") }
+  for _ in 0..35 {
+    expect is_in_window(tab, ".name-tag", width, height)
+    wait(1s)
+  }
+
+  expect tab.texts(css(".news"))
+    == ["Sudden hats at Tall Paul's! Ringtail Room wins with 94 points."]
+  expect is_in_window(tab, ".news", width, height)
+  expect is_in_window(tab, "#chef-9 .rosette", width, height)
+}
+
+test "on a phone's side, Follow shows the chart's whole height, though the caption doesn't fit" {
+  tab = open_window(844, 390)
+  follow_from_notebook(tab, "Odette", is_touch: true)
+  expect is_in_window(tab, ".scroller", 844, 390) and top_of(tab, ".caption") < 0.0
+}
+
+test "Follow in the notebook goes up to a chef that's held, and on its card moves nothing" {
+  tab = open_window(1440, 900)
+  tab.click("Al's Alibi")
+  follow_from_notebook(tab, "Alphonse")
+  expect is_in_window(tab, ".caption, .chart", 1440, 900)
+  expect tab.texts(css(".title-card.held h2")) == ["Al's Alibi"]
+  scroll_page(tab, 150.0)
+  top = top_of(tab, "html")
+  tab.click(css(".title-card [aria-label='Follow Hamlet']"))
+  expect tab.texts(css(".name-tag")) == ["Hamlet"] and top_of(tab, "html") == top
+}
+
+test "taking a tag off in the notebook doesn't move the page" {
+  tab = open_window(1440, 900)
+  tab.click("Follow Hamlet")
+  scroll_page(tab, top_of(tab, ".ledger"))
+  top = top_of(tab, "html")
+  tab.click("Follow Hamlet")
+  expect tab.count(css(".name-tag")) == 0 and top_of(tab, "html") == top
 }

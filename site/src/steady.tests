@@ -1,7 +1,7 @@
 // A change of scene leaves the page where it was put.
 import random
 import test_tabs { BrowserTab, css, wait }
-import ./helpers { open_window, scene_shown, scroll_page, top_of }
+import ./helpers { is_in_window, open_window, scene_shown, scroll_page, top_of }
 import ./scenes { Scene }
 
 with test_tabs
@@ -23,6 +23,7 @@ test "the film doesn't throw the page back down to Hamlet's row in the notebook"
   set_time_limit(3m)
   tab = open_window(1440, 900)
   tab.click("Follow Hamlet")
+  expect is_in_window(tab, ".caption, .chart", 1440, 900)
   expect_still_to_the_end(tab, ".chart", "p")
 }
 
@@ -30,6 +31,7 @@ test "nor to the row of any raccoon on the notebook's first page" {
   set_time_limit(2m)
   tab = open_window(1440, 900, has_less_motion: true)
   tab.click(css(".ledger tbody tr:nth-child({each(1..=25)}) button"))
+  expect is_in_window(tab, ".caption, .chart", 1440, 900)
   expect_still_to_the_end(tab, ".chart", "right")
 }
 
