@@ -1,5 +1,6 @@
 // Whoever is held or followed has to stay in sight.
-import test_tabs { BrowserTab, css, open_blank_tab, open_tab, wait }
+import random
+import test_tabs { BoundingBox, BrowserTab, css, open_blank_tab, open_tab, wait }
 import ./cast
 import ./helpers {
   ids_from_the_back, ids_from_the_left, is_in_window, open_window, scroll_page, top_of,
@@ -140,4 +141,43 @@ test "taking a tag off in the notebook doesn't move the page" {
   top = top_of(tab, "html")
   tab.click("Follow Hamlet")
   expect tab.count(css(".name-tag")) == 0 and top_of(tab, "html") == top
+}
+
+// How much of an element's height is in the window.
+fn height_shown(box: BoundingBox, window_height: Int) -> F64 {
+  min(box.y + box.height, F64(window_height)) - max(box.y, 0.0)
+}
+
+test "in any window, Follow in the notebook shows the raccoon, and all that fits of the rest" {
+  set_time_limit(4m)
+  tab = open_window(1280, 800, has_less_motion: true)
+  var rng = random.new(2)
+  for round in 0..36 {
+    (width, height) =
+      (320 + rng.below(1300), 220 + rng.below(if round % 2 == 0 { 250 } else { 700 }))
+    tab.resize(width, height)
+    tab.press_in(Scene.all[rng.below(8)].title, "enter")
+    wait(100ms)
+    row = ".ledger tbody tr:nth-child({1 + rng.below(25)})"
+    diner = tab.texts(css("{row} td"))[1]
+    held = [none, some(diner), some(cast.diners[rng.below(12)].name)][round % 3]
+    if held is some(name) {
+      tab.press_in(css(".picture [aria-label=\"{name}\"]"), "enter")
+    }
+
+    tab.scroll_by(css(".scroller"), F64(rng.below(1200) - 600), 0.0)
+    tab.press_in(css("{row} button"), "enter")
+
+    expect is_in_window(tab, ".name-tag", width, height)
+    [panel, chart] =
+      tab.bounding_boxes(css("[role=tabpanel], .chart")) else panic("there's no chart")
+    with_caption = BoundingBox { ..panel, height: chart.y + chart.height - panel.y }
+    for box in [chart, with_caption] {
+      expect height_shown(box, height) > min(box.height, F64(height)) - 1.0
+    }
+
+    expect tab.texts(css(".title-card.held h2")) == if held == diner { [diner] } else { [] }
+    tab.press("enter")
+    tab.press("escape")
+  }
 }
