@@ -58,6 +58,9 @@ held or followed, or else goes to one that's about to fall. Nothing is kept afte
   winner that's still getting up has its rosette already, beside its chalk outline.
 - A change of scene leaves the page where it is, whatever has the focus. As the case files grow, the
   notebook stays still for its reader. Only a mark in the race goes to a scene and scrolls up too.
+- Follow in the notebook brings the caption and the chart's whole height into view. In a window that's
+  too short, the raccoon comes first, and then the chart. Her own chef stays held if it was, and any
+  other is let go. Follow on the title card, and taking a tag off, don't move the page.
 - With nobody held or followed, a change of scene scrolls the chart sideways to a chef that it topples,
   or to the first of several in the alphabet. That's one who stood in the scene that was showing, so
   going back or skipping ahead counts too. The chart stays with it until it has landed.
@@ -210,7 +213,7 @@ It's all in `site/src`.
 | | |
 |-|-|
 | The script | `scenes`, `diner`, `cast` |
-| The rules, with no vars or views | `balance`, `buns`, `stack`, `ranking`, `layout`, `stage`, `actor`, `pose`, `depth`, `day`, `passing`, `dossier`, `finish`, `words` |
+| The rules, with no vars or views | `balance`, `buns`, `stack`, `ranking`, `layout`, `stage`, `actor`, `pose`, `depth`, `framing`, `day`, `passing`, `dossier`, `finish`, `words` |
 | The state | `film`, `troupe`, `spotlight`, `cabinet` |
 | The drawing | `chart`, `scenery`, `chef`, `raccoon`, `costume`, `loot`, `chalk`, `following`, `iris`, `panning`, `flicker` |
 | The case files | `case_files`, `race_chart`, `file_frames`, `still` |

@@ -1,8 +1,10 @@
 // One raccoon can be followed. It then wears a name tag wherever it goes.
 import icons { Icon }
+import page
 import ./cabinet
 import ./diner { RaccoonId }
 import ./film
+import ./framing { Span }
 import ./pose { pose_of }
 import ./spotlight
 import ./stage
@@ -10,25 +12,38 @@ import ./troupe
 
 pub var followed: RaccoonId? = none
 
-fn toggle(raccoon: RaccoonId) {
+fn toggle(raccoon: RaccoonId, is_in_notebook: Bool) {
   @followed = if @followed == raccoon { none } else { raccoon }
   if @followed is none { return }
   cabinet.open_file(raccoon.diner)
-
-  // Someone who picks a raccoon in the notebook is taken up to see it.
-  if spotlight.held != raccoon.diner {
-    spotlight.open_iris()
-    Window.scroll_into_view("question-{raccoon.diner}")
-  }
+  if spotlight.held != raccoon.diner { spotlight.open_iris() }
+  if is_in_notebook { go_up_to_tag() }
 }
 
-pub view FollowButton(raccoon: RaccoonId, name: Str) {
+action go_up_to_tag() {
+  restart if running
+
+  await next_draw()
+  tag = span_of(".name-tag") else return
+  chart = span_of(".scroller") else panic("the chart is always drawn")
+  caption = span_of(".caption") else panic("the caption is always drawn")
+  top = framing.window_top(Window.size().1, tag, chart, Span { ..chart, top: caption.top })
+  Window.scroll("html", 0, top)
+}
+
+fn span_of(selector: Str) -> Span? {
+  box = try page.rect(selector)
+  top = box.y - (try page.rect("html")).y
+  Span { top: top.floor().to_int_clamped(), bottom: (top + box.height).ceil().to_int_clamped() }
+}
+
+pub view FollowButton(raccoon: RaccoonId, name: Str, is_in_notebook: Bool = false) {
   <button
     class="icon small"
     aria-label="Follow {name}"
     data-tip="Follow with a name tag"
     aria-pressed={@followed == raccoon}
-    on.click={toggle(raccoon)}
+    on.click={toggle(raccoon, is_in_notebook)}
   >
     <Icon name={icons.tag}/>
   </button>

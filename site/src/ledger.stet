@@ -59,6 +59,7 @@ pub view Ledger() {
             <FollowButton
               raccoon={RaccoonId { diner: entry.diner_id, part: entry.part }}
               name={entry.name}
+              is_in_notebook={true}
             />
             {entry.name}
           </span>

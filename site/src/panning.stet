@@ -17,7 +17,7 @@ pub view Scroller(children: view()) {
   live watched_x = @watched.map(id => troupe.actors[id].x)
 
   task pan {
-    restart on @watched_x
+    restart on @watched_x, following.followed
 
     if @watched_x is some(x) { bring_into_sight(x, lane_width) }
   }
