@@ -1,4 +1,5 @@
 import test_tabs { BrowserTab, css, open_blank_tab, wait }
+import ./helpers { open_window }
 
 with test_tabs
 
@@ -104,4 +105,32 @@ test "once the chef has landed, or if nobody falls, the chart stays where it's p
     wait(4s)
     expect scrolled(tab) == place and place > 500.0
   }
+}
+
+test "One Guy Grill is still in sight once the phone is turned, or the window narrowed" {
+  (width, height, narrowed, taller) = each((844, 390, 390, 844), (1440, 900, 500, 900))
+  tab = open_window(width, height)
+  tab.tap("One Guy Grill")
+  wait(1s)
+  tab.resize(narrowed, taller)
+  wait(20ms)
+  expect is_on_screen(tab, 8)
+}
+
+test "Hamlet's chef is in sight once the phone is turned, and while it gets up" {
+  set_time_limit(2m)
+  tab = open_window(844, 390)
+  tab.tap("Follow Hamlet")
+  tab.tap("The Icebox")
+  wait(5s)
+  tab.resize(390, 844)
+  wait(20ms)
+  expect is_on_screen(tab, 0) and tab.count(css("#chef-0 .hat")) == 4
+  tab.tap("The Pie Case")
+  for _ in 0..60 {
+    wait(50ms)
+    expect is_on_screen(tab, 0)
+  }
+
+  expect tab.count(css("#chef-0 .chalk")) == 0
 }
