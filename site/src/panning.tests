@@ -1,5 +1,9 @@
+import random
 import test_tabs { BrowserTab, css, open_blank_tab, wait }
+import ./cast
 import ./helpers { open_window }
+import ./ranking { Order }
+import ./scenes { Scene }
 
 with test_tabs
 
@@ -19,9 +23,14 @@ fn scrolled(tab: BrowserTab) -> F64 {
   frame.x - picture.x
 }
 
-fn is_on_screen(tab: BrowserTab, id: Int) -> Bool {
-  boxes = tab.bounding_boxes(css(".scroller, #chef-{id} .fur"))
-  boxes[1..].all(fur => boxes[0].x <= fur.x and fur.x + fur.width <= boxes[0].x + boxes[0].width)
+fn is_on_screen(tab: BrowserTab, id: Int) -> Bool { is_between_edges(tab, "#chef-{id} .fur") }
+
+fn is_between_edges(tab: BrowserTab, selector: Str) -> Bool {
+  boxes = tab.bounding_boxes(css(".scroller, {selector}"))
+  boxes.size > 1
+    and boxes[1..].all(
+      box => boxes[0].x <= box.x and box.x + box.width <= boxes[0].x + boxes[0].width
+    )
 }
 
 // All four raccoons are on the screen in every frame until they're hats.
@@ -133,4 +142,87 @@ test "Hamlet's chef is in sight once the phone is turned, and while it gets up" 
   }
 
   expect tab.count(css("#chef-0 .chalk")) == 0
+}
+
+type Move = hold | follow | escape | scene | order
+
+test "whoever is being watched is in sight after every move, and after every change of width" {
+  set_time_limit(4m)
+  tab = open_window(844, 900, has_less_motion: true)
+  var rng = random.new(3), held: Int? = none, followed: Int? = none
+  for _ in 0..80 {
+    id = rng.below(12)
+    match Move.all[rng.below(Move.all.size)] {
+      :hold => {
+        tab.press_in(css("#question-{id}"), "enter")
+        held = if held == id { none } else { id }
+      }
+      :follow => {
+        row = ".ledger tbody tr:nth-child({1 + rng.below(25)})"
+        name = tab.texts(css("{row} td"))[1]
+        tab.press_in(css("{row} button"), "enter")
+        followed = if tab.count(css(".name-tag")) == 0 {
+          none
+        } else {
+          cast.diners.find_where(diner => diner.name == name)
+        }
+
+        if followed is not none and held != followed { held = none }
+      }
+      :escape => {
+        tab.press("escape")
+        held = none
+      }
+      :scene => tab.press_in(Scene.all[rng.below(8)].title, "enter")
+      :order => tab.press_in(css(".sorter button", text: Order.all[rng.below(5)].label), "enter")
+    }
+
+    wait(100ms)
+    watched = [held, followed].filter_map(chef => chef).first() else continue
+    expect is_on_screen(tab, watched)
+    tab.resize(320 + rng.below(900), 900)
+    wait(20ms)
+    expect is_on_screen(tab, watched)
+  }
+}
+
+// The chart comes from the side, so that the chef is as near that edge as it's allowed to be.
+test "at either edge, a watched chef and its tag are in sight in every frame of a fall and back" {
+  set_time_limit(3m)
+  (button, selector) =
+    each(("Al's Alibi", "#chef-0 .fur"), ("Follow Dumpling", "#chef-0 .fur, .name-tag"))
+  tab = open_phone_at("The Pantry")
+  tab.scroll_by(css(".scroller"), each(0.0, 2000.0), 0.0)
+  tab.press_in(button, "enter")
+  for (key, hats) in [("right", 4), ("left", 0)] {
+    tab.press(key)
+    for _ in 0..25 {
+      wait(110ms)
+      expect is_between_edges(tab, selector)
+    }
+
+    expect tab.count(css("#chef-0 .hat")) == hats
+  }
+}
+
+test "someone who has scrolled away is brought back by a new width, and not by a new height" {
+  tab = open_window(390, 844)
+  tab.tap("Tall Paul's")
+  tab.scroll_by(css(".scroller"), 2000.0, 0.0)
+  tab.resize(390, 700)
+  wait(100ms)
+  expect not is_on_screen(tab, 10)
+  tab.resize(400, 700)
+  wait(100ms)
+  expect is_on_screen(tab, 10)
+}
+
+test "a fall is kept in sight when the phone is turned in the middle of it" {
+  set_time_limit(2m)
+  tab = open_phone_at("The Pantry", width: 844)
+  tab.click("Next")
+  wait(200ms)
+  tab.resize(320, 800)
+  wait(20ms)
+  expect_fall_seen(tab, 0)
 }
