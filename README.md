@@ -61,6 +61,8 @@ held or followed, or else goes to one that's about to fall. Nothing is kept afte
 - Follow in the notebook brings the caption and the chart's whole height into view. In a window that's
   too short, the raccoon comes first, and then the chart. Her own chef stays held if it was, and any
   other is let go. Follow on the title card, and taking a tag off, don't move the page.
+- If you scroll the chart away from the chef that you're watching, it goes back when that chef next
+  walks, or a held one tumbles, and whenever the window's width changes.
 - With nobody held or followed, a change of scene scrolls the chart sideways to a chef that it topples,
   or to the first of several in the alphabet. That's one who stood in the scene that was showing, so
   going back or skipping ahead counts too. The chart stays with it until it has landed.
@@ -147,8 +149,8 @@ every rule below.
 - Only tested: the name tag stays on its raccoon, and pointing finds the chef in front. Hats and
   raccoons in midair are in front of standing chefs that aren't followed. Screenshots show that each
   part has its own fur, and keeps it as a hat.
-- Only tested: whoever is held or followed stays in sight, on a phone too (`following.tests`). That
-  fails if the phone is then turned upright, as [REVIEWS.md](REVIEWS.md) describes.
+- Only tested: whoever is held or followed stays in sight, on a phone too and when it's turned
+  (`following.tests`, `panning.tests`).
 
 **The chefs stand in rank order.**
 

@@ -9,17 +9,30 @@ import ./spotlight
 import ./stage
 import ./troupe
 
-// Raccoons are flung well out of their lane as they fall.
-const room_to_fall = 2 * lane_width
+// Raccoons are flung well out of their lane as they fall or get up, and a name tag reaches as far.
+const wide_room = 2 * lane_width
+
+// The height is left out, since a phone's toolbar changes it while the page is being scrolled.
+var window_width = Window.size().0
+
+task watch_width {
+  loop {
+    await Window.wait_for(["resize"])
+    @window_width = Window.size().0
+  }
+}
 
 pub view Scroller(children: view()) {
   live watched = if spotlight.held is none { following.followed?.diner } else { spotlight.held }
   live watched_x = @watched.map(id => troupe.actors[id].x)
+  live needs_wide_room = @watched is some(id)
+    and (following.followed?.diner == id or 0 < troupe.actors[id].tumble < tumble_frames)
 
   task pan {
-    restart on @watched_x, following.followed
+    restart on @watched_x, @needs_wide_room, following.followed, @window_width
 
-    if @watched_x is some(x) { bring_into_sight(x, lane_width) }
+    x = @watched_x else return
+    bring_into_sight(x, if @needs_wide_room { wide_room } else { lane_width })
   }
 
   task notice_fall {
@@ -33,10 +46,11 @@ pub view Scroller(children: view()) {
     restart if running
 
     while @watched is none and film.stacks[id].is_toppled() {
-      x = troupe.actors[id].x
-      bring_into_sight(x, room_to_fall)
+      (x, width) = (troupe.actors[id].x, @window_width)
+      bring_into_sight(x, wide_room)
       if has_landed(id) { return }
       await until troupe.actors[id].x != x
+        or @window_width != width
         or has_landed(id)
         or @watched is not none
         or not film.stacks[id].is_toppled()
