@@ -226,3 +226,28 @@ test "a fall is kept in sight when the phone is turned in the middle of it" {
   wait(20ms)
   expect_fall_seen(tab, 0)
 }
+
+fn lit(tab: BrowserTab) -> List<Text> { tab.texts(css(".title-card h2")) }
+
+// Only the Tab key itself closes the iris.
+fn tab_to(tab: BrowserTab, name: Str) {
+  tab.focus(name)
+  tab.press("shift+tab")
+  tab.press("tab")
+}
+
+test "the chart keeps up with Washed Grape once it's tabbed to, ahead of a followed raccoon" {
+  set_time_limit(3m)
+  is_paul_followed = each(false, true)
+  tab = open_window(720, 900)
+  if is_paul_followed { tab.click("Follow Paul") }
+  tab_to(tab, "Washed Grape")
+  for _ in 0..7 {
+    tab.press("right")
+    wait(5s)
+    expect tab.is_focused("Washed Grape") and lit(tab) == ["Washed Grape"] and is_on_screen(tab, 11)
+  }
+
+  tab.press("escape")
+  expect lit(tab).is_empty() and is_on_screen(tab, if is_paul_followed { 10 } else { 11 })
+}
