@@ -3,7 +3,6 @@ import test_tabs { BrowserTab, css, open_blank_tab, wait }
 import ./cast
 import ./helpers { open_window }
 import ./ranking { Order }
-import ./scenes { Scene }
 
 with test_tabs
 
@@ -144,15 +143,23 @@ test "Hamlet's chef is in sight once the phone is turned, and while it gets up" 
   expect tab.count(css("#chef-0 .chalk")) == 0
 }
 
-type Move = hold | follow | escape | scene | order
+type Move = hold | tab_to | follow | escape | scene | order
 
 test "whoever is being watched is in sight after every move, and after every change of width" {
   set_time_limit(4m)
   tab = open_window(844, 900, has_less_motion: true)
-  var rng = random.new(3), held: Int? = none, followed: Int? = none
+  var rng = random.new(3), held: Int? = none, tabbed: Int? = none, followed: Int? = none
   for _ in 0..80 {
     id = rng.below(12)
-    match Move.all[rng.below(Move.all.size)] {
+    move = Move.all[rng.below(Move.all.size)]
+
+    // The other moves take the focus elsewhere, or open the iris.
+    if move != :scene { tabbed = none }
+    match move {
+      :tab_to => {
+        tab_to(tab, cast.diners[id].name)
+        tabbed = id
+      }
       :hold => {
         tab.press_in(css("#question-{id}"), "enter")
         held = if held == id { none } else { id }
@@ -173,12 +180,14 @@ test "whoever is being watched is in sight after every move, and after every cha
         tab.press("escape")
         held = none
       }
-      :scene => tab.press_in(Scene.all[rng.below(8)].title, "enter")
+      :scene => for _ in 0..=id % 3 {
+        tab.press(if id < 7 { "right" } else { "left" })
+      }
       :order => tab.press_in(css(".sorter button", text: Order.all[rng.below(5)].label), "enter")
     }
 
     wait(100ms)
-    watched = [held, followed].filter_map(chef => chef).first() else continue
+    watched = [held, tabbed, followed].filter_map(chef => chef).first() else continue
     expect is_on_screen(tab, watched)
     tab.resize(320 + rng.below(900), 900)
     wait(20ms)
@@ -250,4 +259,65 @@ test "the chart keeps up with Washed Grape once it's tabbed to, ahead of a follo
 
   tab.press("escape")
   expect lit(tab).is_empty() and is_on_screen(tab, if is_paul_followed { 10 } else { 11 })
+}
+
+test "the chart stays with a chef that's tabbed to, whoever falls or passes under a resting mouse" {
+  set_time_limit(2m)
+  tab = open_phone_at("The Pantry")
+  tab.hover("Bandit's Rest")
+  tab_to(tab, "Honest Human")
+  tab.press("right")
+  for _ in 0..20 {
+    wait(200ms)
+    expect lit(tab) == ["Honest Human"] and is_on_screen(tab, 5)
+  }
+}
+
+// Paul is followed, and out of sight at the other end of the chart.
+fn open_with_tabbed_chef() -> BrowserTab {
+  tab = open_window(720, 900, has_less_motion: true)
+  tab.click("Follow Paul")
+  tab_to(tab, "Midnight Oil")
+  expect not is_on_screen(tab, 10)
+  tab
+}
+
+test "the mouse takes the iris from a chef that's tabbed to, and never scrolls the chart" {
+  tab = open_with_tabbed_chef()
+  place = scrolled(tab)
+  for (target, card) in [
+    ("Five Fingers", "Five Fingers"), ("Midnight Oil", "Midnight Oil"), ("Play", ""),
+  ] {
+    tab.hover(target)
+    wait(1s)
+    expect lit(tab).join("") == card and scrolled(tab) == place
+  }
+
+  // The followed raccoon is next in line, once something else happens.
+  tab.press("right")
+  wait(100ms)
+  expect is_on_screen(tab, 10)
+}
+
+test "the chart doesn't dart to a followed raccoon in the middle of a Tab or a click" {
+  tab = open_with_tabbed_chef()
+  place = scrolled(tab)
+  tab.key_down("shift")
+  tab.key_down("tab")
+  wait(100ms)
+  expect scrolled(tab) == place
+  tab.key_up("tab")
+  tab.key_up("shift")
+  expect lit(tab) == ["Washed Grape"] and scrolled(tab) == place
+  tab.hover("Five Fingers")
+  tab.pointer_down()
+  wait(100ms)
+  tab.pointer_up()
+  expect tab.texts(css(".title-card.held h2")) == ["Five Fingers"] and scrolled(tab) == place
+}
+
+test "tabbing on past the last chef takes the chart to the followed raccoon" {
+  tab = open_with_tabbed_chef()
+  tab.press("tab")
+  expect lit(tab).is_empty() and is_on_screen(tab, 10)
 }
