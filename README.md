@@ -25,8 +25,8 @@ It's written in Stet, whose pages are experimental. It has been tried only in Ch
 - **The notebook** under them has all 48 raccoons, to search and sort.
 
 The flicker has a switch. If your device asks for less motion, it starts off, and the chefs cut
-straight to their places. On a phone, the chart scrolls sideways, and keeps up with a chef that's
-held or followed, or else goes to one that's about to fall. Nothing is kept after a reload.
+straight to their places. On a phone, the chart scrolls sideways, and keeps up with the chef that
+you're watching. Nothing is kept after a reload.
 
 ## Rules beyond the brief
 
@@ -61,9 +61,12 @@ held or followed, or else goes to one that's about to fall. Nothing is kept afte
 - Follow in the notebook brings the caption and the chart's whole height into view. In a window that's
   too short, the raccoon comes first, and then the chart. Her own chef stays held if it was, and any
   other is let go. Follow on the title card, and taking a tag off, don't move the page.
+- The chart keeps up with a held chef first, then one that has the iris by being tabbed to, then a
+  followed raccoon, then a fall. Pointing never scrolls it. A mouse has to move to take the iris from a
+  tabbed chef, and the chart then stays put until the next key, click, scene or step of a walk.
 - If you scroll the chart away from the chef that you're watching, it goes back when that chef next
   walks, or a held one tumbles, and whenever the window's width changes.
-- With nobody held or followed, a change of scene scrolls the chart sideways to a chef that it topples,
+- With nobody being watched, a change of scene scrolls the chart sideways to a chef that it topples,
   or to the first of several in the alphabet. That's one who stood in the scene that was showing, so
   going back or skipping ahead counts too. The chart stays with it until it has landed.
 
@@ -149,8 +152,8 @@ every rule below.
 - Only tested: the name tag stays on its raccoon, and pointing finds the chef in front. Hats and
   raccoons in midair are in front of standing chefs that aren't followed. Screenshots show that each
   part has its own fur, and keeps it as a hat.
-- Only tested: whoever is held or followed stays in sight, on a phone too and when it's turned
-  (`following.tests`, `panning.tests`).
+- Only tested: whoever is held, tabbed to or followed stays between the chart's edges, at any width and
+  as that changes (`following.tests`, `panning.tests`).
 
 **The chefs stand in rank order.**
 

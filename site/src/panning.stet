@@ -23,13 +23,27 @@ task watch_width {
 }
 
 pub view Scroller(children: view()) {
-  live watched = if spotlight.held is none { following.followed?.diner } else { spotlight.held }
+  var was_on_tabbed_chef = false
+
+  live watched = if spotlight.chosen is none { following.followed?.diner } else { spotlight.chosen }
   live watched_x = @watched.map(id => troupe.actors[id].x)
   live needs_wide_room = @watched is some(id)
     and (following.followed?.diner == id or 0 < troupe.actors[id].tumble < tumble_frames)
 
   task pan {
-    restart on @watched_x, @needs_wide_room, following.followed, @window_width
+    restart on @watched_x, @needs_wide_room, following.followed, spotlight.tabbed, @window_width
+
+    // The iris also leaves a tabbed chef when the mouse points at another, and as a Tab or a click
+    // begins. Scrolling then would take the next chef from under the mouse or the focus.
+    has_just_left = @was_on_tabbed_chef and spotlight.tabbed is none
+    @was_on_tabbed_chef = spotlight.tabbed is not none
+    if has_just_left {
+      scene = film.scene
+      await race(
+        () => await Window.wait_for(["keyup", "click"]),
+        () => await until film.scene != scene,
+      )
+    }
 
     x = @watched_x else return
     bring_into_sight(x, if @needs_wide_room { wide_room } else { lane_width })

@@ -1,18 +1,36 @@
 // Which chef the iris is closed on.
 import ./cabinet
 
-// The chef that's under the pointer or has been tabbed to.
+// The chef that's under the mouse, or the one that has been tabbed to, whichever came last.
 var pointed: Size? = none
+pub var tabbed: Size? = none
 
 // A chef that has been clicked is held for questioning, wherever the pointer goes.
 pub var held: Size? = none
 
-pub live subject = if @held is none { @pointed } else { @held }
+// The chef that the iris is on, unless only the mouse has put it there.
+pub live chosen = if @held is none { @tabbed } else { @held }
 
-pub fn point_at(id: Size) { @pointed = id }
+pub live subject = if @chosen is none { @pointed } else { @chosen }
+
+pub fn point_at(id: Size) {
+  if @tabbed == id { return }
+  @pointed = id
+  @tabbed = none
+}
 
 pub fn point_away_from(id: Size) {
   if @pointed == id { @pointed = none }
+}
+
+pub fn tab_to(id: Size) {
+  @tabbed = id
+  @pointed = none
+}
+
+pub fn lose_focus(id: Size) {
+  @tabbed = none
+  point_away_from(id)
 }
 
 pub fn hold(id: Size) {
@@ -33,4 +51,5 @@ pub fn release() {
 pub fn open_iris() {
   @held = none
   @pointed = none
+  @tabbed = none
 }
