@@ -2,7 +2,7 @@
 import test_tabs { BrowserTab, css, open_tab, wait }
 import ./buns { Buns }
 import ./diner { RaccoonId }
-import ./helpers { Point, boxes, center, ids_from_the_back, ids_from_the_left }
+import ./helpers { Point, boxes, center, ids_from_the_back, ids_from_the_left, position }
 import ./pose { pose_of }
 import ./ranking { Order }
 import ./scenes { Scene }
@@ -162,4 +162,50 @@ test "the name tag is on its raccoon in every frame of a tumble, a shuffle and g
   }
 
   expect ids_from_the_left(tab)[0] == 0
+}
+
+fn feed(tab: BrowserTab, name: Str, count: Int) {
+  for _ in 0..count { tab.click("Give {name} a bun") }
+}
+
+fn expect_hats_throughout(tab: BrowserTab, id: Int, scene: Str) {
+  tab.click(scene)
+  for _ in 0..70 {
+    expect tab.count(css("#chef-{id} .hat")) == 4
+    wait(glance)
+  }
+}
+
+fn verdict(tab: BrowserTab) -> Text { tab.texts(css(".verdict")).join("") }
+
+test "Ringtail Room stays four hats from The Icebox to The Bins and back, until a bun is taken" {
+  set_time_limit(3m)
+  tab = open_tab("/")
+  tab.click("The Icebox")
+  tab.click("Ringtail Room")
+  feed(tab, "Plié", 2)
+  wait(5s)
+  expect_hats_throughout(tab, 9, "The Bins")
+  expect verdict(tab) == "Toppled: 0.8 steps too far on the shoulders of the feet."
+  expect_hats_throughout(tab, 9, "The Icebox")
+  expect_hats_throughout(tab, 9, "The Bins")
+  tab.click("Take a bun back from Plié")
+  wait(3s)
+  expect tab.count(css("#chef-9 :is(.hat, .chalk)")) == 0
+  expect verdict(tab) == "Teetering: 2.2 steps to spare on the shoulders of the feet."
+}
+
+test "Five Fingers stays four hats while its weight crosses from left to right" {
+  set_time_limit(2m)
+  tab = open_tab("/")
+  tab.click("The Icebox")
+  tab.click("Five Fingers")
+  feed(tab, "Pockets", 2)
+  feed(tab, "Magpie", 2)
+  wait(5s)
+  expect verdict(tab) == "Toppled: 2.0 steps too far on the shoulders of the knees."
+  expect position(tab, "#chef-4 .plumb path").0 == -26.0
+  expect_hats_throughout(tab, 4, "The Handshake")
+  expect verdict(tab) == "Toppled: 0.6 steps too far on the shoulders of the feet."
+  expect position(tab, "#chef-4 .plumb path").0 == 24.6
 }
