@@ -243,6 +243,20 @@ pub fn next_frame(actors: [Actor], cues: [Cue]) -> List<Actor> {
 
   claim every id in 0..actors.size { is_short_move(actors[id], result[id]) }
 
+  // While a diner is down, its hats stay hats and its fall goes on, however it leans on the way.
+  claim every id in 0..actors.size {
+    if topples(cues[id].shape.slips) and actors[id].tumble > 0 {
+      result[id].tumble == min(actors[id].tumble + 1, tumble_frames)
+    }
+  }
+
+  // A diner that's been saved gets up in each frame that it's balanced.
+  claim every id in 0..actors.size {
+    if not topples(cues[id].shape.slips) and not topples(result[id].shape.slips) {
+      result[id].tumble == max(actors[id].tumble - 1, 0)
+    }
+  }
+
   // No chef is left standing behind another, even if the cues have only just changed.
   claim if stand_apart(actors) and have_own_lanes(cues) { stand_apart(result) }
 
