@@ -36,6 +36,8 @@ you're watching. Nothing is kept after a reload.
   way. Weight that's exactly on the edge stands.
 - An ounce of food is a step of slip. Food is given in ounces, and a margin in steps.
 - Being down depends only on the present figures, so a counterweight puts a fallen chef back up.
+- While a diner is down, its hats never begin to get up, and a fall goes on. Its chalk outline may pass
+  through a balanced lean on the way to a new one.
 - Hats go on earning points and keep their rank, but only a standing chef can lead or win. A chalk
   outline shows their stack as it would stand.
 - A diner's four hats are a group. At rest there are at least 16 steps of bare floor between groups,
@@ -109,7 +111,8 @@ every rule below.
   center to a tenth of a step. A stack never falls while each raccoon is over the shoulders of all
   those below, and always falls if the head's middle is past the belly's shoulders (`balance.stet`).
 - Proved: in the animation, a standing chef starts to tumble in the very frame that its weight goes
-  over (`actor.stet`).
+  over. While its diner is down, hats stay hats and a fall goes on in every frame. One that's been
+  saved gets up in each frame that it's balanced (`actor.stet`).
 
 **Heights and slips share honest scales.**
 

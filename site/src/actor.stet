@@ -145,14 +145,22 @@ pub spec fn is_short_move(from: Actor, to: Actor) -> Bool {
     }
 }
 
+// A stack can pass through a balanced lean between two that topple, which is no reason to get up.
+fn Actor.tumble_goal(self, shape: Shape, cue: Cue) -> Tumble {
+  if @tumble > 0 and topples(cue.shape.slips) { tumble_frames } else { final_tumble(shape) }
+}
+
 fn Actor.next_frame(self, cue: Cue, may_set_off: Bool) -> Actor {
   claim result.shape == reshaped(@shape, cue.shape)
   claim is_step(@x, result.x, cue.x, max_stride) or (not may_set_off and result.x == @x)
-  claim is_step(@tumble, result.tumble, final_tumble(result.shape), 1)
+  claim is_step(@tumble, result.tumble, @tumble_goal(result.shape, cue), 1)
   claim is_short_move(self, result) and result.stride == result.x - @x
 
   // A standing chef starts to fall in the very frame that its weight passes someone's shoulders.
   claim if @tumble == 0 { (result.tumble > 0) == topples(result.shape.slips) }
+
+  // It goes on down for as long as it leans too far.
+  claim if topples(result.shape.slips) { result.tumble == min(@tumble + 1, tumble_frames) }
 
   // Nobody's fall is flipped to the other side in midair.
   claim if @tumble > 0 { result.falls_left == @falls_left }
@@ -164,7 +172,7 @@ fn Actor.next_frame(self, cue: Cue, may_set_off: Bool) -> Actor {
     or (@is_in_shape(cue) and not may_set_off)
 
   shape = reshaped(@shape, cue.shape)
-  tumble = toward(@tumble, final_tumble(shape), 1)
+  tumble = toward(@tumble, @tumble_goal(shape, cue), 1)
   pace = if tumble != @tumble {
     tumbling_stride
   } else if shape != @shape {
