@@ -1,8 +1,8 @@
 #!/usr/bin/env python3
 """Checks that the film doesn't move the built page, with Chromium on its own clock.
 
-A page test has the browser lay the page out after each step. Left alone, it does so only once a
-frame, and that's when it scrolls to a focused chef that has changed places.
+When a chef that has the focus changes places, Chromium scrolls to it the next time that the page is
+measured. A page test measures after every step, so it can't see that happen late.
 """
 import functools
 import http.server

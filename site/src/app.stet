@@ -1,3 +1,4 @@
+import page
 import widgets/tabs
 import widgets/tooltips
 import ./case_files { CaseFiles }
@@ -10,19 +11,24 @@ import ./keys
 import ./ledger { Ledger }
 
 view Page() {
-  // The style sheet holds the page still until a new scene is on the screen.
-  var scene_shown = film.scene
+  // The style sheet holds the page still until a new scene has been laid out.
+  var scene_laid_out = film.scene
 
-  task note_showing {
+  task lay_out {
     restart on film.scene
 
-    // The focus is given back after the drawing, so that alone is too soon.
+    // Chromium puts off scrolling to a focus that has changed places until the page is next
+    // measured, which could be at any time. This gets it over with.
     await next_draw()
-    _ = await Window.next_frame()
-    @scene_shown = film.scene
+    _ = page.rect("html")
+    @scene_laid_out = film.scene
   }
 
-  <main class="theater dark" class.changing-scene={@scene_shown != film.scene} on.keydown={keys.press(event)}>
+  <main
+    class="theater dark"
+    class.changing-scene={@scene_laid_out != film.scene}
+    on.keydown={keys.press(event)}
+  >
     <header class="marquee">
       <h1>"Stacked Raccoon Chart"</h1>
       <Sorter/>

@@ -45,8 +45,8 @@ pub view Iris() {
   }
 }
 
-// Tabbing to a chef closes the iris, but getting the focus back from a closed card mustn't. The mouse
-// has to move to take the iris from there, since chefs also pass under one that's at rest.
+// Tabbing to a chef closes the iris, but getting the focus back from a closed card mustn't. The
+// mouse has to move to take the iris from there, since chefs also pass under one that's at rest.
 view ChefButton(stack: Stack, actor: Actor) {
   <button
     id="question-{stack.id}"
@@ -57,8 +57,12 @@ view ChefButton(stack: Stack, actor: Actor) {
     style.left="{percent_across(actor.x - lane_width / 2)}%"
     style.top="{percent_down(top_of(actor))}%"
     style.width="{percent_across(lane_width)}%"
-    on.pointerenter={if not event.touch and spotlight.tabbed is none { spotlight.point_at(stack.id) }}
-    on.pointermove={if not event.touch and spotlight.tabbed is not none { spotlight.point_at(stack.id) }}
+    on.pointerenter={
+      if not event.touch and spotlight.tabbed is none { spotlight.point_at(stack.id) }
+    }
+    on.pointermove={
+      if not event.touch and spotlight.tabbed is not none { spotlight.point_at(stack.id) }
+    }
     on.pointerleave={spotlight.point_away_from(stack.id)}
     on.keyup={if event.key == "Tab" { spotlight.tab_to(stack.id) }}
     on.blur={spotlight.lose_focus(stack.id)}
