@@ -8,7 +8,7 @@ It's written in Stet, whose pages are experimental. It has been tried only in Ch
 
     stet run --watch      # serves it on port 8080, and needs Node 22.15 or later
     stet test             # runs the tests, some of them in Chromium
-    stet test --scripts   # also checks the colors in screenshots, and needs Python 3
+    stet test --scripts   # also checks colors, and plays the film in real time. Needs Python 3.11
     stet prove            # proves the claims
 
 ## Using it
@@ -18,7 +18,8 @@ It's written in Stet, whose pages are experimental. It has been tried only in Ch
 - **Line up** the chefs by points, food stolen, peril, length of knees or name.
 - **Point at a chef,** or tab to it, to close the iris, lift the apron and read the excuses.
 - **Click a chef** to hold it. Then slip a raccoon a bun, which can topple the stack or save it, or
-  give one a name tag and follow it through the film. Escape lets the chef go.
+  give one a name tag and follow it through the film. Escape lets the chef go, even from the
+  notebook's search box.
 - **The case files** have the whole day so far. In the race, click a name at either end of a line to
   open that diner's file, or a mark to see that moment on the chart. Tab goes down the names, and along
   the open file's marks. Once you've reached The Handshake, each file says how its diner finished.
@@ -27,6 +28,12 @@ It's written in Stet, whose pages are experimental. It has been tried only in Ch
 The flicker has a switch. If your device asks for less motion, it starts off, and the chefs cut
 straight to their places. On a phone, the chart scrolls sideways, and keeps up with the chef that
 you're watching. Nothing is kept after a reload.
+
+### Limits
+
+- Forced colors, as in a high contrast mode, aren't designed for.
+- Play doesn't wait for a slow device, so there the news can come just before the next scene.
+- At the very foot of the page, a scene that shortens the notebook moves the page by that much.
 
 ## Rules beyond the brief
 
@@ -54,6 +61,7 @@ you're watching. Nothing is kept after a reload.
   when it's let go, or when the scene or the order changes.
 - A followed raccoon's whole chef, with its sign, is in front of all the others, and doesn't fade when
   the iris is on another. Where two standing chefs' raccoons overlap, pointing finds the one in front.
+- The news compares a scene with the one before it in the script, however you got there.
 - After a change of scene, the caption's news, the signs' ranks and the winner's rosette are blank
   until every chef has stretched, leaned and tumbled. They keep their room, and don't wait for the
   walk. A change of buns or order shows them at once, but a press that changes nothing doesn't. So a
@@ -61,7 +69,7 @@ you're watching. Nothing is kept after a reload.
 - A change of scene leaves the page where it is, whatever has the focus. As the case files grow, the
   notebook stays still for its reader. Only a mark in the race goes to a scene and scrolls up too.
 - Follow in the notebook brings the caption and the chart's whole height into view. In a window that's
-  too short, the raccoon comes first, and then the chart. Her own chef stays held if it was, and any
+  too short, the raccoon comes first, and then the chart. Its own chef stays held if it was, and any
   other is let go. Follow on the title card, and taking a tag off, don't move the page.
 - The chart keeps up with a held chef first, then one that has the iris by being tabbed to, then a
   followed raccoon, then a fall. Pointing never scrolls it. A mouse has to move to take the iris from a
@@ -203,6 +211,14 @@ exactly when every chef has stretched, leaned and tumbled (`actor.stet`), and th
 to is the first in the cast that the change of scene topples (`stack.stet`). Holding back the news,
 the ranks and the rosette is only tested, frame by frame, as is the scrolling (`film.tests`,
 `panning.tests`).
+
+**The film never moves the page up or down.** That's only tested, with the focus on each Tab stop and
+the page at drawn places (`steady.tests`), and once in real time (`test/real_clock.py`).
+
+**Follow in the notebook shows all that fits.** It's proved that the place chosen for the window shows
+as much as it can of the raccoon, of the chart, and of the chart with its caption, so long as the
+raccoon is within the chart's height (`framing.stet`). Measuring them, and scrolling there, is only
+tested (`following.tests`).
 
 **Pointing at a chef closes an iris and lifts the apron.** That's only tested. Page tests point at
 each raccoon and measure the iris around each chef, and `test/colors.py` reads screenshots of one, to

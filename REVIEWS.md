@@ -1,5 +1,8 @@
 # Reviews
 
+Each review describes the page as it was then. The three bugs below have since been fixed, and
+README.md has the rules and limits that hold today.
+
 ## 2027-01-08, at 3b48b01
 
 I found one bug. No figure, rank, fall or finish was wrong.

@@ -155,3 +155,15 @@ test "the rosette follows the buns with the news, even to a winner that's still 
   expect news(tab).ends_with("Ringtail Room wins with 94 points.")
   expect crowned(tab) == ["Ringtail Room"] and tab.count(css("#chef-9 .hat")) == 4
 }
+
+test "the news compares a scene with the one before it in the script, however it was reached" {
+  set_time_limit(2m)
+  tab = open_tab("/")
+  tab.set_reduced_motion(true)
+  tab.click(each("The Door", "The Icebox", "The Pie Case"))
+  wait(100ms)
+  tab.click("The Griddle")
+  wait(100ms)
+  expect news(tab)
+    == "Sudden hats at Bandit's Rest and One Guy Grill! Tall Paul's leads with 82 points."
+}

@@ -114,3 +114,12 @@ test "the keys follow the scene that's showing, whatever came before" {
     expect scene_shown(tab) == Scene.all[scene].title and tab.is_visible("Pause") == is_playing
   }
 }
+
+test "Escape lets a chef go from the search box too" {
+  tab = open_tab("/")
+  tab.click("Loose Lid")
+  tab.type("Search the notebook", "ham")
+  expect tab.count(css(".title-card")) == 1
+  tab.press("escape")
+  expect tab.count(css(".title-card")) == 0 and tab.is_focused("Loose Lid")
+}
