@@ -1,4 +1,5 @@
-import test_tabs { css, open_tab, wait }
+import test_tabs { css, wait }
+import ./helpers { open_window, play_out }
 
 test "a raccoon holds from no buns to nine, and they're its own" {
   (hamlet, dumpling) = (RaccoonId { diner: 0, part: :knees }, RaccoonId { diner: 0, part: :belly })
@@ -9,7 +10,7 @@ test "a raccoon holds from no buns to nine, and they're its own" {
 }
 
 test "eight buns leave an honest head on the very edge, and the ninth topples it" with test_tabs {
-  tab = open_tab("/")
+  tab = open_window()
   tab.click("Honest Human")
   for _ in 0..8 { tab.click("Give Hugh a bun") }
   wait(4s)
@@ -30,11 +31,10 @@ test "eight buns leave an honest head on the very edge, and the ninth topples it
 }
 
 test "one bun changes the winner, until it's confiscated" with test_tabs {
-  tab = open_tab("/")
+  tab = open_window()
   tab.click("Ringtail Room")
   tab.click("Give Plié a bun")
-  tab.click("The Handshake")
-  wait(5s)
+  play_out(tab, "The Handshake")
   expect tab.texts(css(".news"))
     == ["Sudden hats at Ringtail Room and Tall Paul's! Five Fingers wins with 90 points."]
   tab.click("Confiscate 1 bun")
@@ -43,9 +43,8 @@ test "one bun changes the winner, until it's confiscated" with test_tabs {
 }
 
 test "buns on the other side put a fallen chef back on its feet" with test_tabs {
-  tab = open_tab("/")
-  tab.click("The Icebox")
-  wait(5s)
+  tab = open_window()
+  play_out(tab, "The Icebox")
   tab.click("Al's Alibi")
   expect tab.count(css("#chef-0 .hat")) == 4
   for _ in 0..2 { tab.click("Give Dumpling a bun") }
@@ -54,7 +53,7 @@ test "buns on the other side put a fallen chef back on its feet" with test_tabs 
 }
 
 test "a bun that topples the leader leaves two sharing the lead" with test_tabs {
-  tab = open_tab("/")
+  tab = open_window()
   for button in ["The Pie Case", "Tall Paul's", "Give Ladder a bun"] { tab.click(button) }
   expect tab.texts(css(".news")) == [
     "Sudden hats at Tall Paul's! The chef is back at Al's Alibi. Chez Poubelle and Ringtail Room share the lead with 80 points.",
@@ -65,7 +64,7 @@ test "a bun that topples the leader leaves two sharing the lead" with test_tabs 
 }
 
 test "three share the lead, until one of them falls with the same points" with test_tabs {
-  tab = open_tab("/")
+  tab = open_window()
   tab.click("The Sink")
   tab.click("Tall Paul's")
   for _ in 0..6 { tab.click("Give Ladder a bun") }
@@ -86,7 +85,7 @@ test "three share the lead, until one of them falls with the same points" with t
 }
 
 test "a margin is given in steps, and food in ounces" with test_tabs {
-  tab = open_tab("/")
+  tab = open_window()
   tab.click("The Handshake")
   tab.click("Five Fingers")
   verdict = "Teetering: 1.5 steps to spare on the shoulders of the feet."

@@ -1,6 +1,6 @@
-import test_tabs { BrowserTab, css, open_blank_tab, open_tab, wait }
+import test_tabs { BrowserTab, css, wait }
 import ./cast
-import ./helpers { center, finishers, ids_from_the_left }
+import ./helpers { center, finishers, ids_from_the_left, open_window }
 import ./ranking { Order }
 import ./scenes { Scene }
 
@@ -9,18 +9,13 @@ with test_tabs
 // The first is saved, the second falls early, and the third arrives as hats.
 const handouts = [(0, "Dumpling", 3), (10, "Ladder", 1), (5, "Hugh", 9)]
 
-fn open_with_buns() -> BrowserTab {
-  tab = open_blank_tab()
-  tab.set_reduced_motion(true)
-  tab.visit("/")
-  tab.click("The Handshake")
+fn hand_out_buns(tab: BrowserTab) {
   for (id, name, count) in handouts {
     tab.press_in(css("#question-{id}"), "enter")
     for _ in 0..count { tab.click("Give {name} a bun") }
   }
 
   tab.press("escape")
-  tab
 }
 
 fn paired<T: Copy + Owned>(names: [Text], values: [T]) -> List<(Text, T)> {
@@ -31,7 +26,9 @@ fn paired<T: Copy + Owned>(names: [Text], values: [T]) -> List<(Text, T)> {
 test "in every scene and order, the race has the chart's lanes, ranks and hats" {
   set_time_limit(3m)
   order = Order.all[each(0..5)]
-  tab = open_with_buns()
+  tab = open_window(has_less_motion: true)
+  tab.click("The Handshake")
+  hand_out_buns(tab)
   tab.click(css(".sorter button", text: order.label))
   for scene in Scene.all {
     tab.click(scene.title)
@@ -54,7 +51,9 @@ test "in every scene and order, the race has the chart's lanes, ranks and hats" 
 test "in every scene, each frame has the title card's figures and the chart's hats" {
   set_time_limit(3m)
   scenes = each(Scene.all[..4], Scene.all[4..])
-  tab = open_with_buns()
+  tab = open_window(has_less_motion: true)
+  tab.click("The Handshake")
+  hand_out_buns(tab)
   for scene in scenes {
     tab.click(scene.title)
     wait(100ms)
@@ -70,7 +69,7 @@ test "in every scene, each frame has the title card's figures and the chart's ha
 }
 
 test "the case files don't mention a scene until it's reached" {
-  tab = open_tab("/")
+  tab = open_window()
   for scene in Scene.all[1..] {
     expect not tab.has_text(css(".case-files"), scene.title)
     tab.click("Next")
@@ -80,8 +79,7 @@ test "the case files don't mention a scene until it's reached" {
 
 test "as the film plays and the open file grows, the notebook stays still for its reader" {
   set_time_limit(2m)
-  tab = open_tab("/")
-  tab.resize(each(390, 1280), 800)
+  tab = open_window(each(390, 1280))
   tab.click(each("The Door", "Peril"))
   tab.press("p")
   tab.scroll_by(css(".caption"), 0.0, tab.bounding_box(css(".ledger")).y + 20.0)

@@ -1,12 +1,12 @@
-import test_tabs { BrowserTab, css, open_blank_tab, open_tab, wait }
+import test_tabs { BrowserTab, css, wait }
 import ./cast
-import ./helpers { ids_from_the_left, number, position }
+import ./helpers { ids_from_the_left, number, open_window, play_out, position }
 import ./scenes { Scene }
 
 with test_tabs
 
 test "the axis has four steps to a point, from the floor that the chefs stand on" {
-  tab = open_tab("/")
+  tab = open_window()
   expect tab.texts(css(".tick text")) == ["20", "40", "60", "80", "100"]
   expect position(tab, "#chef-0").1 - number(tab, ".tick:nth-of-type(1) line", "y1") == 80.0
   expect position(tab, "#chef-0").1 - number(tab, ".tick:nth-of-type(5) line", "y1") == 400.0
@@ -14,9 +14,7 @@ test "the axis has four steps to a point, from the floor that the chefs stand on
 
 test "in every scene, every raccoon is drawn to the script's figures on the same scales" {
   set_time_limit(2m)
-  tab = open_blank_tab()
-  tab.set_reduced_motion(true)
-  tab.visit("/")
+  tab = open_window(has_less_motion: true)
   for scene in Scene.all {
     tab.click(scene.title)
     wait(100ms)
@@ -41,7 +39,7 @@ test "in every scene, every raccoon is drawn to the script's figures on the same
 }
 
 test "Al leans, tumbles into hats, and later gets up again" {
-  tab = open_tab("/")
+  tab = open_window()
   tab.click("The Icebox")
   wait(500ms)
   expect tab.count(css("#chef-0 .chalk")) == 0
@@ -55,7 +53,7 @@ test "Al leans, tumbles into hats, and later gets up again" {
 }
 
 test "a scramble that's interrupted loses nobody, and ends in the last order asked for" {
-  tab = open_tab("/")
+  tab = open_window()
   expect ids_from_the_left(tab) == [10, 1, 3, 6, 9, 0, 2, 8, 4, 5, 11, 7]
   for button in ["A to Z", "The Bins", "Peril", "The Sink", "The Handshake", "Food stolen"] {
     tab.click(button)
@@ -68,9 +66,8 @@ test "a scramble that's interrupted loses nobody, and ends in the last order ask
 }
 
 test "a standing chef wears its total, a teetering one sweats, and a thief holds the goods" {
-  tab = open_tab("/")
-  tab.click("The Handshake")
-  wait(5s)
+  tab = open_window()
+  play_out(tab, "The Handshake")
   expect tab.texts(css(".chef .total")) == ["78", "73", "90", "58", "84", "66", "94", "62"]
   expect tab.count(css(".chef .apron")) == 8 and tab.count(css(".chef .placard")) == 4
   ids = List.filled_by(12, id => Int(id))
@@ -79,7 +76,7 @@ test "a standing chef wears its total, a teetering one sweats, and a thief holds
 }
 
 test "the shoulders that are drawn reach 24 ounces each way, by the ruler" {
-  tab = open_tab("/")
+  tab = open_window()
   expect tab.texts(css(".ruler text")) == ["0", "24", "48", "oz of slip"]
   expect tab.attribute(css(".ruler path:last-of-type"), "d") == "M48 -5v10"
   expect number(tab, "#chef-0 .knees .fur", "x") == -24.0
@@ -87,14 +84,14 @@ test "the shoulders that are drawn reach 24 ounces each way, by the ruler" {
 }
 
 test "the goods are in the paw of the raccoon that took them, on its own side" {
-  tab = open_tab("/")
+  tab = open_window()
 
   // Loose Lid's head has slipped 11 ounces to the left, and its top is 47 points up.
   expect tab.attribute(css("#chef-6 .loot"), "transform") == "translate(-11 -162) scale(-1 1)"
 }
 
 test "pressing Next during a shuffle doesn't leave one chef standing behind another" {
-  tab = open_tab("/")
+  tab = open_window()
   for pause in [5s, 2s, 1200ms] {
     tab.click("Next")
     wait(pause)
@@ -114,9 +111,8 @@ fn angles(tab: BrowserTab, id: Int) -> List<F64> {
 
 test "as Loose Lid falls, all but its feet turn one somersault, at most 45 degrees at a time" {
   set_time_limit(2m)
-  tab = open_tab("/")
-  tab.click("The Sink")
-  wait(5s)
+  tab = open_window()
+  play_out(tab, "The Sink")
   var before = angles(tab, 6), totals = [0.0; 4]
   tab.click("The Pantry")
   for _ in 0..60 {

@@ -1,8 +1,8 @@
 // These measure the bars as a viewer would: on the screen, against the pole and the ruler.
-import test_tabs { BoundingBox, BrowserTab, css, open_blank_tab, wait }
+import test_tabs { BoundingBox, BrowserTab, css, wait }
 import ./cast
 import ./diner { Diner }
-import ./helpers { boxes, center, ids_from_the_left }
+import ./helpers { boxes, center, ids_from_the_left, open_window }
 import ./scenes { Scene }
 
 with test_tabs
@@ -93,9 +93,7 @@ const handouts: List<[Int; 4]> = [
 test "on the screen, each bar, crown and chalk outline measures up, with buns or without" {
   set_time_limit(3m)
   buns = each(List.filled(12, [0, 0, 0, 0]), handouts)
-  tab = open_blank_tab()
-  tab.set_reduced_motion(true)
-  tab.visit("/")
+  tab = open_window(has_less_motion: true)
   for id, diner in cast.diners {
     if buns[id].sum() == 0 { continue }
     tab.press_in(css("#question-{id}"), "enter")
@@ -139,9 +137,7 @@ fn expect_groups(tab: BrowserTab, lanes: Int) {
 }
 
 test "four fallen neighbors are four groups of hats, and Tall Paul's add up to 100 points" {
-  tab = open_blank_tab()
-  tab.set_reduced_motion(true)
-  tab.visit("/")
+  tab = open_window(has_less_motion: true)
   tab.click("The Handshake")
   tab.click("Peril")
   wait(100ms)
@@ -153,9 +149,7 @@ test "four fallen neighbors are four groups of hats, and Tall Paul's add up to 1
 
 test "with everyone down, the hats are in twelve groups, from the shortest to the tallest" {
   set_time_limit(3m)
-  tab = open_blank_tab()
-  tab.set_reduced_motion(true)
-  tab.visit("/")
+  tab = open_window(has_less_motion: true)
   for id, diner in cast.diners {
     tab.press_in(css("#question-{id}"), "enter")
     for _ in 0..9 { tab.click("Give {diner.crew[3].name} a bun") }

@@ -1,11 +1,11 @@
-import test_tabs { css, open_tab, wait }
-import ./helpers { boxes, ids_from_the_left, scene_shown }
+import test_tabs { css, wait }
+import ./helpers { boxes, ids_from_the_left, open_window, play_out, scene_shown }
 import ./ranking { Order }
 
 with test_tabs
 
 test "Next and Back step through the inspection, and stop at its ends" {
-  tab = open_tab("/")
+  tab = open_window()
   expect tab.is_disabled("Back")
   for _ in 0..7 { tab.click("Next") }
   expect tab.is_disabled("Next")
@@ -20,7 +20,7 @@ test "Next and Back step through the inspection, and stop at its ends" {
 
 test "the film plays to its end and stops, and can be replayed" {
   set_time_limit(2m)
-  tab = open_tab("/")
+  tab = open_window()
   tab.click("Play")
   expect scene_shown(tab) == "The Sink"
   wait(5s)
@@ -38,7 +38,7 @@ test "pausing or choosing a scene stops the projector" {
     ("The Bins", "The Bins"),
     ("The Sink", "The Sink"),
   )
-  tab = open_tab("/")
+  tab = open_window()
   tab.click("Play")
   tab.click(button)
   wait(20s)
@@ -46,9 +46,8 @@ test "pausing or choosing a scene stops the projector" {
 }
 
 test "a sign gives the rank and the figure for the chosen order" {
-  tab = open_tab("/")
-  tab.click("The Handshake")
-  wait(5s)
+  tab = open_window()
+  play_out(tab, "The Handshake")
   sign = css("#chef-9 .sign text")
   expect tab.texts(sign) == ["3", "Ringtail Room", "94 points"]
   tab.click("Food stolen")
@@ -63,9 +62,7 @@ test "a sign gives the rank and the figure for the chosen order" {
 
 test "the words fit inside every sign, in every order, on a small screen or a large one" {
   set_time_limit(2m)
-  tab = open_tab("/")
-  tab.set_reduced_motion(true)
-  tab.resize(each(390, 1280, 1920), 1000)
+  tab = open_window(each(390, 1280, 1920), 1000, has_less_motion: true)
   tab.click("The Handshake")
   tab.click("Peril")
   wait(100ms)

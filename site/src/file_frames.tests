@@ -1,4 +1,5 @@
-import test_tabs { BrowserTab, css, open_tab }
+import test_tabs { BrowserTab, css }
+import ./helpers { open_window }
 import ./scenes { Scene }
 
 with test_tabs
@@ -21,7 +22,7 @@ fn upsets(tab: BrowserTab) -> List<Text> {
 }
 
 test "at first Al's Alibi's file is open, with one frame and no gains" {
-  tab = open_tab("/")
+  tab = open_window()
   expect open_name(tab) == "Al's Alibi" and tab.texts(css(".file h4")) == ["The Door"]
   expect findings(tab, :door) == [
     "45 points",
@@ -34,7 +35,7 @@ test "at first Al's Alibi's file is open, with one frame and no gains" {
 }
 
 test "a file has a frame for each scene reached, through going back and Replay" {
-  tab = open_tab("/")
+  tab = open_window()
   tab.click("The Icebox")
   tab.click("The Sink")
   expect tab.texts(css(".file h4")) == ["The Door", "The Sink", "The Pantry", "The Icebox"]
@@ -45,7 +46,7 @@ test "a file has a frame for each scene reached, through going back and Replay" 
 }
 
 test "at The Handshake, each frame still has its own scene's gains, theft and excuse" {
-  tab = open_tab("/")
+  tab = open_window()
   tab.click("The Handshake")
   expect findings(tab, :icebox) == [
     "61 points (+7)",
@@ -61,7 +62,7 @@ test "at The Handshake, each frame still has its own scene's gains, theft and ex
 }
 
 test "all 62 thefts are on file, each with its excuse" {
-  tab = open_tab("/")
+  tab = open_window()
   tab.click("The Handshake")
   var count = 0
   for diner in cast.diners {
@@ -75,7 +76,7 @@ test "all 62 thefts are on file, each with its excuse" {
 }
 
 test "a bun is in every total, but is no scene's theft" {
-  tab = open_tab("/")
+  tab = open_window()
   tab.click("The Sink")
   tab.press_in("Tall Paul's", "enter")
   tab.click("Give Ladder a bun")
@@ -85,7 +86,7 @@ test "a bun is in every total, but is no scene's theft" {
 }
 
 test "holding a chef opens its file, which stays open, and pointing opens none" {
-  tab = open_tab("/")
+  tab = open_window()
   tab.hover("Loose Lid")
   tab.hover("The file on Five Fingers")
   expect open_name(tab) == "Al's Alibi"
@@ -102,7 +103,7 @@ test "holding a chef opens its file, which stays open, and pointing opens none" 
 }
 
 test "following a raccoon opens its file, and taking the tag off opens none" {
-  tab = open_tab("/")
+  tab = open_window()
   tab.click("Follow Clatter")
   expect open_name(tab) == "Loose Lid"
   tab.click("The file on Five Fingers")
@@ -117,7 +118,7 @@ test "following a raccoon opens its file, and taking the tag off opens none" {
 }
 
 test "a fall and a recovery are put down to the thief of that scene, until buns prevent them" {
-  tab = open_tab("/")
+  tab = open_window()
   tab.click("The Pie Case")
   expect upsets(tab) == ["", "", "", "Brought down by Hamlet.", "", "Saved by Dumpling."]
   tab.press_in("Al's Alibi", "enter")
@@ -126,7 +127,7 @@ test "a fall and a recovery are put down to the thief of that scene, until buns 
 }
 
 test "one bun for Ladder brings Tall Paul's down two scenes early, by another thief" {
-  tab = open_tab("/")
+  tab = open_window()
   for button in ["The Handshake", "Food stolen"] { tab.click(button) }
   tab.press_in("Tall Paul's", "enter")
   expect upsets(tab) == ["", "", "", "", "", "", "", "Brought down by Ladder."]
@@ -140,7 +141,7 @@ test "one bun for Ladder brings Tall Paul's down two scenes early, by another th
 }
 
 test "with nine buns Honest Human arrives as hats, until they're confiscated" {
-  tab = open_tab("/")
+  tab = open_window()
   tab.click("The Pie Case")
   tab.press_in("Honest Human", "enter")
   for _ in 0..9 { tab.click("Give Hugh a bun") }
@@ -152,7 +153,7 @@ test "with nine buns Honest Human arrives as hats, until they're confiscated" {
 }
 
 test "a diner that's down at The Door has arrived as hats, even if it has a thief there" {
-  tab = open_tab("/")
+  tab = open_window()
   tab.click("Loose Lid")
   for _ in 0..5 { tab.click("Give Clatter a bun") }
   expect findings(tab, :door)[3] == "Clatter stole 11 oz."
@@ -160,7 +161,7 @@ test "a diner that's down at The Door has arrived as hats, even if it has a thie
 }
 
 test "drawing level with a diner isn't passing it, but pulling ahead afterward is" {
-  tab = open_tab("/")
+  tab = open_window()
   tab.click("The Handshake")
   expect turns(tab, :icebox)
     == ["Brought down by Hamlet.", "Passed Dave's, Really and Washed Grape."]
@@ -171,14 +172,14 @@ test "drawing level with a diner isn't passing it, but pulling ahead afterward i
 }
 
 test "breaking a tie that dates from The Door isn't passing" {
-  tab = open_tab("/")
+  tab = open_window()
   tab.click("The Handshake")
   tab.click("The file on Dave's, Really")
   expect turns(tab, :sink) == ["Passed by Five Fingers and Ringtail Room and Washed Grape."]
 }
 
 test "from A to Z, nobody passes anyone" {
-  tab = open_tab("/")
+  tab = open_window()
   tab.click("The Handshake")
   expect tab.count(css(".turn"), showing: "Passed") > 0
   tab.click("A to Z")

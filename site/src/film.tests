@@ -1,6 +1,6 @@
 // The news, the ranks and the rosette wait for a new scene to be acted.
-import test_tabs { BrowserTab, css, open_tab, wait }
-import ./helpers { ids_from_the_left }
+import test_tabs { BrowserTab, css, wait }
+import ./helpers { ids_from_the_left, open_window, play_out }
 
 with test_tabs
 
@@ -11,16 +11,10 @@ fn news(tab: BrowserTab) -> Text { tab.texts(css(".news")).join("") }
 fn is_blank(tab: BrowserTab) -> Bool { news(tab) == "" and tab.count(css(".sign .rank")) == 0 }
 fn is_told(tab: BrowserTab) -> Bool { news(tab) != "" and tab.count(css(".sign .rank")) == 12 }
 
-fn open_at_the_pantry() -> BrowserTab {
-  tab = open_tab("/")
-  tab.click("The Pantry")
-  wait(5s)
-  tab
-}
-
 test "the news and the ranks are blank until Al's Alibi is four hats, and don't wait for the walk" {
   set_time_limit(2m)
-  tab = open_at_the_pantry()
+  tab = open_window()
+  play_out(tab, "The Pantry")
   lanes = ids_from_the_left(tab)
   tab.click(each("Next", "Play", "The Icebox"))
   expect tab.texts(css(".remark")) == ["“My list says that there should be a ham here.”"]
@@ -37,7 +31,7 @@ test "the news and the ranks are blank until Al's Alibi is four hats, and don't 
 }
 
 test "they wait in a scene where nobody falls, and when the projector changes the scene" {
-  tab = open_tab("/")
+  tab = open_window()
   expect is_told(tab)
   tab.click("Play")
   expect is_blank(tab)
@@ -49,7 +43,8 @@ test "they wait in a scene where nobody falls, and when the projector changes th
 
 test "a change of order or buns shows them at once, and they stay through the fall" {
   set_time_limit(2m)
-  tab = open_at_the_pantry()
+  tab = open_window()
+  play_out(tab, "The Pantry")
   tab.click("Tall Paul's")
   tab.click("Give Stilts a bun")
   tab.click("Next")
@@ -64,7 +59,8 @@ test "a change of order or buns shows them at once, and they stay through the fa
 
 test "a press that changes nothing neither shows them nor hides them" {
   set_time_limit(2m)
-  tab = open_at_the_pantry()
+  tab = open_window()
+  play_out(tab, "The Pantry")
   tab.click("Tall Paul's")
   for _ in 0..9 { tab.click("Give Stilts a bun") }
   tab.click("Tall Paul's at The Pantry, rank 1")
@@ -78,7 +74,8 @@ test "a press that changes nothing neither shows them nor hides them" {
 
 test "with less motion, they show as soon as the chefs have cut to their places" {
   set_time_limit(2m)
-  tab = open_at_the_pantry()
+  tab = open_window()
+  play_out(tab, "The Pantry")
   tab.set_reduced_motion(true)
   tab.click("Next")
   expect is_blank(tab) and tab.count(css("#chef-0 .hat")) == 0
@@ -88,7 +85,8 @@ test "with less motion, they show as soon as the chefs have cut to their places"
 
 test "nothing moves up or down as the news goes and comes back" {
   set_time_limit(3m)
-  tab = open_at_the_pantry()
+  tab = open_window()
+  play_out(tab, "The Pantry")
   tab.set_reduced_motion(true)
   for width in [320, 390, 450, 768, 950, 1280] {
     tab.resize(width, 1000)
@@ -108,17 +106,10 @@ test "nothing moves up or down as the news goes and comes back" {
 
 fn crowned(tab: BrowserTab) -> List<Text> { tab.texts(css(".chef:has(.rosette) .name")) }
 
-fn open_at_the_bins() -> BrowserTab {
-  tab = open_tab("/")
-  tab.resize(1440, 900)
-  tab.click("The Bins")
-  wait(5s)
-  tab
-}
-
 test "nobody has the rosette until Tall Paul's is four hats, and it comes in the news's frame" {
   set_time_limit(2m)
-  tab = open_at_the_bins()
+  tab = open_window(1440, 900)
+  play_out(tab, "The Bins")
   tab.click("Next")
   expect tab.texts(css("#chef-10 .figure")) == ["100 points"]
   var glances = 0
@@ -134,7 +125,8 @@ test "nobody has the rosette until Tall Paul's is four hats, and it comes in the
 
 test "a change of order before the fall shows the rosette and the news at once" {
   set_time_limit(2m)
-  tab = open_at_the_bins()
+  tab = open_window(1440, 900)
+  play_out(tab, "The Bins")
   tab.click("Next")
   tab.click(by_points())
   expect is_blank(tab) and crowned(tab).is_empty()
@@ -144,7 +136,8 @@ test "a change of order before the fall shows the rosette and the news at once" 
 
 test "the rosette follows the buns with the news, even to a winner that's still hats" {
   set_time_limit(2m)
-  tab = open_at_the_bins()
+  tab = open_window(1440, 900)
+  play_out(tab, "The Bins")
   tab.click("Next")
   tab.press_in("Ringtail Room", "enter")
   tab.click("Give Plié a bun")
@@ -158,8 +151,7 @@ test "the rosette follows the buns with the news, even to a winner that's still 
 
 test "the news compares a scene with the one before it in the script, however it was reached" {
   set_time_limit(2m)
-  tab = open_tab("/")
-  tab.set_reduced_motion(true)
+  tab = open_window(has_less_motion: true)
   tab.click(each("The Door", "The Icebox", "The Pie Case"))
   wait(100ms)
   tab.click("The Griddle")

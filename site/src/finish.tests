@@ -1,16 +1,10 @@
-import test_tabs { BrowserTab, css, open_tab, wait }
+import test_tabs { BrowserTab, css }
 import ./cast
+import ./helpers { open_window, play_out }
 import ./ranking { Order }
 import ./scenes { Scene }
 
 with test_tabs
-
-fn open_at_the_handshake() -> BrowserTab {
-  tab = open_tab("/")
-  tab.resize(1440, 900)
-  tab.click("The Handshake")
-  tab
-}
 
 fn ending(tab: BrowserTab) -> Text { tab.texts(css(".file h3 + .ending")).join("") }
 
@@ -23,7 +17,8 @@ fn ending_of(tab: BrowserTab, name: Str) -> Text {
 
 test "each file says how its diner finished, whatever the order, without waiting for the fall" {
   set_time_limit(2m)
-  tab = open_at_the_handshake()
+  tab = open_window(1440, 900)
+  tab.click("The Handshake")
   expect ending(tab) == "Finished standing, 16 points behind Ringtail Room."
   expect tab.texts(css(".news")) == [""] and with_rosettes(tab) == ["Ringtail Room"]
   for order in Order.all {
@@ -46,7 +41,7 @@ test "each file says how its diner finished, whatever the order, without waiting
 }
 
 test "nobody has finished until The Handshake is reached, and Replay doesn't undo it" {
-  tab = open_tab("/")
+  tab = open_window()
   tab.click("The file on Ringtail Room")
   for _ in Scene.all[1..] {
     expect tab.count(css(".ending, .prize")) == 0
@@ -58,7 +53,8 @@ test "nobody has finished until The Handshake is reached, and Replay doesn't und
 }
 
 test "a bun at The Sink changes the winner at once, until it's confiscated" {
-  tab = open_at_the_handshake()
+  tab = open_window(1440, 900)
+  tab.click("The Handshake")
   tab.click("The Sink")
   tab.press_in("Ringtail Room", "enter")
   tab.click("Give Plié a bun")
@@ -72,7 +68,8 @@ test "a bun at The Sink changes the winner at once, until it's confiscated" {
 
 test "nobody wins if everyone is hats, and the only chef wins from the last row" {
   set_time_limit(2m)
-  tab = open_at_the_handshake()
+  tab = open_window(1440, 900)
+  tab.click("The Handshake")
   for diner in [0, 3, 4, 5, 7, 8, 9, 11].map(id => cast.diners[id]) {
     tab.press_in(diner.name, "enter")
     for _ in 0..9 { tab.click("Give {diner.crew[3].name} a bun") }
@@ -91,8 +88,8 @@ test "nobody wins if everyone is hats, and the only chef wins from the last row"
 
 test "as each winner is toppled in turn, the race, the file and the chart agree on the next" {
   set_time_limit(2m)
-  tab = open_at_the_handshake()
-  wait(5s)
+  tab = open_window(1440, 900)
+  play_out(tab, "The Handshake")
   tab.click(each("Food stolen", "A to Z"))
   for diner in [9, 4, 7, 0, 3, 8, 11, 5].map(id => cast.diners[id]) {
     expect with_rosettes(tab) == [diner.name]

@@ -1,6 +1,6 @@
 // Whoever is held or followed has to stay in sight.
 import random
-import test_tabs { BoundingBox, BrowserTab, css, open_blank_tab, open_tab, wait }
+import test_tabs { BoundingBox, BrowserTab, css, wait }
 import ./cast
 import ./helpers {
   ids_from_the_back, ids_from_the_left, is_in_window, open_window, scroll_page, top_of,
@@ -9,14 +9,6 @@ import ./ranking { Order }
 import ./scenes { Scene }
 
 with test_tabs
-
-fn open_at_width(width: Int) -> BrowserTab {
-  tab = open_blank_tab()
-  tab.set_reduced_motion(true)
-  tab.resize(width, 900)
-  tab.visit("/")
-  tab
-}
 
 // All that matches is inside the part of the chart that shows, and none of it is behind the card.
 fn is_in_sight(tab: BrowserTab, selector: Str) -> Bool {
@@ -29,8 +21,7 @@ fn is_in_sight(tab: BrowserTab, selector: Str) -> Bool {
 }
 
 test "on a phone, a held chef doesn't walk out of the picture" {
-  tab = open_at_width(390)
-  tab.set_reduced_motion(false)
+  tab = open_window(390, 900)
   tab.tap("Tall Paul's")
   tab.tap("A to Z")
   for _ in 0..10 {
@@ -40,7 +31,7 @@ test "on a phone, a held chef doesn't walk out of the picture" {
 }
 
 test "a raccoon that's picked in the notebook isn't left behind another chef's card" {
-  tab = open_at_width(1280)
+  tab = open_window(1280, 900, has_less_motion: true)
   tab.click("Tall Paul's")
   tab.click("Follow Clatter")
   expect is_in_sight(tab, ".halo")
@@ -48,7 +39,7 @@ test "a raccoon that's picked in the notebook isn't left behind another chef's c
 
 test "whoever was last held or followed is lit and in sight, in each scene and order" {
   set_time_limit(3m)
-  tab = open_at_width(each(320, 768, 1280))
+  tab = open_window(each(320, 768, 1280), 900, has_less_motion: true)
   for id, diner in cast.diners {
     // Each is picked while the one before is still held or followed.
     if id % 2 == 0 {
@@ -70,7 +61,7 @@ test "whoever was last held or followed is lit and in sight, in each scene and o
 
 test "Hamlet's chef and its sign are in front in every frame of a shuffle" {
   set_time_limit(2m)
-  tab = open_tab("/")
+  tab = open_window()
   for button in ["Al's Alibi", css(".title-card .knees [aria-pressed]"), "Close", "A to Z"] {
     tab.click(button)
   }
@@ -84,7 +75,7 @@ test "Hamlet's chef and its sign are in front in every frame of a shuffle" {
 }
 
 test "a followed chef doesn't fade, which would show the one in the iris through its tag" {
-  tab = open_tab("/")
+  tab = open_window()
   tab.click("Follow Clatter")
   tab.click("Tall Paul's")
   expect tab.count(css("#chef-6.upstaged")) == 0 and tab.count(css(".upstaged")) == 10

@@ -1,14 +1,26 @@
-// Ways to read the chart back from a page.
-import test_tabs { BoundingBox, BrowserTab, css, open_blank_tab }
+// What the tests share: ways to open the page, to use it, and to read it back.
+import test_tabs { BoundingBox, BrowserTab, css, open_blank_tab, wait }
 import ./cast
 import ./stage
 
-pub fn open_window(width: Int, height: Int, has_less_motion: Bool = false) -> BrowserTab {
+pub fn open_window(
+  width: Int = 1280,
+  height: Int = 800,
+  has_less_motion: Bool = false,
+  has_touch_screen: Bool = false,
+) -> BrowserTab {
   tab = open_blank_tab()
   tab.set_reduced_motion(has_less_motion)
+  if has_touch_screen { tab.add_touch_screen() }
   tab.resize(width, height)
   tab.visit("/")
   tab
+}
+
+// Goes to a scene, and waits for as long as the longest scramble.
+pub fn play_out(tab: BrowserTab, scene: Str) {
+  tab.click(scene)
+  wait(5s)
 }
 
 // How far down the window an element begins.

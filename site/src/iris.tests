@@ -1,15 +1,8 @@
-import test_tabs { BrowserTab, css, open_blank_tab, wait }
+import test_tabs { BrowserTab, css, wait }
 import ./cast
-import ./helpers { boxes, ids_from_the_back }
+import ./helpers { boxes, ids_from_the_back, open_window }
 
 with test_tabs
-
-fn open_without_motion() -> BrowserTab {
-  tab = open_blank_tab()
-  tab.set_reduced_motion(true)
-  tab.visit("/")
-  tab
-}
 
 // The counts go from the feet up.
 fn feed(tab: BrowserTab, id: Int, counts: [Int]) {
@@ -34,7 +27,7 @@ fn expect_card_for(tab: BrowserTab, selector: Str, name: Str) {
 }
 
 test "pointing at feet that have slipped into the next lane questions their own chef" {
-  tab = open_without_motion()
+  tab = open_window(has_less_motion: true)
   tab.click("The Bins")
   tab.click("A to Z")
   feed(tab, 10, [9])
@@ -43,7 +36,7 @@ test "pointing at feet that have slipped into the next lane questions their own 
 
 test "pointing at any raccoon questions its own chef, standing or fallen" {
   set_time_limit(3m)
-  tab = open_without_motion()
+  tab = open_window(has_less_motion: true)
   tab.click("The Bins")
   for id, diner in cast.diners {
     feed(tab, id, [9])
@@ -54,7 +47,7 @@ test "pointing at any raccoon questions its own chef, standing or fallen" {
 
 test "where two chefs lean into each other, a click holds the one in front" {
   set_time_limit(2m)
-  tab = open_without_motion()
+  tab = open_window(has_less_motion: true)
   tab.click("Food stolen")
   feed(tab, 6, [9, 0, 9])
   feed(tab, 0, [9, 0, 8])
@@ -74,7 +67,7 @@ fn toggle_tag(tab: BrowserTab, id: Int, part: Str) {
 
 test "Jelly is in front of Bubbles, to see and to point at, for as long as it's followed" {
   set_time_limit(2m)
-  tab = open_without_motion()
+  tab = open_window(has_less_motion: true)
   tab.click("The Sink")
   feed(tab, 6, [9, 0, 9])
   feed(tab, 11, [9, 0, 8])

@@ -1,19 +1,19 @@
 import random
-import test_tabs { css, open_blank_tab, open_tab, wait }
-import ./helpers { scene_shown }
+import test_tabs { css, wait }
+import ./helpers { open_window, scene_shown }
 import ./scenes { Scene }
 
 with test_tabs
 
 test "an arrow key moves by one scene, wherever the focus is" {
-  tab = open_tab("/")
+  tab = open_window()
   tab.click(each("Peril", "The Door", "Loose Lid"))
   for key in ["right", "right", "right", "left"] { tab.press(key) }
   expect scene_shown(tab) == "The Pantry"
 }
 
 test "P plays and pauses, but not in the search box" {
-  tab = open_tab("/")
+  tab = open_window()
   tab.press("p")
   expect tab.is_visible("Pause")
   tab.press("p")
@@ -24,7 +24,7 @@ test "P plays and pauses, but not in the search box" {
 test "an arrow counts from the scene that's showing, and not the one that was clicked" {
   set_time_limit(2m)
   (key, scene) = each(("left", "The Icebox"), ("right", "The Pie Case"))
-  tab = open_tab("/")
+  tab = open_window()
   tab.click("The Door")
   tab.press("p")
   wait(16s)
@@ -34,7 +34,7 @@ test "an arrow counts from the scene that's showing, and not the one that was cl
 }
 
 test "a film that's playing doesn't pull a reader back up from the notebook" {
-  tab = open_tab("/")
+  tab = open_window()
   tab.click("The Door")
   tab.press("p")
   tab.scroll_by(css(".caption"), 0.0, 900.0)
@@ -43,7 +43,7 @@ test "a film that's playing doesn't pull a reader back up from the notebook" {
 }
 
 test "holding P down starts the film once" {
-  tab = open_tab("/")
+  tab = open_window()
   tab.key_down("p")
   for _ in 0..9 { tab.key_repeat("p") }
   tab.key_up("p")
@@ -73,9 +73,7 @@ fn drawn_moves() -> List<Move> {
 
 test "the keys follow the scene that's showing, whatever came before" {
   set_time_limit(3m)
-  tab = open_blank_tab()
-  tab.set_reduced_motion(true)
-  tab.visit("/")
+  tab = open_window(has_less_motion: true)
   var scene = 0, is_playing = false, is_in_strip = false
   for move in drawn_moves() {
     match move {
@@ -116,7 +114,7 @@ test "the keys follow the scene that's showing, whatever came before" {
 }
 
 test "Escape lets a chef go from the search box too" {
-  tab = open_tab("/")
+  tab = open_window()
   tab.click("Loose Lid")
   tab.type("Search the notebook", "ham")
   expect tab.count(css(".title-card")) == 1

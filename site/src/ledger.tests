@@ -1,9 +1,10 @@
-import test_tabs { css, open_tab, wait }
+import test_tabs { css, wait }
+import ./helpers { open_window }
 
 with test_tabs
 
 test "the notebook begins with the greatest thief so far" {
-  tab = open_tab("/")
+  tab = open_window()
   first_row = css(".ledger tbody tr:first-child td")
   expect tab.texts(first_row)
     == ["Clatter", "Loose Lid", "Head", "12", "11", "The head had skipped breakfast."]
@@ -12,7 +13,7 @@ test "the notebook begins with the greatest thief so far" {
 }
 
 test "a raccoon that's found in the notebook keeps its tag through a tumble and a shuffle" {
-  tab = open_tab("/")
+  tab = open_window()
   tab.type("Search the notebook", "hamlet")
   wait(1s)
   expect tab.texts(css(".ledger .name")) == ["Hamlet"]
@@ -30,7 +31,7 @@ test "a raccoon that's found in the notebook keeps its tag through a tumble and 
 }
 
 test "following another raccoon moves the tag, and following it again takes the tag off" {
-  tab = open_tab("/")
+  tab = open_window()
   tab.click("Follow Clatter")
   tab.click("Tall Paul's")
   tab.click(css(".title-card .knees [aria-pressed]"))

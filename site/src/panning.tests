@@ -1,20 +1,15 @@
 import random
-import test_tabs { BrowserTab, css, open_blank_tab, wait }
+import test_tabs { BrowserTab, css, wait }
 import ./cast
-import ./helpers { open_window }
+import ./helpers { open_window, play_out }
 import ./ranking { Order }
 
 with test_tabs
 
 // The chart is scrolled back to the left, wherever an earlier fall has taken it.
-fn open_phone_at(scene: Str, width: Int = 390) -> BrowserTab {
-  tab = open_blank_tab()
-  tab.resize(width, 800)
-  tab.visit("/")
-  tab.click(scene)
-  wait(5s)
+fn start_at_left_of(tab: BrowserTab, scene: Str) {
+  play_out(tab, scene)
   tab.scroll_by(css(".scroller"), -2000.0, 0.0)
-  tab
 }
 
 fn scrolled(tab: BrowserTab) -> F64 {
@@ -50,7 +45,8 @@ fn expect_fall_seen(tab: BrowserTab, id: Int) {
 
 test "a phone sees Al's Alibi fall, and then Bandit's Rest, which is the first of two" {
   set_time_limit(2m)
-  tab = open_phone_at("The Pantry", width: each(320, 390))
+  tab = open_window(each(320, 390))
+  start_at_left_of(tab, "The Pantry")
   expect not is_on_screen(tab, 0)
   tab.click("Next")
   expect_fall_seen(tab, 0)
@@ -64,7 +60,8 @@ test "a fall is seen when the film plays, skips or goes back" {
   set_time_limit(2m)
   (from, button) =
     each(("The Pantry", "Play"), ("The Sink", "The Griddle"), ("The Pie Case", "Back"))
-  tab = open_phone_at(from)
+  tab = open_window(390)
+  start_at_left_of(tab, from)
   expect not is_on_screen(tab, 0)
   tab.click(button)
   expect_fall_seen(tab, 0)
@@ -72,7 +69,8 @@ test "a fall is seen when the film plays, skips or goes back" {
 
 test "a chef that falls while it's walking is kept in sight" {
   set_time_limit(2m)
-  tab = open_phone_at("The Pantry")
+  tab = open_window(390)
+  start_at_left_of(tab, "The Pantry")
   tab.click("A to Z")
   wait(100ms)
   tab.click("Next")
@@ -81,7 +79,8 @@ test "a chef that falls while it's walking is kept in sight" {
 
 test "with less motion, the chart goes to where the hats have cut to" {
   set_time_limit(2m)
-  tab = open_phone_at("The Door")
+  tab = open_window(390)
+  start_at_left_of(tab, "The Door")
   tab.set_reduced_motion(true)
   tab.click("The Handshake")
   wait(100ms)
@@ -90,7 +89,8 @@ test "with less motion, the chart goes to where the hats have cut to" {
 
 test "the chart stays with a chef that's held or followed, whoever falls" {
   set_time_limit(2m)
-  tab = open_phone_at("The Pantry")
+  tab = open_window(390)
+  start_at_left_of(tab, "The Pantry")
   tab.press_in(each("Follow Paul", "Tall Paul's"), "enter")
   for _ in 0..2 {
     tab.click("Next")
@@ -103,7 +103,8 @@ test "the chart stays with a chef that's held or followed, whoever falls" {
 
 test "once the chef has landed, or if nobody falls, the chart stays where it's put" {
   set_time_limit(2m)
-  tab = open_phone_at("The Pantry")
+  tab = open_window(390)
+  start_at_left_of(tab, "The Pantry")
   tab.click("Next")
   wait(5s)
   tab.scroll_by(css(".scroller"), 2000.0, 0.0)
@@ -200,7 +201,8 @@ test "at either edge, a watched chef and its tag are in sight in every frame of 
   set_time_limit(3m)
   (button, selector) =
     each(("Al's Alibi", "#chef-0 .fur"), ("Follow Dumpling", "#chef-0 .fur, .name-tag"))
-  tab = open_phone_at("The Pantry")
+  tab = open_window(390)
+  start_at_left_of(tab, "The Pantry")
   tab.scroll_by(css(".scroller"), each(0.0, 2000.0), 0.0)
   tab.press_in(button, "enter")
   for (key, hats) in [("right", 4), ("left", 0)] {
@@ -228,7 +230,8 @@ test "someone who has scrolled away is brought back by a new width, and not by a
 
 test "a fall is kept in sight when the phone is turned in the middle of it" {
   set_time_limit(2m)
-  tab = open_phone_at("The Pantry", width: 844)
+  tab = open_window(844)
+  start_at_left_of(tab, "The Pantry")
   tab.click("Next")
   wait(200ms)
   tab.resize(320, 800)
@@ -263,7 +266,8 @@ test "the chart keeps up with Washed Grape once it's tabbed to, ahead of a follo
 
 test "the chart stays with a chef that's tabbed to, whoever falls or passes under a resting mouse" {
   set_time_limit(2m)
-  tab = open_phone_at("The Pantry")
+  tab = open_window(390)
+  start_at_left_of(tab, "The Pantry")
   tab.hover("Bandit's Rest")
   tab_to(tab, "Honest Human")
   tab.press("right")
@@ -274,16 +278,15 @@ test "the chart stays with a chef that's tabbed to, whoever falls or passes unde
 }
 
 // Paul is followed, and out of sight at the other end of the chart.
-fn open_with_tabbed_chef() -> BrowserTab {
-  tab = open_window(720, 900, has_less_motion: true)
+fn tab_away_from_paul(tab: BrowserTab) {
   tab.click("Follow Paul")
   tab_to(tab, "Midnight Oil")
   expect not is_on_screen(tab, 10)
-  tab
 }
 
 test "the mouse takes the iris from a chef that's tabbed to, and never scrolls the chart" {
-  tab = open_with_tabbed_chef()
+  tab = open_window(720, 900, has_less_motion: true)
+  tab_away_from_paul(tab)
   place = scrolled(tab)
   for (target, card) in [
     ("Five Fingers", "Five Fingers"), ("Midnight Oil", "Midnight Oil"), ("Play", ""),
@@ -300,7 +303,8 @@ test "the mouse takes the iris from a chef that's tabbed to, and never scrolls t
 }
 
 test "the chart doesn't dart to a followed raccoon in the middle of a Tab or a click" {
-  tab = open_with_tabbed_chef()
+  tab = open_window(720, 900, has_less_motion: true)
+  tab_away_from_paul(tab)
   place = scrolled(tab)
   tab.key_down("shift")
   tab.key_down("tab")
@@ -317,7 +321,8 @@ test "the chart doesn't dart to a followed raccoon in the middle of a Tab or a c
 }
 
 test "tabbing on past the last chef takes the chart to the followed raccoon" {
-  tab = open_with_tabbed_chef()
+  tab = open_window(720, 900, has_less_motion: true)
+  tab_away_from_paul(tab)
   tab.press("tab")
   expect lit(tab).is_empty() and is_on_screen(tab, 10)
 }

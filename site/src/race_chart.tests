@@ -1,6 +1,6 @@
-import test_tabs { BrowserTab, css, open_blank_tab, open_tab, wait }
+import test_tabs { BrowserTab, css, wait }
 import ./cast
-import ./helpers { center, finishers, is_in_window, scene_shown }
+import ./helpers { center, finishers, is_in_window, open_window, scene_shown }
 import ./scenes { Scene }
 
 with test_tabs
@@ -26,7 +26,7 @@ fn scenes_as_hats(tab: BrowserTab, id: Int) -> List<Text> {
 }
 
 test "the race begins with twelve marks, and two that tie have a rank but not a row in common" {
-  tab = open_tab("/")
+  tab = open_window()
   expect tab.count(css(".race .mark")) == 12 and tab.texts(css(".stops li")) == ["The Door"]
   expect (rows(tab, 3), ranks(tab, 3)) == ([3], "3")
   expect (rows(tab, 6), ranks(tab, 6)) == ([4], "3")
@@ -35,7 +35,7 @@ test "the race begins with twelve marks, and two that tie have a rank but not a 
 }
 
 test "the race runs to the furthest scene reached, through going back and Replay" {
-  tab = open_tab("/")
+  tab = open_window()
   tab.click("The Icebox")
   tab.click("The Sink")
   expect tab.count(css(".race .mark")) == 48
@@ -48,7 +48,7 @@ test "the race runs to the furthest scene reached, through going back and Replay
 }
 
 test "the race grows as the film plays" {
-  tab = open_tab("/")
+  tab = open_window()
   tab.click("Play")
   expect tab.count(css(".race .mark")) == 24
   wait(5s)
@@ -56,7 +56,7 @@ test "the race grows as the film plays" {
 }
 
 test "Al's Alibi's line runs through its rows, with two hats" {
-  tab = open_tab("/")
+  tab = open_window()
   tab.click("The Handshake")
   expect rows(tab, 0) == [6, 7, 7, 6, 6, 6, 7, 7]
   expect tab.attribute(css("#line-0 .thread"), "points")
@@ -65,7 +65,7 @@ test "Al's Alibi's line runs through its rows, with two hats" {
 }
 
 test "from A to Z, every line is flat and no mark has a rank" {
-  tab = open_tab("/")
+  tab = open_window()
   tab.click("The Handshake")
   expect tab.count(css(".race .mark text")) == 96
   tab.click("A to Z")
@@ -74,7 +74,7 @@ test "from A to Z, every line is flat and no mark has a rank" {
 }
 
 test "a bun changes the race at once, though the chef keeps its lane" {
-  tab = open_tab("/")
+  tab = open_window()
   for button in ["The Handshake", "Food stolen"] { tab.click(button) }
   tab.press_in("Tall Paul's", "enter")
   expect ranks(tab, 10) == "4 4 3 2 2 3 4 4"
@@ -84,7 +84,7 @@ test "a bun changes the race at once, though the chef keeps its lane" {
 }
 
 test "three buns for Dumpling leave Al's Alibi's line with no hats" {
-  tab = open_tab("/")
+  tab = open_window()
   tab.click("The Pie Case")
   tab.press_in("Al's Alibi", "enter")
   expect scenes_as_hats(tab, 0).size == 2
@@ -93,7 +93,7 @@ test "three buns for Dumpling leave Al's Alibi's line with no hats" {
 }
 
 test "the open file's line stands out, and so does one that's pointed at" {
-  tab = open_tab("/")
+  tab = open_window()
   tab.click("The Handshake")
   (open, pointed) = (css(".race .open .start"), css(".race .pointed .start"))
   tab.hover("Five Fingers at The Handshake, rank 4")
@@ -115,8 +115,7 @@ fn held_and_open(tab: BrowserTab) -> List<Text> {
 test "a mark goes to its scene, pauses, holds the chef and brings it into view" {
   set_time_limit(2m)
   (width, height) = each((1280, 800), (390, 800), (844, 390))
-  tab = open_tab("/")
-  tab.resize(width, height)
+  tab = open_window(width, height)
   for button in ["The Handshake", "Replay", "Tall Paul's at The Bins, rank 1"] { tab.click(button) }
   expect is_in_window(tab, "#chef-10", width, height)
   wait(6s)
@@ -137,7 +136,7 @@ test "a mark goes to its scene, pauses, holds the chef and brings it into view" 
 }
 
 test "Tab goes down the names, and along the marks of the open file" {
-  tab = open_tab("/")
+  tab = open_window()
   tab.click("The Sink")
   tab.focus("The file on Tall Paul's")
   tab.press("tab")
@@ -154,9 +153,7 @@ test "Tab goes down the names, and along the marks of the open file" {
 
 test "at any width, the case files fit, and no mark or name covers another" {
   set_time_limit(2m)
-  tab = open_blank_tab()
-  tab.set_reduced_motion(true)
-  tab.visit("/")
+  tab = open_window(has_less_motion: true)
   tab.click("The Handshake")
   for width in [320, 390, 600, 601, 768, 980, 981, 1100, 1101, 1920] {
     tab.resize(width, 800)
@@ -184,16 +181,6 @@ const final_lineup: List<Text> = [
   "Honest Human",
 ]
 
-fn open_at_the_handshake(width: Int = 1440, height: Int = 900) -> BrowserTab {
-  tab = open_blank_tab()
-  tab.set_reduced_motion(true)
-  if width < 600 { tab.add_touch_screen() }
-  tab.resize(width, height)
-  tab.visit("/")
-  tab.click("The Handshake")
-  tab
-}
-
 fn finish_name(name: Str) -> Text { css(".race .finish", text: name) }
 
 // Whose name each of the race's rosettes is beside, and its row, counting from 1.
@@ -207,7 +194,8 @@ fn rosettes(tab: BrowserTab) -> List<(Text, Int)> {
 fn ending(tab: BrowserTab) -> Text { tab.texts(css(".ending")).join("") }
 
 test "each line is named at its finish too, and that name opens the file" {
-  tab = open_at_the_handshake()
+  tab = open_window(1440, 900, has_less_motion: true)
+  tab.click("The Handshake")
   expect finishers(tab) == final_lineup and rosettes(tab) == [("Ringtail Room", 3)]
   expect tab.texts(css(".race [aria-description='Won the day']")) == ["Ringtail Room"]
   expect tab.texts(css(".race .start"))[..4]
@@ -222,7 +210,8 @@ test "each line is named at its finish too, and that name opens the file" {
 }
 
 test "the names at the finish follow the order, and the buns of a chef that's still held" {
-  tab = open_at_the_handshake()
+  tab = open_window(1440, 900, has_less_motion: true)
+  tab.click("The Handshake")
   tab.click("Food stolen")
   expect finishers(tab)[..4] == ["Five Fingers", "Ringtail Room", "Chez Poubelle", "Tall Paul's"]
   expect rosettes(tab) == [("Ringtail Room", 2)]
@@ -237,11 +226,8 @@ test "the names at the finish follow the order, and the buns of a chef that's st
 
 test "however far the day has gone, each name at the finish is at the end of its own line" {
   set_time_limit(3m)
-  tab = open_blank_tab()
-  tab.set_reduced_motion(true)
   (width, order) = each((320, "Food stolen"), (1440, "Peril"))
-  tab.resize(width, 900)
-  tab.visit("/")
+  tab = open_window(width, 900, has_less_motion: true)
   tab.click(order)
   for scene in Scene.all {
     tab.click(scene.title)
@@ -262,7 +248,8 @@ test "however far the day has gone, each name at the finish is at the end of its
 test "a phone has only the names at the finish, each of them whole and clear of the marks" {
   set_time_limit(2m)
   width = each(390, 320)
-  tab = open_at_the_handshake(width: width, height: 800)
+  tab = open_window(width, has_less_motion: true, has_touch_screen: true)
+  tab.click("The Handshake")
   expect finishers(tab) == final_lineup and tab.count(css(".race .name")) == 12
   expect not tab.overflows_horizontally(css("html, .race .name"))
   expect rosettes(tab) == [("Ringtail Room", 3)]
@@ -282,7 +269,8 @@ test "a phone has only the names at the finish, each of them whole and clear of 
 
 test "Tab stops once at each diner, down the leftmost names, and a resize keeps the focus" {
   set_time_limit(2m)
-  tab = open_at_the_handshake()
+  tab = open_window(1440, 900, has_less_motion: true)
+  tab.click("The Handshake")
   starters = tab.texts(css(".race .start"))
   tab.focus("The file on Tall Paul's")
   for (width, names) in [(390, final_lineup), (1440, starters)] {
@@ -304,8 +292,7 @@ test "Tab stops once at each diner, down the leftmost names, and a resize keeps 
 
 test "on a phone, a name keeps the focus as it changes rows" {
   set_time_limit(2m)
-  tab = open_tab("/")
-  tab.resize(390, 800)
+  tab = open_window(390)
   name = "The file on {each("Loose Lid", "Five Fingers")}"
   tab.focus(name)
   for _ in 0..7 {
@@ -315,7 +302,8 @@ test "on a phone, a name keeps the focus as it changes rows" {
 }
 
 test "the rosette moves with the buns at once, even from an earlier scene" {
-  tab = open_at_the_handshake()
+  tab = open_window(1440, 900, has_less_motion: true)
+  tab.click("The Handshake")
   tab.click("The Sink")
   tab.press_in("Ringtail Room", "enter")
   tab.click("Give Plié a bun")

@@ -1,21 +1,12 @@
-import test_tabs { BoundingBox, BrowserTab, css, open_blank_tab }
+import test_tabs { BoundingBox, BrowserTab, css }
 import ./buns { Buns, max_buns }
 import ./cast
 import ./diner { Part, RaccoonId }
-import ./helpers { center }
+import ./helpers { center, open_window }
 import ./scenes { Scene }
 import ./stack { stacks_at }
 
 with test_tabs
-
-fn open_at_the_end(width: Int) -> BrowserTab {
-  tab = open_blank_tab()
-  tab.set_reduced_motion(true)
-  tab.resize(width, 800)
-  tab.visit("/")
-  tab.click("The Handshake")
-  tab
-}
 
 fn box(tab: BrowserTab, scene: Scene, selector: Str) -> BoundingBox {
   tab.bounding_box(css("#frame-{scene.name} {selector}"))
@@ -27,7 +18,8 @@ fn stack_height(tab: BrowserTab, scene: Scene) -> F64 {
 }
 
 test "a still has no apron, and hats have their chalk outline" {
-  tab = open_at_the_end(1280)
+  tab = open_window(has_less_motion: true)
+  tab.click("The Handshake")
   expect tab.count(css(".still .raccoon")) == 32 and tab.count(css(".still .apron")) == 0
   expect tab.texts(css(".file li:has(.hat) h4")) == ["The Icebox", "The Griddle"]
   expect tab.texts(css(".file li:has(.chalk) h4")) == ["The Icebox", "The Griddle"]
@@ -35,7 +27,8 @@ test "a still has no apron, and hats have their chalk outline" {
 
 test "Hamlet is marked in all eight stills, and in none of another diner's" {
   set_time_limit(2m)
-  tab = open_at_the_end(each(390, 1280))
+  tab = open_window(each(390, 1280), has_less_motion: true)
+  tab.click("The Handshake")
   expect tab.count(css(".ring")) == 0
   tab.click("Follow Hamlet")
   for scene in Scene.all {
@@ -56,9 +49,7 @@ test "Hamlet is marked in all eight stills, and in none of another diner's" {
 
 test "every still of every diner has one scale, which doesn't change as the day goes on" {
   set_time_limit(3m)
-  tab = open_blank_tab()
-  tab.resize(each(390, 768, 1280), 800)
-  tab.visit("/")
+  tab = open_window(each(390, 768, 1280))
   point = stack_height(tab, :door) / 45.0
   tab.click("The Handshake")
   for diner in cast.diners {

@@ -1,6 +1,6 @@
-import test_tabs { BoundingBox, BrowserTab, css, open_blank_tab, open_tab, wait }
+import test_tabs { BoundingBox, BrowserTab, css, wait }
 import ./cast
-import ./helpers { center }
+import ./helpers { center, open_window, play_out }
 
 with test_tabs
 
@@ -12,9 +12,8 @@ fn is_still_at(tab: BrowserTab, button: Str, before: BoundingBox) -> Bool {
 }
 
 test "pointing at a chef lifts its apron, and gives each raccoon's figures and excuse" {
-  tab = open_tab("/")
-  tab.click("The Pie Case")
-  wait(5s)
+  tab = open_window()
+  play_out(tab, "The Pie Case")
   tab.hover("Al's Alibi")
   expect tab.count(css(".lifted")) == 1 and tab.count(css("#chef-0 .lifted")) == 1
   expect tab.texts(css(".title-card .billing")) == ["“Chef Al” · 71 points, 42 oz stolen"]
@@ -34,9 +33,8 @@ test "pointing at a chef lifts its apron, and gives each raccoon's figures and e
 }
 
 test "the plumb line and the card show whose shoulders a fallen stack went past" {
-  tab = open_tab("/")
-  tab.click("The Pantry")
-  wait(5s)
+  tab = open_window()
+  play_out(tab, "The Pantry")
   tab.hover("Loose Lid")
   expect tab.texts(css(".verdict")) == ["Toppled: 3.0 steps too far on the shoulders of the belly."]
   expect tab.attribute(css("#chef-6 .plumb"), "transform") == "translate(0 -168)"
@@ -44,9 +42,8 @@ test "the plumb line and the card show whose shoulders a fallen stack went past"
 }
 
 test "the plumb line of a standing chef hangs inside the shoulders, on the side that it leans to" {
-  tab = open_tab("/")
-  tab.click("The Pie Case")
-  wait(5s)
+  tab = open_window()
+  play_out(tab, "The Pie Case")
   tab.hover("Al's Alibi")
 
   // On the feet, which have 17 points: (184 × 24 + 172 × 12 + 166 × 18) / 522 = 18.14.
@@ -55,7 +52,7 @@ test "the plumb line of a standing chef hangs inside the shoulders, on the side 
 }
 
 test "a held chef stays in the iris through other scenes and orders" {
-  tab = open_tab("/")
+  tab = open_window()
   tab.click("Tall Paul's")
   tab.click("The Bins")
   tab.click("A to Z")
@@ -71,7 +68,7 @@ test "a held chef stays in the iris through other scenes and orders" {
 }
 
 test "the keyboard goes along the lineup, into the card and back" {
-  tab = open_tab("/")
+  tab = open_window()
   tab.focus("Tall Paul's")
   tab.press("tab")
   expect card_title(tab) == "Bandit's Rest"
@@ -83,10 +80,7 @@ test "the keyboard goes along the lineup, into the card and back" {
 
 test "the iris is centered on each chef, and the card never covers it" {
   set_time_limit(2m)
-  tab = open_blank_tab()
-  tab.set_reduced_motion(true)
-  tab.resize(each(1024, 1440), 800)
-  tab.visit("/")
+  tab = open_window(each(1024, 1440), has_less_motion: true)
   tab.click("The Handshake")
   wait(1s)
   for id in 0..12 {
@@ -100,9 +94,7 @@ test "the iris is centered on each chef, and the card never covers it" {
 
 test "the iris takes in the whole chef, and closes to little more than that" {
   set_time_limit(2m)
-  tab = open_blank_tab()
-  tab.set_reduced_motion(true)
-  tab.visit("/")
+  tab = open_window(has_less_motion: true)
   tab.click(each("The Door", "The Handshake"))
   wait(1s)
   for id in 0..12 {
@@ -119,10 +111,7 @@ test "the iris takes in the whole chef, and closes to little more than that" {
 }
 
 test "on a phone, a tap opens the card and another closes it" {
-  tab = open_blank_tab()
-  tab.add_touch_screen()
-  tab.resize(390, 800)
-  tab.visit("/")
+  tab = open_window(390, has_touch_screen: true)
   tab.tap("Tall Paul's")
   expect card_title(tab) == "Tall Paul's" and not tab.overflows_horizontally(css("html"))
   tab.tap(each("Tall Paul's", "Close"))
@@ -131,8 +120,7 @@ test "on a phone, a tap opens the card and another closes it" {
 
 test "a chef keeps its lane while it's fed, and takes its new one once it's let go" {
   set_time_limit(2m)
-  tab = open_tab("/")
-  tab.resize(1440, 800)
+  tab = open_window(1440)
   tab.click("Food stolen")
   wait(3s)
   tab.click("Washed Grape")
@@ -147,7 +135,7 @@ test "a chef keeps its lane while it's fed, and takes its new one once it's let 
 }
 
 test "a chef that's still held takes its lane when the scene, the order or all the buns go" {
-  tab = open_tab("/")
+  tab = open_window()
   tab.click("Food stolen")
   tab.click("Washed Grape")
   for _ in 0..7 { tab.click("Give Sudsy a bun") }
@@ -162,7 +150,7 @@ test "a chef that's still held takes its lane when the scene, the order or all t
 
 test "as the film goes on, a card that's under the pointer moves only to get out of the way" {
   set_time_limit(2m)
-  tab = open_tab("/")
+  tab = open_window()
   tab.click("Midnight Oil")
   tab.hover("Close")
   before = tab.bounding_box(css(".title-card")).x
@@ -182,7 +170,7 @@ test "as the film goes on, a card that's under the pointer moves only to get out
 }
 
 test "a click in the dark lets a held chef go" {
-  tab = open_tab("/")
+  tab = open_window()
   tab.click("Tall Paul's")
   tab.point_at(css(".shutter"), 20.0, 20.0)
   expect card_title(tab) == "Tall Paul's"
@@ -192,7 +180,7 @@ test "a click in the dark lets a held chef go" {
 }
 
 test "buns don't send a held chef behind its own card" {
-  tab = open_tab("/")
+  tab = open_window()
   tab.click("Peril")
   wait(4s)
   tab.click("Honest Human")
@@ -202,7 +190,7 @@ test "buns don't send a held chef behind its own card" {
 }
 
 test "on a tablet, a bun's button stays where the finger left it" {
-  tab = open_tab("/")
+  tab = open_window()
   tab.tap("Peril")
   wait(4s)
   tab.tap("Honest Human")
@@ -216,10 +204,7 @@ test "as any chef is fed, by mouse or by finger, it stays in sight and the butto
   set_time_limit(3m)
   (is_touch, order, width) =
     each((false, "Peril", 1440), (true, "Food stolen", 1024), (true, "Peril", 390))
-  tab = open_blank_tab()
-  tab.set_reduced_motion(true)
-  tab.resize(width, 1000)
-  tab.visit("/")
+  tab = open_window(width, 1000, has_less_motion: true)
   tab.click("The Icebox")
   tab.click(order)
   for id, diner in cast.diners {
@@ -241,8 +226,7 @@ test "as any chef is fed, by mouse or by finger, it stays in sight and the butto
 }
 
 test "on a phone, the film can be paused while a chef is held" {
-  tab = open_tab("/")
-  tab.resize(390, 800)
+  tab = open_window(390)
   tab.tap("Play")
   tab.tap("Tall Paul's")
   tab.tap("Pause")
@@ -251,9 +235,7 @@ test "on a phone, the film can be paused while a chef is held" {
 
 test "at any width, a held chef's card leaves the film's controls free" {
   set_time_limit(2m)
-  tab = open_blank_tab()
-  tab.set_reduced_motion(true)
-  tab.visit("/")
+  tab = open_window(has_less_motion: true)
   tab.click("The Handshake")
   tab.press_in(each("Tall Paul's", "Ringtail Room", "Honest Human"), "enter")
   for width in 320..=1920 by 110 {
@@ -267,9 +249,7 @@ test "at any width, a held chef's card leaves the film's controls free" {
 
 test "the longer caption of a shared lead doesn't push a bun's button from under the finger" {
   set_time_limit(2m)
-  tab = open_blank_tab()
-  tab.set_reduced_motion(true)
-  tab.visit("/")
+  tab = open_window(has_less_motion: true)
   tab.click("The Pie Case")
   tab.click("Tall Paul's")
   for width in [320, 390, 430, 450, 740, 768, 820, 950, 1280] {

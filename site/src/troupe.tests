@@ -1,8 +1,10 @@
 // These watch the page frame by frame.
-import test_tabs { BrowserTab, css, open_tab, wait }
+import test_tabs { BrowserTab, css, wait }
 import ./buns { Buns }
 import ./diner { RaccoonId }
-import ./helpers { Point, boxes, center, ids_from_the_back, ids_from_the_left, position }
+import ./helpers {
+  Point, boxes, center, ids_from_the_back, ids_from_the_left, open_window, play_out, position,
+}
 import ./pose { pose_of }
 import ./ranking { Order }
 import ./scenes { Scene }
@@ -74,14 +76,14 @@ fn expect_proved_frames(tab: BrowserTab, clicks: [Click]) {
 
 test "the chefs shuffle into a new order by the steps that are proved" {
   set_time_limit(2m)
-  tab = open_tab("/")
+  tab = open_window()
   expect_proved_frames(tab, [Click("A to Z", :door, :alphabet, glances: 45)])
   expect ids_from_the_left(tab) == [0, 1, 2, 3, 4, 5, 6, 7, 8, 9, 10, 11]
 }
 
 test "the page keeps to those steps, whichever control interrupts it" {
   set_time_limit(3m)
-  tab = open_tab("/")
+  tab = open_window()
   tab.click("Loose Lid")
   expect_proved_frames(tab, [
     Click("Give Clatter a bun", :door, :points, clatters_buns: 1, glances: 2),
@@ -101,9 +103,8 @@ test "hats are drawn in front of standing chefs, and raccoons in midair in front
   set_time_limit(2m)
   (standing, hats) = (".chef:not(:has(.chalk))", ".chef:has(.hat)")
   midair = ".chef:has(.chalk):not(:has(.hat))"
-  tab = open_tab("/")
-  tab.click("The Pantry")
-  wait(5s)
+  tab = open_window()
+  play_out(tab, "The Pantry")
   tab.click("The Griddle")
   var has_seen_all_three = false
   for _ in 0..50 {
@@ -120,9 +121,8 @@ test "a followed chef is in front in every frame, and the others keep their orde
 
   // The first of these stands throughout, the second falls, and the third is already a hat.
   (name, followed) = each(("Pockets", 4), ("Fats", 1), ("Clatter", 6))
-  tab = open_tab("/")
-  tab.click("The Pantry")
-  wait(5s)
+  tab = open_window()
+  play_out(tab, "The Pantry")
   tab.click("Follow {name}")
   tab.click("The Griddle")
   var has_seen_all_three = false
@@ -142,7 +142,7 @@ test "a followed chef is in front in every frame, and the others keep their orde
 test "the name tag is on its raccoon in every frame of a tumble, a shuffle and getting up" {
   set_time_limit(8m)
   (name, part) = each(("Hamlet", "knees"), ("Alphonse", "head"))
-  tab = open_tab("/")
+  tab = open_window()
   tab.click("Al's Alibi")
   tab.click(css(".title-card .{part} [aria-pressed]"))
   for (button, hats) in [("The Icebox", 4), ("A to Z", 4), ("The Pie Case", 0)] {
@@ -180,7 +180,7 @@ fn verdict(tab: BrowserTab) -> Text { tab.texts(css(".verdict")).join("") }
 
 test "Ringtail Room stays four hats from The Icebox to The Bins and back, until a bun is taken" {
   set_time_limit(3m)
-  tab = open_tab("/")
+  tab = open_window()
   tab.click("The Icebox")
   tab.click("Ringtail Room")
   feed(tab, "Plié", 2)
@@ -197,7 +197,7 @@ test "Ringtail Room stays four hats from The Icebox to The Bins and back, until 
 
 test "Five Fingers stays four hats while its weight crosses from left to right" {
   set_time_limit(2m)
-  tab = open_tab("/")
+  tab = open_window()
   tab.click("The Icebox")
   tab.click("Five Fingers")
   feed(tab, "Pockets", 2)
