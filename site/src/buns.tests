@@ -1,5 +1,5 @@
 import test_tabs { css, wait }
-import ./helpers { open_window, play_out }
+import ./helpers { feed, open_window, play_out }
 
 test "a raccoon holds from no buns to nine, and they're its own" {
   (hamlet, dumpling) = (RaccoonId { diner: 0, part: :knees }, RaccoonId { diner: 0, part: :belly })
@@ -12,7 +12,7 @@ test "a raccoon holds from no buns to nine, and they're its own" {
 test "eight buns leave an honest head on the very edge, and the ninth topples it" with test_tabs {
   tab = open_window()
   tab.click("Honest Human")
-  for _ in 0..8 { tab.click("Give Hugh a bun") }
+  feed(tab, "Hugh", 8)
   wait(4s)
   expect tab.texts(css(".verdict"))
     == ["Teetering: 0.0 steps to spare on the shoulders of the belly."]
@@ -47,7 +47,7 @@ test "buns on the other side put a fallen chef back on its feet" with test_tabs 
   play_out(tab, "The Icebox")
   tab.click("Al's Alibi")
   expect tab.count(css("#chef-0 .hat")) == 4
-  for _ in 0..2 { tab.click("Give Dumpling a bun") }
+  feed(tab, "Dumpling", 2)
   wait(3s)
   expect tab.count(css("#chef-0 .hat")) == 0
 }
@@ -67,14 +67,14 @@ test "three share the lead, until one of them falls with the same points" with t
   tab = open_window()
   tab.click("The Sink")
   tab.click("Tall Paul's")
-  for _ in 0..6 { tab.click("Give Ladder a bun") }
+  feed(tab, "Ladder", 6)
   tab.press_in("Bandit's Rest", "enter")
-  for _ in 0..7 { tab.click("Give Lefty a bun") }
+  feed(tab, "Lefty", 7)
   expect tab.texts(css(".news")) == [
     "Sudden hats at Bandit's Rest and Tall Paul's! Five Fingers and Loose Lid and Washed Grape share the lead with 53 points.",
   ]
   tab.press_in("Loose Lid", "enter")
-  for _ in 0..9 { tab.click("Give Wobbles a bun") }
+  feed(tab, "Wobbles", 9)
   wait(4s)
   expect tab.count(css("#chef-6 .hat")) == 4 and tab.texts(css("#chef-6 .figure")) == ["53 points"]
 

@@ -1,6 +1,6 @@
 import test_tabs { BrowserTab, css, wait }
 import ./cast
-import ./helpers { center, finishers, ids_from_the_left, open_window }
+import ./helpers { center, feed, finishers, ids_from_the_left, open_window }
 import ./ranking { Order }
 import ./scenes { Scene }
 
@@ -12,7 +12,7 @@ const handouts = [(0, "Dumpling", 3), (10, "Ladder", 1), (5, "Hugh", 9)]
 fn hand_out_buns(tab: BrowserTab) {
   for (id, name, count) in handouts {
     tab.press_in(css("#question-{id}"), "enter")
-    for _ in 0..count { tab.click("Give {name} a bun") }
+    feed(tab, name, count)
   }
 
   tab.press("escape")

@@ -2,7 +2,7 @@
 import test_tabs { BoundingBox, BrowserTab, css, wait }
 import ./cast
 import ./diner { Diner }
-import ./helpers { boxes, center, ids_from_the_left, open_window }
+import ./helpers { boxes, center, feed, feed_crew, ids_from_the_left, open_window }
 import ./scenes { Scene }
 
 with test_tabs
@@ -94,14 +94,8 @@ test "on the screen, each bar, crown and chalk outline measures up, with buns or
   set_time_limit(3m)
   buns = each(List.filled(12, [0, 0, 0, 0]), handouts)
   tab = open_window(has_less_motion: true)
-  for id, diner in cast.diners {
-    if buns[id].sum() == 0 { continue }
-    tab.press_in(css("#question-{id}"), "enter")
-    for level, raccoon in diner.crew {
-      for _ in 0..buns[id][level] { tab.click("Give {raccoon.name} a bun") }
-    }
-
-    tab.press("escape")
+  for id, counts in buns {
+    if counts.sum() > 0 { feed_crew(tab, id, counts) }
   }
 
   scales = read_scales(tab)
@@ -152,7 +146,7 @@ test "with everyone down, the hats are in twelve groups, from the shortest to th
   tab = open_window(has_less_motion: true)
   for id, diner in cast.diners {
     tab.press_in(css("#question-{id}"), "enter")
-    for _ in 0..9 { tab.click("Give {diner.crew[3].name} a bun") }
+    feed(tab, diner.crew[3].name, 9)
   }
 
   tab.press("escape")

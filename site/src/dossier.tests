@@ -1,20 +1,6 @@
-import ./buns { Buns }
-import ./day { DinerId, rounds_through }
-import ./diner { Part, RaccoonId }
+import ./day { rounds_through }
+import ./helpers { Handout, handed_out }
 import ./ranking { Order }
-
-data Handout { diner: DinerId, part: Part, count: buns.Count }
-
-fn handed_out(handouts: [Handout]) -> Buns {
-  var extras = Buns()
-  for handout in handouts {
-    for _ in 0..handout.count {
-      extras.give(RaccoonId { diner: handout.diner, part: handout.part })
-    }
-  }
-
-  extras
-}
 
 // The model goes forward through the day, and remembers which of each two was last ahead.
 test "both files have just the passes that a watcher would see" (

@@ -1,5 +1,5 @@
 import test_tabs { BrowserTab, css }
-import ./helpers { open_window }
+import ./helpers { feed, open_window }
 import ./scenes { Scene }
 
 with test_tabs
@@ -122,7 +122,7 @@ test "a fall and a recovery are put down to the thief of that scene, until buns 
   tab.click("The Pie Case")
   expect upsets(tab) == ["", "", "", "Brought down by Hamlet.", "", "Saved by Dumpling."]
   tab.press_in("Al's Alibi", "enter")
-  for _ in 0..3 { tab.click("Give Dumpling a bun") }
+  feed(tab, "Dumpling", 3)
   expect upsets(tab) == ["", "", "", "Up only because of buns.", "Up only because of buns.", ""]
 }
 
@@ -144,7 +144,7 @@ test "with nine buns Honest Human arrives as hats, until they're confiscated" {
   tab = open_window()
   tab.click("The Pie Case")
   tab.press_in("Honest Human", "enter")
-  for _ in 0..9 { tab.click("Give Hugh a bun") }
+  feed(tab, "Hugh", 9)
   expect findings(tab, :door)[1] == "27 oz stolen"
   expect findings(tab, :door)[3] == "Nothing went missing."
   expect turns(tab, :door) == ["Arrived as hats.", "Down only because of buns."]
@@ -155,7 +155,7 @@ test "with nine buns Honest Human arrives as hats, until they're confiscated" {
 test "a diner that's down at The Door has arrived as hats, even if it has a thief there" {
   tab = open_window()
   tab.click("Loose Lid")
-  for _ in 0..5 { tab.click("Give Clatter a bun") }
+  feed(tab, "Clatter", 5)
   expect findings(tab, :door)[3] == "Clatter stole 11 oz."
   expect turns(tab, :door) == ["Arrived as hats.", "Down only because of buns."]
 }

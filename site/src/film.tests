@@ -1,6 +1,6 @@
 // The news, the ranks and the rosette wait for a new scene to be acted.
 import test_tabs { BrowserTab, css, wait }
-import ./helpers { ids_from_the_left, open_window, play_out }
+import ./helpers { feed, ids_from_the_left, open_window, play_out }
 
 with test_tabs
 
@@ -62,7 +62,7 @@ test "a press that changes nothing neither shows them nor hides them" {
   tab = open_window()
   play_out(tab, "The Pantry")
   tab.click("Tall Paul's")
-  for _ in 0..9 { tab.click("Give Stilts a bun") }
+  feed(tab, "Stilts", 9)
   tab.click("Tall Paul's at The Pantry, rank 1")
   expect is_told(tab)
   tab.click("Next")

@@ -1,6 +1,6 @@
 import test_tabs { BrowserTab, css }
 import ./cast
-import ./helpers { open_window, play_out }
+import ./helpers { feed, open_window, play_out }
 import ./ranking { Order }
 import ./scenes { Scene }
 
@@ -72,7 +72,7 @@ test "nobody wins if everyone is hats, and the only chef wins from the last row"
   tab.click("The Handshake")
   for diner in [0, 3, 4, 5, 7, 8, 9, 11].map(id => cast.diners[id]) {
     tab.press_in(diner.name, "enter")
-    for _ in 0..9 { tab.click("Give {diner.crew[3].name} a bun") }
+    feed(tab, diner.crew[3].name, 9)
   }
 
   for diner in cast.diners {
@@ -96,7 +96,7 @@ test "as each winner is toppled in turn, the race, the file and the chart agree 
     expect tab.texts(css(".chef:has(.rosette) .name")) == [diner.name]
     tab.press_in(diner.name, "enter")
     expect ending(tab).starts_with("Won the day ")
-    for _ in 0..9 { tab.click("Give {diner.crew[3].name} a bun") }
+    feed(tab, diner.crew[3].name, 9)
   }
 
   expect tab.count(css(".prize, .rosette")) == 0

@@ -1,6 +1,9 @@
 // What the tests share: ways to open the page, to use it, and to read it back.
 import test_tabs { BoundingBox, BrowserTab, css, open_blank_tab, wait }
+import ./buns { Buns, Count }
 import ./cast
+import ./day { DinerId }
+import ./diner { Part, RaccoonId }
 import ./stage
 
 pub fn open_window(
@@ -21,6 +24,19 @@ pub fn open_window(
 pub fn play_out(tab: BrowserTab, scene: Str) {
   tab.click(scene)
   wait(5s)
+}
+
+// The raccoon's chef has to be held.
+pub fn feed(tab: BrowserTab, raccoon: Str, count: Int) {
+  for _ in 0..count { tab.click("Give {raccoon} a bun") }
+}
+
+// Holds a chef, feeds its raccoons from the feet up, and lets it go.
+pub fn feed_crew(tab: BrowserTab, id: DinerId, counts: [Int]) {
+  tab.press_in(css("#question-{id}"), "enter")
+  for level, count in counts { feed(tab, cast.diners[id].crew[level].name, count) }
+  tab.press("escape")
+  wait(100ms)
 }
 
 // How far down the window an element begins.
@@ -94,4 +110,27 @@ pub fn finishers(tab: BrowserTab) -> List<Text> {
   names = tab.texts(css(".race .finish"))
   tops = tab.bounding_boxes(css(".race .finish")).map(box => box.y.to_int_clamped())
   List.filled_by(names.size, at => at).sorted_by(at => tops[at]).map(at => names[at])
+}
+
+// Buns for the tests that have no page.
+pub data Handout { diner: DinerId, part: Part, count: Count }
+
+// The counts go from the feet up.
+pub fn to_crew(diner: DinerId, counts: [Count; 4]) -> List<Handout> {
+  Part.all.map(part => Handout { diner, part, count: counts[part.level] })
+}
+
+pub fn to_every_crew(counts: [Count; 4]) -> List<Handout> {
+  List.filled_by(12, diner => diner).flat_map(diner => to_crew(diner, counts))
+}
+
+pub fn handed_out(handouts: [Handout]) -> Buns {
+  var extras = Buns()
+  for handout in handouts {
+    for _ in 0..handout.count {
+      extras.give(RaccoonId { diner: handout.diner, part: handout.part })
+    }
+  }
+
+  extras
 }

@@ -1,19 +1,8 @@
 import test_tabs { BrowserTab, css, wait }
 import ./cast
-import ./helpers { boxes, ids_from_the_back, open_window }
+import ./helpers { boxes, feed_crew, ids_from_the_back, open_window }
 
 with test_tabs
-
-// The counts go from the feet up.
-fn feed(tab: BrowserTab, id: Int, counts: [Int]) {
-  tab.press_in(css("#question-{id}"), "enter")
-  for level, count in counts {
-    for _ in 0..count { tab.click("Give {cast.diners[id].crew[level].name} a bun") }
-  }
-
-  tab.press("escape")
-  wait(100ms)
-}
 
 // Points just inside each side of each match.
 fn expect_card_for(tab: BrowserTab, selector: Str, name: Str) {
@@ -30,7 +19,7 @@ test "pointing at feet that have slipped into the next lane questions their own 
   tab = open_window(has_less_motion: true)
   tab.click("The Bins")
   tab.click("A to Z")
-  feed(tab, 10, [9])
+  feed_crew(tab, 10, [9])
   expect_card_for(tab, "#chef-10 .feet .fur", "Tall Paul's")
 }
 
@@ -39,7 +28,7 @@ test "pointing at any raccoon questions its own chef, standing or fallen" {
   tab = open_window(has_less_motion: true)
   tab.click("The Bins")
   for id, diner in cast.diners {
-    feed(tab, id, [9])
+    feed_crew(tab, id, [9])
     expect_card_for(tab, "#chef-{id} .fur", diner.name)
     tab.click("Confiscate 9 buns")
   }
@@ -49,8 +38,8 @@ test "where two chefs lean into each other, a click holds the one in front" {
   set_time_limit(2m)
   tab = open_window(has_less_motion: true)
   tab.click("Food stolen")
-  feed(tab, 6, [9, 0, 9])
-  feed(tab, 0, [9, 0, 8])
+  feed_crew(tab, 6, [9, 0, 9])
+  feed_crew(tab, 0, [9, 0, 8])
   tab.set_reduced_motion(false)
   expect_card_for(tab, "#chef-6 .belly .fur", "Loose Lid")
   tab.pointer_down()
@@ -69,8 +58,8 @@ test "Jelly is in front of Bubbles, to see and to point at, for as long as it's 
   set_time_limit(2m)
   tab = open_window(has_less_motion: true)
   tab.click("The Sink")
-  feed(tab, 6, [9, 0, 9])
-  feed(tab, 11, [9, 0, 8])
+  feed_crew(tab, 6, [9, 0, 9])
+  feed_crew(tab, 11, [9, 0, 8])
   toggle_tag(tab, 6, "belly")
   (jelly, bubbles) = ("#chef-6 .belly .fur", "#chef-11 .belly .fur")
   (left, right) = (boxes(tab, jelly)[0], boxes(tab, bubbles)[0])

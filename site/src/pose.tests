@@ -1,6 +1,6 @@
 import ./actor
 import ./buns { Buns, Count }
-import ./diner { Part, RaccoonId }
+import ./helpers { Handout, handed_out, to_crew, to_every_crew }
 import ./ranking { Order }
 import ./scenes { Scene }
 import ./stack { stacks_at }
@@ -59,18 +59,18 @@ type Request =
 
 // Plays each request for so many frames, and the last one to its end, and checks every frame.
 fn expect_smooth(session: [(Request, Frames)]) {
-  var scene = Scene.door, order = Order.points, extras = Buns()
+  var scene = Scene.door, order = Order.points, handouts = List<Handout>()
   var actors = stage.cues(stacks_at(scene), order).map(cue => Actor(cue))
   for at, (request, frames) in session {
     match request {
       :go_to(chosen) => scene = chosen
       :sort_by(chosen) => order = chosen
-      :give(diner, counts) => give(edit extras, diner, counts)
-      :give_everyone(counts) => for diner in 0..12 { give(edit extras, diner, counts) }
-      :confiscate => extras = Buns()
+      :give(diner, counts) => handouts += to_crew(diner, counts)
+      :give_everyone(counts) => handouts += to_every_crew(counts)
+      :confiscate => handouts.clear()
     }
 
-    cues = stage.cues(stacks_at(scene, extras: extras), order)
+    cues = stage.cues(stacks_at(scene, extras: handed_out(handouts)), order)
     is_last = at == session.size - 1
     for _ in 0..(if is_last { 130 } else { frames }) {
       if actor.all_finished(actors, cues) { break }
@@ -86,12 +86,6 @@ fn expect_smooth(session: [(Request, Frames)]) {
     }
 
     if is_last { expect actor.all_finished(actors, cues) }
-  }
-}
-
-fn give(edit extras: Buns, diner: Size, counts: [Count; 4]) {
-  for part in Part.all {
-    for _ in 0..counts[part.level] { extras.give(RaccoonId { diner, part }) }
   }
 }
 
@@ -116,9 +110,7 @@ test "no raccoon jumps when the tallest chef is rewound in mid-tumble" {
 // point of a fall to either side, just as they're sent to another scene.
 test "no raccoon jumps when its chef walks, stretches, leans and tumbles all at once" {
   (from, to) = each((Scene.handshake, Scene.door), (:handshake, :bins), (:icebox, :handshake))
-  var extras = Buns()
-  counts: [Count; 4] = [each(0, 9), each(0, 9), each(0, 9), each(0, 9)]
-  for diner in 0..12 { give(edit extras, diner, counts) }
+  extras = handed_out(to_every_crew([each(0, 9), each(0, 9), each(0, 9), each(0, 9)]))
   goals = stage.cues(stacks_at(to, extras: each(extras, Buns())), :points)
   for id, start in stage.cues(stacks_at(from, extras: extras), :points) {
     for tumble in 0..=tumble_frames {
@@ -132,8 +124,7 @@ test "no raccoon jumps when its chef walks, stretches, leans and tumbles all at 
 
 // `nobody_jumps` needs this. Figures only grow with scenes and buns, and no step overshoots.
 test "even with nine buns each, the cast is small enough for the proof that nobody jumps" {
-  var extras = Buns()
-  for diner in 0..12 { give(edit extras, diner, [9, 9, 9, 9]) }
+  extras = handed_out(to_every_crew([9, 9, 9, 9]))
   cues = stage.cues(stacks_at(Scene.all[each(0..8)], extras: extras), :points)
   expect cues.all(cue => is_life_size(cue.shape))
 }

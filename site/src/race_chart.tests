@@ -1,6 +1,6 @@
 import test_tabs { BrowserTab, css, wait }
 import ./cast
-import ./helpers { center, finishers, is_in_window, open_window, scene_shown }
+import ./helpers { center, feed, finishers, is_in_window, open_window, scene_shown }
 import ./scenes { Scene }
 
 with test_tabs
@@ -88,7 +88,7 @@ test "three buns for Dumpling leave Al's Alibi's line with no hats" {
   tab.click("The Pie Case")
   tab.press_in("Al's Alibi", "enter")
   expect scenes_as_hats(tab, 0).size == 2
-  for _ in 0..3 { tab.click("Give Dumpling a bun") }
+  feed(tab, "Dumpling", 3)
   expect scenes_as_hats(tab, 0).is_empty()
 }
 
@@ -216,7 +216,7 @@ test "the names at the finish follow the order, and the buns of a chef that's st
   expect finishers(tab)[..4] == ["Five Fingers", "Ringtail Room", "Chez Poubelle", "Tall Paul's"]
   expect rosettes(tab) == [("Ringtail Room", 2)]
   tab.press_in("Tall Paul's", "enter")
-  for _ in 0..4 { tab.click("Give Ladder a bun") }
+  feed(tab, "Ladder", 4)
   expect finishers(tab)[..4] == ["Five Fingers", "Ringtail Room", "Tall Paul's", "Chez Poubelle"]
   tab.click("A to Z")
   expect rosettes(tab) == [("Ringtail Room", 10)]

@@ -1,3 +1,5 @@
+import ./helpers { handed_out, to_crew }
+
 test "points and thefts add up through the scene, and no further" {
   al = stacks_at(:icebox)[0]
   expect al.crew.map(raccoon => raccoon.points) == [14, 20, 14, 13]
@@ -36,8 +38,7 @@ test "the six best performers, and Loose Lid, end fallen or within three steps o
 }
 
 test "a bun adds three ounces on its raccoon's own side, in every scene" {
-  var extras = Buns()
-  for part in [Part.knees, :belly, :belly] { extras.give(RaccoonId { diner: 0, part }) }
+  extras = handed_out(to_crew(0, [0, 1, 2, 0]))
   expect stacks_at(:door, extras: extras)[0].slips() == [0, 3, -6, 6]
   expect stacks_at(:pies, extras: extras)[0].slips() == [0, 27, -18, 6]
 }

@@ -1,8 +1,8 @@
 import test_tabs { BoundingBox, BrowserTab, css }
-import ./buns { Buns, max_buns }
+import ./buns { max_buns }
 import ./cast
-import ./diner { Part, RaccoonId }
-import ./helpers { center, open_window }
+import ./diner { Part }
+import ./helpers { Handout, center, handed_out, open_window }
 import ./scenes { Scene }
 import ./stack { stacks_at }
 
@@ -69,12 +69,8 @@ const ear_height = 9
 test "no stack leans or stretches out of its still, with all the buns that can push it one way" {
   for id, diner in cast.diners {
     for side in [-1, 1] {
-      var extras = Buns()
-      for part in Part.all {
-        if diner.crew[part.level].side.sign != side { continue }
-        for _ in 0..max_buns { extras.give(RaccoonId { diner: id, part }) }
-      }
-
+      pushers = Part.all.filter(part => diner.crew[part.level].side.sign == side)
+      extras = handed_out(pushers.map(part => Handout { diner: id, part, count: max_buns }))
       for scene in Scene.all {
         for bar in layout.shape_of(stacks_at(scene, extras: extras)[id]).stacked() {
           expect max(-bar.left(), bar.right()) + tail_length <= reach

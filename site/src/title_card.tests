@@ -1,6 +1,6 @@
 import test_tabs { BoundingBox, BrowserTab, css, wait }
 import ./cast
-import ./helpers { center, open_window, play_out }
+import ./helpers { center, feed, open_window, play_out }
 
 with test_tabs
 
@@ -125,7 +125,7 @@ test "a chef keeps its lane while it's fed, and takes its new one once it's let 
   wait(3s)
   tab.click("Washed Grape")
   before = tab.bounding_box("Give Sudsy a bun")
-  for _ in 0..4 { tab.click("Give Sudsy a bun") }
+  feed(tab, "Sudsy", 4)
   wait(4s)
   expect tab.attribute(css("#chef-11"), "transform") == "translate(1430 490)"
   expect tab.bounding_box("Give Sudsy a bun") == before
@@ -138,7 +138,7 @@ test "a chef that's still held takes its lane when the scene, the order or all t
   tab = open_window()
   tab.click("Food stolen")
   tab.click("Washed Grape")
-  for _ in 0..7 { tab.click("Give Sudsy a bun") }
+  feed(tab, "Sudsy", 7)
   tab.click(each("Next", "Play", "Peril"))
   wait(4s)
   expect tab.attribute(css("#chef-11"), "transform") == "translate(154 490)"
@@ -184,7 +184,7 @@ test "buns don't send a held chef behind its own card" {
   tab.click("Peril")
   wait(4s)
   tab.click("Honest Human")
-  for _ in 0..2 { tab.click("Give Hugh a bun") }
+  feed(tab, "Hugh", 2)
   wait(4s)
   expect not tab.bounding_box(css(".title-card")).overlaps(tab.bounding_box(css("#chef-5")))
 }

@@ -1,9 +1,8 @@
 // These watch the page frame by frame.
 import test_tabs { BrowserTab, css, wait }
-import ./buns { Buns }
-import ./diner { RaccoonId }
 import ./helpers {
-  Point, boxes, center, ids_from_the_back, ids_from_the_left, open_window, play_out, position,
+  Handout, Point, boxes, center, feed, handed_out, ids_from_the_back, ids_from_the_left,
+  open_window, play_out, position,
 }
 import ./pose { pose_of }
 import ./ranking { Order }
@@ -53,8 +52,7 @@ fn Click.new(
 fn expect_proved_frames(tab: BrowserTab, clicks: [Click]) {
   var frame = stage.cues(stacks_at(:door), :points).map(cue => Actor(cue))
   for click in clicks {
-    var extras = Buns()
-    for _ in 0..click.clatters_buns { extras.give(RaccoonId { diner: 6, part: :head }) }
+    extras = handed_out([Handout { diner: 6, part: :head, count: click.clatters_buns }])
     goals = stage.cues(stacks_at(click.scene, extras: extras), click.order)
     tab.click(click.button)
     expect shows(seen_middles(tab), frame)
@@ -162,10 +160,6 @@ test "the name tag is on its raccoon in every frame of a tumble, a shuffle and g
   }
 
   expect ids_from_the_left(tab)[0] == 0
-}
-
-fn feed(tab: BrowserTab, name: Str, count: Int) {
-  for _ in 0..count { tab.click("Give {name} a bun") }
 }
 
 fn expect_hats_throughout(tab: BrowserTab, id: Int, scene: Str) {
