@@ -1,5 +1,5 @@
 import test_tabs { css, wait }
-import ./helpers { feed, open_window, play_out }
+import ./helpers { feed, news, open_window, play_out, verdict }
 
 test "a raccoon holds from no buns to nine, and they're its own" {
   (hamlet, dumpling) = (RaccoonId { diner: 0, part: :knees }, RaccoonId { diner: 0, part: :belly })
@@ -14,16 +14,14 @@ test "eight buns leave an honest head on the very edge, and the ninth topples it
   tab.click("Honest Human")
   feed(tab, "Hugh", 8)
   wait(4s)
-  expect tab.texts(css(".verdict"))
-    == ["Teetering: 0.0 steps to spare on the shoulders of the belly."]
+  expect verdict(tab) == "Teetering: 0.0 steps to spare on the shoulders of the belly."
   expect tab.count(css(".chef .hat")) == 0
   tab.click("Give Hugh a bun")
   wait(4s)
   expect tab.count(css("#chef-5 .hat")) == 4
   expect tab.texts(css(".title-card .head p"))
     == ["Hugh 10 points, stole 27 oz →", "“The head enjoyed taxes and daylight.”"]
-  expect tab.texts(css(".news"))
-    == ["Sudden hats at Honest Human! Tall Paul's leads with 54 points."]
+  expect news(tab) == "Sudden hats at Honest Human! Tall Paul's leads with 54 points."
   expect tab.texts("Give Hugh a bun") == ["9 buns"]
   tab.click("Take a bun back from Hugh")
   wait(4s)
@@ -35,11 +33,10 @@ test "one bun changes the winner, until it's confiscated" with test_tabs {
   tab.click("Ringtail Room")
   tab.click("Give Plié a bun")
   play_out(tab, "The Handshake")
-  expect tab.texts(css(".news"))
-    == ["Sudden hats at Ringtail Room and Tall Paul's! Five Fingers wins with 90 points."]
+  expect news(tab)
+    == "Sudden hats at Ringtail Room and Tall Paul's! Five Fingers wins with 90 points."
   tab.click("Confiscate 1 bun")
-  expect tab.texts(css(".news"))
-    == ["Sudden hats at Tall Paul's! Ringtail Room wins with 94 points."]
+  expect news(tab) == "Sudden hats at Tall Paul's! Ringtail Room wins with 94 points."
 }
 
 test "buns on the other side put a fallen chef back on its feet" with test_tabs {
@@ -55,12 +52,10 @@ test "buns on the other side put a fallen chef back on its feet" with test_tabs 
 test "a bun that topples the leader leaves two sharing the lead" with test_tabs {
   tab = open_window()
   for button in ["The Pie Case", "Tall Paul's", "Give Ladder a bun"] { tab.click(button) }
-  expect tab.texts(css(".news")) == [
-    "Sudden hats at Tall Paul's! The chef is back at Al's Alibi. Chez Poubelle and Ringtail Room share the lead with 80 points.",
-  ]
+  expect news(tab)
+    == "Sudden hats at Tall Paul's! The chef is back at Al's Alibi. Chez Poubelle and Ringtail Room share the lead with 80 points."
   tab.click("Take a bun back from Ladder")
-  expect tab.texts(css(".news"))
-    == ["The chef is back at Al's Alibi. Tall Paul's leads with 89 points."]
+  expect news(tab) == "The chef is back at Al's Alibi. Tall Paul's leads with 89 points."
 }
 
 test "three share the lead, until one of them falls with the same points" with test_tabs {
@@ -70,29 +65,27 @@ test "three share the lead, until one of them falls with the same points" with t
   feed(tab, "Ladder", 6)
   tab.press_in("Bandit's Rest", "enter")
   feed(tab, "Lefty", 7)
-  expect tab.texts(css(".news")) == [
-    "Sudden hats at Bandit's Rest and Tall Paul's! Five Fingers and Loose Lid and Washed Grape share the lead with 53 points.",
-  ]
+  expect news(tab)
+    == "Sudden hats at Bandit's Rest and Tall Paul's! Five Fingers and Loose Lid and Washed Grape share the lead with 53 points."
   tab.press_in("Loose Lid", "enter")
   feed(tab, "Wobbles", 9)
   wait(4s)
   expect tab.count(css("#chef-6 .hat")) == 4 and tab.texts(css("#chef-6 .figure")) == ["53 points"]
 
   // Its hats aren't sudden, since those buns would have toppled it at The Door too.
-  expect tab.texts(css(".news")) == [
-    "Sudden hats at Bandit's Rest and Tall Paul's! Five Fingers and Washed Grape share the lead with 53 points.",
-  ]
+  expect news(tab)
+    == "Sudden hats at Bandit's Rest and Tall Paul's! Five Fingers and Washed Grape share the lead with 53 points."
 }
 
 test "a margin is given in steps, and food in ounces" with test_tabs {
   tab = open_window()
   tab.click("The Handshake")
   tab.click("Five Fingers")
-  verdict = "Teetering: 1.5 steps to spare on the shoulders of the feet."
-  expect tab.texts(css(".verdict")) == [verdict]
+  teetering = "Teetering: 1.5 steps to spare on the shoulders of the feet."
+  expect verdict(tab) == teetering
   tab.click("Give Dodger a bun")
-  expect tab.texts(css(".verdict")) == [verdict.replace("1.5", "0.5")]
+  expect verdict(tab) == teetering.replace("1.5", "0.5")
   tab.click("Give Dodger a bun")
-  expect tab.texts(css(".verdict")) == ["Toppled: 0.5 steps too far on the shoulders of the feet."]
+  expect verdict(tab) == "Toppled: 0.5 steps too far on the shoulders of the feet."
   expect tab.texts(css(".title-card .head .figures")) == ["Dodger 21 points, stole 20 oz →"]
 }

@@ -1,6 +1,6 @@
 import test_tabs { BrowserTab, css, wait }
 import ./cast
-import ./helpers { center, feed, finishers, ids_from_the_left, open_window }
+import ./helpers { center, feed, finishers, ids_from_the_left, mark_at, open_window }
 import ./ranking { Order }
 import ./scenes { Scene }
 
@@ -33,7 +33,7 @@ test "in every scene and order, the race has the chart's lanes, ranks and hats" 
   for scene in Scene.all {
     tab.click(scene.title)
     wait(100ms)
-    mark = ":nth-child({Int(scene) + 3})"
+    mark = mark_at(scene)
     signs = if order == :alphabet { List.filled(12, Text()) } else { tab.texts(css(".sign .rank")) }
     names = tab.texts(css(".race .start"))
     heights =

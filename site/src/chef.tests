@@ -2,7 +2,7 @@
 import test_tabs { BoundingBox, BrowserTab, css, wait }
 import ./cast
 import ./diner { Diner }
-import ./helpers { boxes, center, feed, feed_crew, ids_from_the_left, open_window }
+import ./helpers { bars_of, boxes, center, feed, feed_crew, ids_from_the_left, open_window }
 import ./scenes { Scene }
 
 with test_tabs
@@ -59,7 +59,7 @@ fn Scales.expect_stacked(self, box: BoundingBox, mark: F64, raccoon: Model) {
 
 fn expect_honest(tab: BrowserTab, scales: Scales, id: Int, crew: [Model]) {
   mark = center(boxes(tab, "#chef-{id} .mark")[0]).x
-  furs = boxes(tab, "#chef-{id} .fur").reversed()
+  furs = boxes(tab, bars_of(id)).reversed()
   if is_down(crew) {
     outlines = boxes(tab, "#chef-{id} .chalk rect")
     crowns = boxes(tab, "#chef-{id} .crown").reversed()

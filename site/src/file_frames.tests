@@ -1,5 +1,5 @@
 import test_tabs { BrowserTab, css }
-import ./helpers { feed, open_window }
+import ./helpers { card_title, feed, open_window }
 import ./scenes { Scene }
 
 with test_tabs
@@ -97,7 +97,7 @@ test "holding a chef opens its file, which stays open, and pointing opens none" 
   // A name opens another file without letting the chef go, and letting it go opens none.
   tab.click("Loose Lid")
   tab.click("The file on Five Fingers")
-  expect open_name(tab) == "Five Fingers" and tab.texts(css(".title-card h2")) == ["Loose Lid"]
+  expect open_name(tab) == "Five Fingers" and card_title(tab) == "Loose Lid"
   tab.click("Loose Lid")
   expect open_name(tab) == "Five Fingers"
 }

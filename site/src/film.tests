@@ -1,13 +1,12 @@
 // The news, the ranks and the rosette wait for a new scene to be acted.
 import test_tabs { BrowserTab, css, wait }
-import ./helpers { feed, ids_from_the_left, open_window, play_out }
+import ./helpers { feed, ids_from_the_left, news, open_window, play_out }
 
 with test_tabs
 
 const icebox_news = "Sudden hats at Al's Alibi! Tall Paul's leads with 75 points."
 
 fn by_points() -> Text { css(".sorter button", text: "Points") }
-fn news(tab: BrowserTab) -> Text { tab.texts(css(".news")).join("") }
 fn is_blank(tab: BrowserTab) -> Bool { news(tab) == "" and tab.count(css(".sign .rank")) == 0 }
 fn is_told(tab: BrowserTab) -> Bool { news(tab) != "" and tab.count(css(".sign .rank")) == 12 }
 

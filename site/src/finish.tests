@@ -1,12 +1,10 @@
 import test_tabs { BrowserTab, css }
 import ./cast
-import ./helpers { feed, open_window, play_out }
+import ./helpers { ending, feed, open_window, play_out }
 import ./ranking { Order }
 import ./scenes { Scene }
 
 with test_tabs
-
-fn ending(tab: BrowserTab) -> Text { tab.texts(css(".file h3 + .ending")).join("") }
 
 fn with_rosettes(tab: BrowserTab) -> List<Text> { tab.texts(css(".race .finish:has(.prize)")) }
 

@@ -3,22 +3,13 @@ import random
 import test_tabs { BoundingBox, BrowserTab, css, wait }
 import ./cast
 import ./helpers {
-  ids_from_the_back, ids_from_the_left, is_in_window, open_window, scroll_page, top_of,
+  bars_of, held_card_title, ids_from_the_back, ids_from_the_left, is_between_edges,
+  is_clear_of_card, is_in_window, news, open_window, scroll_page, top_of,
 }
 import ./ranking { Order }
 import ./scenes { Scene }
 
 with test_tabs
-
-// All that matches is inside the part of the chart that shows, and none of it is behind the card.
-fn is_in_sight(tab: BrowserTab, selector: Str) -> Bool {
-  frames = tab.bounding_boxes(css(".scroller, .title-card"))
-  tab.bounding_boxes(css(selector)).all(box => {
-    frames[0].x <= box.x
-      and box.x + box.width <= frames[0].x + frames[0].width
-      and not frames[1..].any(card => card.overlaps(box))
-  })
-}
 
 test "on a phone, a held chef doesn't walk out of the picture" {
   tab = open_window(390, 900)
@@ -26,7 +17,7 @@ test "on a phone, a held chef doesn't walk out of the picture" {
   tab.tap("A to Z")
   for _ in 0..10 {
     wait(250ms)
-    expect is_in_sight(tab, "#chef-10 .fur")
+    expect is_between_edges(tab, bars_of(10)) and is_clear_of_card(tab, bars_of(10))
   }
 }
 
@@ -34,7 +25,7 @@ test "a raccoon that's picked in the notebook isn't left behind another chef's c
   tab = open_window(1280, 900, has_less_motion: true)
   tab.click("Tall Paul's")
   tab.click("Follow Clatter")
-  expect is_in_sight(tab, ".halo")
+  expect is_between_edges(tab, ".halo") and is_clear_of_card(tab, ".halo")
 }
 
 test "whoever was last held or followed is lit and in sight, in each scene and order" {
@@ -54,7 +45,8 @@ test "whoever was last held or followed is lit and in sight, in each scene and o
     for button in [Scene.all[(id + 1) % 8].title, Order.all[(id + 1) % 5].label] {
       tab.press_in(css(".strip button, .sorter button", text: button), "enter")
       wait(100ms)
-      expect is_in_sight(tab, "#chef-{id} .fur") and tab.count(css("#chef-{id}.upstaged")) == 0
+      expect is_between_edges(tab, bars_of(id)) and is_clear_of_card(tab, bars_of(id))
+      expect tab.count(css("#chef-{id}.upstaged")) == 0
     }
   }
 }
@@ -101,8 +93,7 @@ test "Odette is in the window from The Door to her win" {
     wait(1s)
   }
 
-  expect tab.texts(css(".news"))
-    == ["Sudden hats at Tall Paul's! Ringtail Room wins with 94 points."]
+  expect news(tab) == "Sudden hats at Tall Paul's! Ringtail Room wins with 94 points."
   expect is_in_window(tab, ".news", width, height)
   expect is_in_window(tab, "#chef-9 .rosette", width, height)
 }
@@ -118,7 +109,7 @@ test "Follow in the notebook goes up to a chef that's held, and on its card move
   tab.click("Al's Alibi")
   follow_from_notebook(tab, "Alphonse")
   expect is_in_window(tab, ".caption, .chart", 1440, 900)
-  expect tab.texts(css(".title-card.held h2")) == ["Al's Alibi"]
+  expect held_card_title(tab) == "Al's Alibi"
   scroll_page(tab, 150.0)
   top = top_of(tab, "html")
   tab.click(css(".title-card [aria-label='Follow Hamlet']"))
@@ -167,7 +158,7 @@ test "in any window, Follow in the notebook shows the raccoon, and all that fits
       expect height_shown(box, height) > min(box.height, F64(height)) - 1.0
     }
 
-    expect tab.texts(css(".title-card.held h2")) == if held == diner { [diner] } else { [] }
+    expect held_card_title(tab) == if held == diner { diner } else { "" }
     tab.press("enter")
     tab.press("escape")
   }

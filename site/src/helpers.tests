@@ -4,6 +4,7 @@ import ./buns { Buns, Count }
 import ./cast
 import ./day { DinerId }
 import ./diner { Part, RaccoonId }
+import ./scenes { Scene }
 import ./stage
 
 pub fn open_window(
@@ -54,8 +55,35 @@ pub fn is_in_window(tab: BrowserTab, selector: Str, width: Int, height: Int) -> 
   })
 }
 
-pub fn scene_shown(tab: BrowserTab) -> Text {
-  tab.texts(css("[role=tab][aria-selected=true]")).join("")
+// There's a match, and every one is within the part of the chart's width that shows.
+pub fn is_between_edges(tab: BrowserTab, selector: Str) -> Bool {
+  found = tab.bounding_boxes(css(".scroller, {selector}"))
+  (left, right) = (found[0].x, found[0].x + found[0].width)
+  found.size > 1 and found[1..].all(box => left <= box.x and box.x + box.width <= right)
+}
+
+pub fn is_clear_of_card(tab: BrowserTab, selector: Str) -> Bool {
+  if tab.count(css(".title-card")) == 0 { return true }
+  card = tab.bounding_box(css(".title-card"))
+  not tab.bounding_boxes(css(selector)).any(box => card.overlaps(box))
+}
+
+// These are selectors: a chef's four bars, and each line's mark for one scene of the race.
+pub fn bars_of(id: DinerId) -> Text { "#chef-{id} .fur" }
+pub fn mark_at(scene: Scene) -> Text { ":nth-child({Int(scene) + 1} of .mark)" }
+
+// Each of these is empty while the page doesn't show it.
+pub fn scene_shown(tab: BrowserTab) -> Text { text_of(tab, "[role=tab][aria-selected=true]") }
+pub fn news(tab: BrowserTab) -> Text { text_of(tab, ".news") }
+pub fn card_title(tab: BrowserTab) -> Text { text_of(tab, ".title-card h2") }
+pub fn held_card_title(tab: BrowserTab) -> Text { text_of(tab, ".title-card.held h2") }
+pub fn verdict(tab: BrowserTab) -> Text { text_of(tab, ".verdict") }
+pub fn ending(tab: BrowserTab) -> Text { text_of(tab, ".file h3 + .ending") }
+
+fn text_of(tab: BrowserTab, selector: Str) -> Text {
+  found = tab.texts(css(selector))
+  expect found.size <= 1
+  found.join("")
 }
 
 pub fn number(tab: BrowserTab, selector: Str, name: Str) -> F64 {

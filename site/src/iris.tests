@@ -1,6 +1,8 @@
 import test_tabs { BrowserTab, css, wait }
 import ./cast
-import ./helpers { boxes, feed_crew, ids_from_the_back, open_window }
+import ./helpers {
+  bars_of, boxes, card_title, feed_crew, held_card_title, ids_from_the_back, open_window,
+}
 
 with test_tabs
 
@@ -10,7 +12,7 @@ fn expect_card_for(tab: BrowserTab, selector: Str, name: Str) {
   for box in tab.bounding_boxes(css(selector)) {
     for x in [box.x + 2.0, box.x + box.width - 2.0] {
       tab.point_at(css(".picture"), x - picture.x, box.y + box.height / 2.0 - picture.y)
-      expect tab.texts(css(".title-card h2")) == [name]
+      expect card_title(tab) == name
     }
   }
 }
@@ -29,7 +31,7 @@ test "pointing at any raccoon questions its own chef, standing or fallen" {
   tab.click("The Bins")
   for id, diner in cast.diners {
     feed_crew(tab, id, [9])
-    expect_card_for(tab, "#chef-{id} .fur", diner.name)
+    expect_card_for(tab, bars_of(id), diner.name)
     tab.click("Confiscate 9 buns")
   }
 }
@@ -45,7 +47,7 @@ test "where two chefs lean into each other, a click holds the one in front" {
   tab.pointer_down()
   wait(300ms)
   tab.pointer_up()
-  expect tab.texts(css(".title-card.held h2")) == ["Loose Lid"]
+  expect held_card_title(tab) == "Loose Lid"
 }
 
 fn toggle_tag(tab: BrowserTab, id: Int, part: Str) {

@@ -1,7 +1,7 @@
 import random
 import test_tabs { BrowserTab, css, wait }
 import ./cast
-import ./helpers { open_window, play_out }
+import ./helpers { bars_of, card_title, held_card_title, is_between_edges, open_window, play_out }
 import ./ranking { Order }
 
 with test_tabs
@@ -17,22 +17,12 @@ fn scrolled(tab: BrowserTab) -> F64 {
   frame.x - picture.x
 }
 
-fn is_on_screen(tab: BrowserTab, id: Int) -> Bool { is_between_edges(tab, "#chef-{id} .fur") }
-
-fn is_between_edges(tab: BrowserTab, selector: Str) -> Bool {
-  boxes = tab.bounding_boxes(css(".scroller, {selector}"))
-  boxes.size > 1
-    and boxes[1..].all(
-      box => boxes[0].x <= box.x and box.x + box.width <= boxes[0].x + boxes[0].width
-    )
-}
-
-// All four raccoons are on the screen in every frame until they're hats.
+// All four raccoons are between the chart's edges in every frame until they're hats.
 fn expect_fall_seen(tab: BrowserTab, id: Int) {
   var frames_in_midair = 0
   for _ in 0..80 {
     if tab.count(css("#chef-{id} .chalk")) == 1 {
-      expect is_on_screen(tab, id)
+      expect is_between_edges(tab, bars_of(id))
       frames_in_midair += 1
     }
 
@@ -47,11 +37,11 @@ test "a phone sees Al's Alibi fall, and then Bandit's Rest, which is the first o
   set_time_limit(2m)
   tab = open_window(each(320, 390))
   start_at_left_of(tab, "The Pantry")
-  expect not is_on_screen(tab, 0)
+  expect not is_between_edges(tab, bars_of(0))
   tab.click("Next")
   expect_fall_seen(tab, 0)
   wait(5s)
-  expect not is_on_screen(tab, 1)
+  expect not is_between_edges(tab, bars_of(1))
   tab.click("Next")
   expect_fall_seen(tab, 1)
 }
@@ -62,7 +52,7 @@ test "a fall is seen when the film plays, skips or goes back" {
     each(("The Pantry", "Play"), ("The Sink", "The Griddle"), ("The Pie Case", "Back"))
   tab = open_window(390)
   start_at_left_of(tab, from)
-  expect not is_on_screen(tab, 0)
+  expect not is_between_edges(tab, bars_of(0))
   tab.click(button)
   expect_fall_seen(tab, 0)
 }
@@ -84,7 +74,7 @@ test "with less motion, the chart goes to where the hats have cut to" {
   tab.set_reduced_motion(true)
   tab.click("The Handshake")
   wait(100ms)
-  expect tab.count(css("#chef-1 .hat")) == 4 and is_on_screen(tab, 1)
+  expect tab.count(css("#chef-1 .hat")) == 4 and is_between_edges(tab, bars_of(1))
 }
 
 test "the chart stays with a chef that's held or followed, whoever falls" {
@@ -95,7 +85,7 @@ test "the chart stays with a chef that's held or followed, whoever falls" {
   for _ in 0..2 {
     tab.click("Next")
     for _ in 0..10 {
-      expect is_on_screen(tab, 10) and scrolled(tab) == 0.0
+      expect is_between_edges(tab, bars_of(10)) and scrolled(tab) == 0.0
       wait(400ms)
     }
   }
@@ -123,7 +113,7 @@ test "One Guy Grill is still in sight once the phone is turned, or the window na
   wait(1s)
   tab.resize(narrowed, taller)
   wait(20ms)
-  expect is_on_screen(tab, 8)
+  expect is_between_edges(tab, bars_of(8))
 }
 
 test "Hamlet's chef is in sight once the phone is turned, and while it gets up" {
@@ -134,11 +124,11 @@ test "Hamlet's chef is in sight once the phone is turned, and while it gets up" 
   wait(5s)
   tab.resize(390, 844)
   wait(20ms)
-  expect is_on_screen(tab, 0) and tab.count(css("#chef-0 .hat")) == 4
+  expect is_between_edges(tab, bars_of(0)) and tab.count(css("#chef-0 .hat")) == 4
   tab.tap("The Pie Case")
   for _ in 0..60 {
     wait(50ms)
-    expect is_on_screen(tab, 0)
+    expect is_between_edges(tab, bars_of(0))
   }
 
   expect tab.count(css("#chef-0 .chalk")) == 0
@@ -189,10 +179,10 @@ test "whoever is being watched is in sight after every move, and after every cha
 
     wait(100ms)
     watched = [held, tabbed, followed].filter_map(chef => chef).first() else continue
-    expect is_on_screen(tab, watched)
+    expect is_between_edges(tab, bars_of(watched))
     tab.resize(320 + rng.below(900), 900)
     wait(20ms)
-    expect is_on_screen(tab, watched)
+    expect is_between_edges(tab, bars_of(watched))
   }
 }
 
@@ -222,10 +212,10 @@ test "someone who has scrolled away is brought back by a new width, and not by a
   tab.scroll_by(css(".scroller"), 2000.0, 0.0)
   tab.resize(390, 700)
   wait(100ms)
-  expect not is_on_screen(tab, 10)
+  expect not is_between_edges(tab, bars_of(10))
   tab.resize(400, 700)
   wait(100ms)
-  expect is_on_screen(tab, 10)
+  expect is_between_edges(tab, bars_of(10))
 }
 
 test "a fall is kept in sight when the phone is turned in the middle of it" {
@@ -238,8 +228,6 @@ test "a fall is kept in sight when the phone is turned in the middle of it" {
   wait(20ms)
   expect_fall_seen(tab, 0)
 }
-
-fn lit(tab: BrowserTab) -> List<Text> { tab.texts(css(".title-card h2")) }
 
 // Only the Tab key itself closes the iris.
 fn tab_to(tab: BrowserTab, name: Str) {
@@ -257,11 +245,14 @@ test "the chart keeps up with Washed Grape once it's tabbed to, ahead of a follo
   for _ in 0..7 {
     tab.press("right")
     wait(5s)
-    expect tab.is_focused("Washed Grape") and lit(tab) == ["Washed Grape"] and is_on_screen(tab, 11)
+    expect tab.is_focused("Washed Grape")
+      and card_title(tab) == "Washed Grape"
+      and is_between_edges(tab, bars_of(11))
   }
 
   tab.press("escape")
-  expect lit(tab).is_empty() and is_on_screen(tab, if is_paul_followed { 10 } else { 11 })
+  expect card_title(tab) == ""
+    and is_between_edges(tab, bars_of(if is_paul_followed { 10 } else { 11 }))
 }
 
 test "the chart stays with a chef that's tabbed to, whoever falls or passes under a resting mouse" {
@@ -273,7 +264,7 @@ test "the chart stays with a chef that's tabbed to, whoever falls or passes unde
   tab.press("right")
   for _ in 0..20 {
     wait(200ms)
-    expect lit(tab) == ["Honest Human"] and is_on_screen(tab, 5)
+    expect card_title(tab) == "Honest Human" and is_between_edges(tab, bars_of(5))
   }
 }
 
@@ -281,7 +272,7 @@ test "the chart stays with a chef that's tabbed to, whoever falls or passes unde
 fn tab_away_from_paul(tab: BrowserTab) {
   tab.click("Follow Paul")
   tab_to(tab, "Midnight Oil")
-  expect not is_on_screen(tab, 10)
+  expect not is_between_edges(tab, bars_of(10))
 }
 
 test "the mouse takes the iris from a chef that's tabbed to, and never scrolls the chart" {
@@ -293,13 +284,13 @@ test "the mouse takes the iris from a chef that's tabbed to, and never scrolls t
   ] {
     tab.hover(target)
     wait(1s)
-    expect lit(tab).join("") == card and scrolled(tab) == place
+    expect card_title(tab) == card and scrolled(tab) == place
   }
 
   // The followed raccoon is next in line, once something else happens.
   tab.press("right")
   wait(100ms)
-  expect is_on_screen(tab, 10)
+  expect is_between_edges(tab, bars_of(10))
 }
 
 test "the chart doesn't dart to a followed raccoon in the middle of a Tab or a click" {
@@ -312,17 +303,17 @@ test "the chart doesn't dart to a followed raccoon in the middle of a Tab or a c
   expect scrolled(tab) == place
   tab.key_up("tab")
   tab.key_up("shift")
-  expect lit(tab) == ["Washed Grape"] and scrolled(tab) == place
+  expect card_title(tab) == "Washed Grape" and scrolled(tab) == place
   tab.hover("Five Fingers")
   tab.pointer_down()
   wait(100ms)
   tab.pointer_up()
-  expect tab.texts(css(".title-card.held h2")) == ["Five Fingers"] and scrolled(tab) == place
+  expect held_card_title(tab) == "Five Fingers" and scrolled(tab) == place
 }
 
 test "tabbing on past the last chef takes the chart to the followed raccoon" {
   tab = open_window(720, 900, has_less_motion: true)
   tab_away_from_paul(tab)
   tab.press("tab")
-  expect lit(tab).is_empty() and is_on_screen(tab, 10)
+  expect card_title(tab) == "" and is_between_edges(tab, bars_of(10))
 }

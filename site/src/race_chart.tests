@@ -1,6 +1,8 @@
 import test_tabs { BrowserTab, css, wait }
 import ./cast
-import ./helpers { center, feed, finishers, is_in_window, open_window, scene_shown }
+import ./helpers {
+  center, ending, feed, finishers, held_card_title, is_in_window, mark_at, open_window, scene_shown,
+}
 import ./scenes { Scene }
 
 with test_tabs
@@ -21,7 +23,7 @@ fn scenes_as_hats(tab: BrowserTab, id: Int) -> List<Text> {
   titles = tab.texts(css(".stops li"))
   List
     .filled_by(titles.size, at => at)
-    .filter(at => tab.count(css("#line-{id} > :nth-child({at + 3}) .down")) == 1)
+    .filter(at => tab.count(css("#line-{id} > {mark_at(Scene.all[at])} .down")) == 1)
     .map(at => titles[at])
 }
 
@@ -146,8 +148,7 @@ test "Tab goes down the names, and along the marks of the open file" {
   for key in ["shift+tab", "shift+tab"] { tab.press(key) }
   expect tab.is_focused("Bandit's Rest at The Door, rank 2")
   tab.press("enter")
-  expect scene_shown(tab) == "The Door"
-    and tab.texts(css(".title-card.held h2")) == ["Bandit's Rest"]
+  expect scene_shown(tab) == "The Door" and held_card_title(tab) == "Bandit's Rest"
   expect tab.is_focused("Close") and is_in_window(tab, ".chart", 1280, 800)
 }
 
@@ -191,8 +192,6 @@ fn rosettes(tab: BrowserTab) -> List<(Text, Int)> {
   List.filled_by(rows.size, at => (names[at], rows[at]))
 }
 
-fn ending(tab: BrowserTab) -> Text { tab.texts(css(".ending")).join("") }
-
 test "each line is named at its finish too, and that name opens the file" {
   tab = open_window(1440, 900, has_less_motion: true)
   tab.click("The Handshake")
@@ -233,7 +232,7 @@ test "however far the day has gone, each name at the finish is at the end of its
     tab.click(scene.title)
     tab.click("The Door")
     names = tab.bounding_boxes(css(".race .finish"))
-    marks = tab.bounding_boxes(css(".lines li > :nth-child({Int(scene) + 3})"))
+    marks = tab.bounding_boxes(css(".lines li > {mark_at(scene)}"))
     threads = tab.bounding_boxes(css(".race .thread"))
     expect names.size == 12 and tab.count(css(".race .mark")) == 12 * (Int(scene) + 1)
     for at, name in names {

@@ -1,10 +1,8 @@
 import test_tabs { BoundingBox, BrowserTab, css, wait }
 import ./cast
-import ./helpers { center, feed, open_window, play_out }
+import ./helpers { card_title, center, feed, open_window, play_out, verdict }
 
 with test_tabs
-
-fn card_title(tab: BrowserTab) -> Text { tab.texts(css(".title-card h2")).join("") }
 
 // A button shrinks about its middle while it's pressed, and for a moment after a tap.
 fn is_still_at(tab: BrowserTab, button: Str, before: BoundingBox) -> Bool {
@@ -27,7 +25,7 @@ test "pointing at a chef lifts its apron, and gives each raccoon's figures and e
     "Gumshoe 17 points, stole nothing",
     "“The feet had been elsewhere.”",
   ]
-  expect tab.texts(css(".verdict")) == ["Steady: 5.8 steps to spare on the shoulders of the feet."]
+  expect verdict(tab) == "Steady: 5.8 steps to spare on the shoulders of the feet."
   tab.hover("Play")
   expect tab.count(css(".title-card, .lifted")) == 0
 }
@@ -36,7 +34,7 @@ test "the plumb line and the card show whose shoulders a fallen stack went past"
   tab = open_window()
   play_out(tab, "The Pantry")
   tab.hover("Loose Lid")
-  expect tab.texts(css(".verdict")) == ["Toppled: 3.0 steps too far on the shoulders of the belly."]
+  expect verdict(tab) == "Toppled: 3.0 steps too far on the shoulders of the belly."
   expect tab.attribute(css("#chef-6 .plumb"), "transform") == "translate(0 -168)"
   expect tab.attribute(css("#chef-6 .plumb path"), "transform") == "translate(-27 0)"
 }
@@ -59,8 +57,7 @@ test "a held chef stays in the iris through other scenes and orders" {
   wait(5s)
   tab.hover("Al's Alibi")
   expect card_title(tab) == "Tall Paul's"
-  expect tab.texts(css(".verdict"))
-    == ["Teetering: 0.1 steps to spare on the shoulders of the feet."]
+  expect verdict(tab) == "Teetering: 0.1 steps to spare on the shoulders of the feet."
   tab.click("Al's Alibi")
   expect card_title(tab) == "Al's Alibi"
   tab.click("Al's Alibi")

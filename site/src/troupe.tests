@@ -1,9 +1,6 @@
 // These watch the page frame by frame.
 import test_tabs { BrowserTab, css, wait }
-import ./helpers {
-  Handout, Point, boxes, center, feed, handed_out, ids_from_the_back, ids_from_the_left,
-  open_window, play_out, position,
-}
+import ./helpers { Handout, Point, boxes, center, feed, handed_out, ids_from_the_back, ids_from_the_left, open_window, play_out, position, verdict }
 import ./pose { pose_of }
 import ./ranking { Order }
 import ./scenes { Scene }
@@ -169,8 +166,6 @@ fn expect_hats_throughout(tab: BrowserTab, id: Int, scene: Str) {
     wait(glance)
   }
 }
-
-fn verdict(tab: BrowserTab) -> Text { tab.texts(css(".verdict")).join("") }
 
 test "Ringtail Room stays four hats from The Icebox to The Bins and back, until a bun is taken" {
   set_time_limit(3m)
