@@ -76,16 +76,3 @@ test "three share the lead, until one of them falls with the same points" with t
   expect news(tab)
     == "Sudden hats at Bandit's Rest and Tall Paul's! Five Fingers and Washed Grape share the lead with 53 points."
 }
-
-test "a margin is given in steps, and food in ounces" with test_tabs {
-  tab = open_window()
-  tab.click("The Handshake")
-  tab.click("Five Fingers")
-  teetering = "Teetering: 1.5 steps to spare on the shoulders of the feet."
-  expect verdict(tab) == teetering
-  tab.click("Give Dodger a bun")
-  expect verdict(tab) == teetering.replace("1.5", "0.5")
-  tab.click("Give Dodger a bun")
-  expect verdict(tab) == "Toppled: 0.5 steps too far on the shoulders of the feet."
-  expect tab.texts(css(".title-card .head .figures")) == ["Dodger 21 points, stole 20 oz →"]
-}

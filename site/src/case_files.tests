@@ -76,16 +76,3 @@ test "the case files don't mention a scene until it's reached" {
     expect tab.has_text(css(".case-files"), scene.title)
   }
 }
-
-test "as the film plays and the open file grows, the notebook stays still for its reader" {
-  set_time_limit(2m)
-  tab = open_window(each(390, 1280))
-  tab.click(each("The Door", "Peril"))
-  tab.press("p")
-  tab.scroll_by(css(".caption"), 0.0, tab.bounding_box(css(".ledger")).y + 20.0)
-  top = tab.bounding_box(css(".ledger")).y
-  for _ in 0..3 {
-    wait(5s)
-    expect tab.bounding_box(css(".ledger")).y.is_near(top, 1.0)
-  }
-}

@@ -1,4 +1,4 @@
-// The news, the ranks and the rosette wait for a new scene to be acted.
+// What waits for a new scene to be acted, and when buns begin to count toward the lanes.
 import test_tabs { BrowserTab, css, wait }
 import ./helpers { feed, ids_from_the_left, news, open_window, play_out }
 
@@ -157,4 +157,43 @@ test "the news compares a scene with the one before it in the script, however it
   wait(100ms)
   expect news(tab)
     == "Sudden hats at Bandit's Rest and One Guy Grill! Tall Paul's leads with 82 points."
+}
+
+test "a chef keeps its lane while it's fed, and takes its new one once it's let go" {
+  set_time_limit(2m)
+  tab = open_window(1440)
+  tab.click("Food stolen")
+  wait(3s)
+  tab.click("Washed Grape")
+  before = tab.bounding_box("Give Sudsy a bun")
+  feed(tab, "Sudsy", 4)
+  wait(4s)
+  expect tab.attribute(css("#chef-11"), "transform") == "translate(1430 490)"
+  expect tab.bounding_box("Give Sudsy a bun") == before
+  tab.click(each("Close", "Washed Grape", "Honest Human"))
+  wait(4s)
+  expect tab.attribute(css("#chef-11"), "transform") == "translate(154 490)"
+}
+
+test "a chef that's still held takes its lane when the scene, the order or all the buns go" {
+  tab = open_window()
+  tab.click("Food stolen")
+  tab.click("Washed Grape")
+  feed(tab, "Sudsy", 7)
+  tab.click(each("Next", "Play", "Peril"))
+  wait(4s)
+  expect tab.attribute(css("#chef-11"), "transform") == "translate(154 490)"
+  tab.click("The Door")
+  tab.click("Confiscate 7 buns")
+  wait(4s)
+  expect tab.attribute(css("#chef-11"), "transform") == "translate(1430 490)"
+}
+
+test "the best chef still standing gets a rosette, at the end and not before" {
+  tab = open_window()
+  play_out(tab, "The Bins")
+  expect tab.count(css(".rosette")) == 0
+  tab.click("Next")
+  wait(5s)
+  expect tab.count(css(".rosette")) == 1 and tab.count(css("#chef-9 .rosette")) == 1
 }

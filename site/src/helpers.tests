@@ -21,6 +21,9 @@ pub fn open_window(
   tab
 }
 
+// This is a little less than a frame, so that none is missed.
+pub const glance = 50ms
+
 // Goes to a scene, and waits for as long as the longest scramble.
 pub fn play_out(tab: BrowserTab, scene: Str) {
   tab.click(scene)

@@ -1,7 +1,7 @@
 import test_tabs { BrowserTab, css, wait }
 import ./cast
 import ./helpers {
-  bars_of, boxes, card_title, feed_crew, held_card_title, ids_from_the_back, open_window,
+  bars_of, boxes, card_title, center, feed_crew, held_card_title, ids_from_the_back, open_window,
 }
 
 with test_tabs
@@ -71,4 +71,36 @@ test "Jelly is in front of Bubbles, to see and to point at, for as long as it's 
   toggle_tag(tab, 6, "belly")
   expect ids_from_the_back(tab).last() == 11
   expect_card_for(tab, bubbles, "Washed Grape")
+}
+
+test "the iris is centered on each chef, and the card never covers it" {
+  set_time_limit(2m)
+  tab = open_window(each(1024, 1440), has_less_motion: true)
+  tab.click("The Handshake")
+  wait(1s)
+  for id in 0..12 {
+    tab.hover(css("#question-{id}"))
+    (chef, circle) =
+      (tab.bounding_box(css("#chef-{id} .sign rect")), tab.bounding_box(css(".iris")))
+    expect (circle.x + circle.width / 2.0).is_near(chef.x + chef.width / 2.0, 1.0)
+    expect not tab.bounding_box(css(".title-card")).overlaps(tab.bounding_box(css("#chef-{id}")))
+  }
+}
+
+test "the iris takes in the whole chef, and closes to little more than that" {
+  set_time_limit(2m)
+  tab = open_window(has_less_motion: true)
+  tab.click(each("The Door", "The Handshake"))
+  wait(1s)
+  for id in 0..12 {
+    tab.hover(css("#question-{id}"))
+    iris = tab.bounding_box(css(".iris"))
+    expect iris.height.is_near(iris.width, 1.0)
+    expect iris.height < 1.4 * tab.bounding_box(css("#chef-{id}")).height
+    for box in tab.bounding_boxes(css("#chef-{id} :is(.fur, .linen, .chalk rect, .sign rect)")) {
+      across = (center(box).x - center(iris).x).abs() + box.width / 2.0
+      down = (center(box).y - center(iris).y).abs() + box.height / 2.0
+      expect across.hypot(down) < iris.width / 2.0
+    }
+  }
 }

@@ -33,15 +33,6 @@ test "an arrow counts from the scene that's showing, and not the one that was cl
   expect scene_shown(tab) == scene
 }
 
-test "a film that's playing doesn't pull a reader back up from the notebook" {
-  tab = open_window()
-  tab.click("The Door")
-  tab.press("p")
-  tab.scroll_by(css(".caption"), 0.0, 900.0)
-  wait(6s)
-  expect tab.is_focused("The Pantry") and tab.bounding_box(css("html")).y == -900.0
-}
-
 test "holding P down starts the film once" {
   tab = open_window()
   tab.key_down("p")

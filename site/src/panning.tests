@@ -1,8 +1,12 @@
+// Where the chart is too wide for the window, who it keeps up with.
 import random
 import test_tabs { BrowserTab, css, wait }
 import ./cast
-import ./helpers { bars_of, card_title, held_card_title, is_between_edges, open_window, play_out }
+import ./helpers {
+  bars_of, card_title, held_card_title, is_between_edges, is_clear_of_card, open_window, play_out,
+}
 import ./ranking { Order }
+import ./scenes { Scene }
 
 with test_tabs
 
@@ -316,4 +320,37 @@ test "tabbing on past the last chef takes the chart to the followed raccoon" {
   tab_away_from_paul(tab)
   tab.press("tab")
   expect card_title(tab) == "" and is_between_edges(tab, bars_of(10))
+}
+
+test "on a phone, a held chef doesn't walk out of the picture" {
+  tab = open_window(390, 900)
+  tab.tap("Tall Paul's")
+  tab.tap("A to Z")
+  for _ in 0..10 {
+    wait(250ms)
+    expect is_between_edges(tab, bars_of(10)) and is_clear_of_card(tab, bars_of(10))
+  }
+}
+
+test "whoever was last held or followed is lit and in sight, in each scene and order" {
+  set_time_limit(3m)
+  tab = open_window(each(320, 768, 1280), 900, has_less_motion: true)
+  for id, diner in cast.diners {
+    // Each is picked while the one before is still held or followed.
+    if id % 2 == 0 {
+      tab.press_in(css("#question-{id}"), "enter")
+    } else {
+      name = diner.crew[id / 2 % 4].name
+      tab.type("Search the notebook", name)
+      wait(1s)
+      tab.press_in("Follow {name}", "enter")
+    }
+
+    for button in [Scene.all[(id + 1) % 8].title, Order.all[(id + 1) % 5].label] {
+      tab.press_in(css(".strip button, .sorter button", text: button), "enter")
+      wait(100ms)
+      expect is_between_edges(tab, bars_of(id)) and is_clear_of_card(tab, bars_of(id))
+      expect tab.count(css("#chef-{id}.upstaged")) == 0
+    }
+  }
 }

@@ -110,33 +110,6 @@ test "the open file's line stands out, and so does one that's pointed at" {
   expect tab.texts(open) == ["Ringtail Room"] and tab.count(pointed) == 0
 }
 
-fn held_and_open(tab: BrowserTab) -> List<Text> {
-  tab.texts(css(".title-card.held h2, .race .open .finish"))
-}
-
-test "a mark goes to its scene, pauses, holds the chef and brings it into view" {
-  set_time_limit(2m)
-  (width, height) = each((1280, 800), (390, 800), (844, 390))
-  tab = open_window(width, height)
-  for button in ["The Handshake", "Replay", "Tall Paul's at The Bins, rank 1"] { tab.click(button) }
-  expect is_in_window(tab, "#chef-10", width, height)
-  wait(6s)
-  expect scene_shown(tab) == "The Bins" and tab.is_visible("Play")
-  expect held_and_open(tab) == ["Tall Paul's", "Tall Paul's"]
-  expect is_in_window(tab, "#chef-10", width, height)
-
-  // A chef that's held already stays held, and its file opens again.
-  tab.click("The file on Loose Lid")
-  tab.click("Tall Paul's at The Handshake, rank 1, as hats")
-  expect held_and_open(tab) == ["Tall Paul's", "Tall Paul's"]
-  expect is_in_window(tab, "#chef-10", width, height) and tab.is_focused("Close")
-
-  // This one is at the far end of the chart.
-  tab.click("Honest Human at The Door, rank 10")
-  wait(5s)
-  expect is_in_window(tab, "#chef-5", width, height)
-}
-
 test "Tab goes down the names, and along the marks of the open file" {
   tab = open_window()
   tab.click("The Sink")

@@ -120,3 +120,25 @@ test "as the case files grow, the notebook stays still for a reader who's among 
     expect top_of(tab, ".ledger").is_near(top, 1.0)
   }
 }
+
+test "a film that's playing doesn't pull a reader back up from the notebook" {
+  tab = open_window()
+  tab.click("The Door")
+  tab.press("p")
+  tab.scroll_by(css(".caption"), 0.0, 900.0)
+  wait(6s)
+  expect tab.is_focused("The Pantry") and tab.bounding_box(css("html")).y == -900.0
+}
+
+test "as the film plays and the open file grows, the notebook stays still for its reader" {
+  set_time_limit(2m)
+  tab = open_window(each(390, 1280))
+  tab.click(each("The Door", "Peril"))
+  tab.press("p")
+  tab.scroll_by(css(".caption"), 0.0, tab.bounding_box(css(".ledger")).y + 20.0)
+  top = tab.bounding_box(css(".ledger")).y
+  for _ in 0..3 {
+    wait(5s)
+    expect tab.bounding_box(css(".ledger")).y.is_near(top, 1.0)
+  }
+}

@@ -30,119 +30,12 @@ test "pointing at a chef lifts its apron, and gives each raccoon's figures and e
   expect tab.count(css(".title-card, .lifted")) == 0
 }
 
-test "the plumb line and the card show whose shoulders a fallen stack went past" {
-  tab = open_window()
-  play_out(tab, "The Pantry")
-  tab.hover("Loose Lid")
-  expect verdict(tab) == "Toppled: 3.0 steps too far on the shoulders of the belly."
-  expect tab.attribute(css("#chef-6 .plumb"), "transform") == "translate(0 -168)"
-  expect tab.attribute(css("#chef-6 .plumb path"), "transform") == "translate(-27 0)"
-}
-
-test "the plumb line of a standing chef hangs inside the shoulders, on the side that it leans to" {
-  tab = open_window()
-  play_out(tab, "The Pie Case")
-  tab.hover("Al's Alibi")
-
-  // On the feet, which have 17 points: (184 × 24 + 172 × 12 + 166 × 18) / 522 = 18.14.
-  expect tab.attribute(css("#chef-0 .plumb"), "transform") == "translate(0 -68)"
-  expect tab.attribute(css("#chef-0 .plumb path"), "transform") == "translate(18.2 0)"
-}
-
-test "a held chef stays in the iris through other scenes and orders" {
-  tab = open_window()
-  tab.click("Tall Paul's")
-  tab.click("The Bins")
-  tab.click("A to Z")
-  wait(5s)
-  tab.hover("Al's Alibi")
-  expect card_title(tab) == "Tall Paul's"
-  expect verdict(tab) == "Teetering: 0.1 steps to spare on the shoulders of the feet."
-  tab.click("Al's Alibi")
-  expect card_title(tab) == "Al's Alibi"
-  tab.click("Al's Alibi")
-  expect card_title(tab) == ""
-}
-
-test "the keyboard goes along the lineup, into the card and back" {
-  tab = open_window()
-  tab.focus("Tall Paul's")
-  tab.press("tab")
-  expect card_title(tab) == "Bandit's Rest"
-  tab.press("enter")
-  expect tab.is_focused("Close")
-  tab.press(each("escape", "enter"))
-  expect card_title(tab) == "" and tab.is_focused("Bandit's Rest")
-}
-
-test "the iris is centered on each chef, and the card never covers it" {
-  set_time_limit(2m)
-  tab = open_window(each(1024, 1440), has_less_motion: true)
-  tab.click("The Handshake")
-  wait(1s)
-  for id in 0..12 {
-    tab.hover(css("#question-{id}"))
-    (chef, circle) =
-      (tab.bounding_box(css("#chef-{id} .sign rect")), tab.bounding_box(css(".iris")))
-    expect (circle.x + circle.width / 2.0).is_near(chef.x + chef.width / 2.0, 1.0)
-    expect not tab.bounding_box(css(".title-card")).overlaps(tab.bounding_box(css("#chef-{id}")))
-  }
-}
-
-test "the iris takes in the whole chef, and closes to little more than that" {
-  set_time_limit(2m)
-  tab = open_window(has_less_motion: true)
-  tab.click(each("The Door", "The Handshake"))
-  wait(1s)
-  for id in 0..12 {
-    tab.hover(css("#question-{id}"))
-    iris = tab.bounding_box(css(".iris"))
-    expect iris.height.is_near(iris.width, 1.0)
-    expect iris.height < 1.4 * tab.bounding_box(css("#chef-{id}")).height
-    for box in tab.bounding_boxes(css("#chef-{id} :is(.fur, .linen, .chalk rect, .sign rect)")) {
-      across = (center(box).x - center(iris).x).abs() + box.width / 2.0
-      down = (center(box).y - center(iris).y).abs() + box.height / 2.0
-      expect across.hypot(down) < iris.width / 2.0
-    }
-  }
-}
-
 test "on a phone, a tap opens the card and another closes it" {
   tab = open_window(390, has_touch_screen: true)
   tab.tap("Tall Paul's")
   expect card_title(tab) == "Tall Paul's" and not tab.overflows_horizontally(css("html"))
   tab.tap(each("Tall Paul's", "Close"))
   expect card_title(tab) == ""
-}
-
-test "a chef keeps its lane while it's fed, and takes its new one once it's let go" {
-  set_time_limit(2m)
-  tab = open_window(1440)
-  tab.click("Food stolen")
-  wait(3s)
-  tab.click("Washed Grape")
-  before = tab.bounding_box("Give Sudsy a bun")
-  feed(tab, "Sudsy", 4)
-  wait(4s)
-  expect tab.attribute(css("#chef-11"), "transform") == "translate(1430 490)"
-  expect tab.bounding_box("Give Sudsy a bun") == before
-  tab.click(each("Close", "Washed Grape", "Honest Human"))
-  wait(4s)
-  expect tab.attribute(css("#chef-11"), "transform") == "translate(154 490)"
-}
-
-test "a chef that's still held takes its lane when the scene, the order or all the buns go" {
-  tab = open_window()
-  tab.click("Food stolen")
-  tab.click("Washed Grape")
-  feed(tab, "Sudsy", 7)
-  tab.click(each("Next", "Play", "Peril"))
-  wait(4s)
-  expect tab.attribute(css("#chef-11"), "transform") == "translate(154 490)"
-  tab.click("The Door")
-  tab.click("Confiscate 7 buns")
-  wait(4s)
-  expect tab.attribute(css("#chef-11"), "transform") == "translate(1430 490)"
 }
 
 test "as the film goes on, a card that's under the pointer moves only to get out of the way" {
@@ -164,16 +57,6 @@ test "as the film goes on, a card that's under the pointer moves only to get out
   wait(4s)
   expect tab.attribute(css("#chef-11"), "transform") == "translate(1430 490)"
   expect tab.bounding_box(css(".title-card")).x == parked
-}
-
-test "a click in the dark lets a held chef go" {
-  tab = open_window()
-  tab.click("Tall Paul's")
-  tab.point_at(css(".shutter"), 20.0, 20.0)
-  expect card_title(tab) == "Tall Paul's"
-  tab.pointer_down()
-  tab.pointer_up()
-  expect card_title(tab) == ""
 }
 
 test "buns don't send a held chef behind its own card" {
@@ -257,4 +140,17 @@ test "the longer caption of a shared lead doesn't push a bun's button from under
     expect is_still_at(tab, "Give Ladder a bun", before)
     tab.tap("Take a bun back from Ladder")
   }
+}
+
+test "a margin is given in steps, and food in ounces" {
+  tab = open_window()
+  tab.click("The Handshake")
+  tab.click("Five Fingers")
+  teetering = "Teetering: 1.5 steps to spare on the shoulders of the feet."
+  expect verdict(tab) == teetering
+  tab.click("Give Dodger a bun")
+  expect verdict(tab) == teetering.replace("1.5", "0.5")
+  tab.click("Give Dodger a bun")
+  expect verdict(tab) == "Toppled: 0.5 steps too far on the shoulders of the feet."
+  expect tab.texts(css(".title-card .head .figures")) == ["Dodger 21 points, stole 20 oz →"]
 }

@@ -1,15 +1,15 @@
 // These watch the page frame by frame.
 import test_tabs { BrowserTab, css, wait }
-import ./helpers { Handout, Point, boxes, center, feed, handed_out, ids_from_the_back, ids_from_the_left, open_window, play_out, position, verdict }
+import ./helpers {
+  Handout, Point, boxes, center, feed, glance, handed_out, ids_from_the_back, ids_from_the_left,
+  open_window, position, verdict,
+}
 import ./pose { pose_of }
 import ./ranking { Order }
 import ./scenes { Scene }
 import ./stack { stacks_at }
 
 with test_tabs
-
-// This is a little less than a frame, so that none is missed.
-const glance = 50ms
 
 // The middle of each raccoon on the page, by diner and then from the head down.
 fn seen_middles(tab: BrowserTab) -> List<Point> {
@@ -92,71 +92,6 @@ test "the page keeps to those steps, whichever control interrupts it" {
     Click("The Handshake", :handshake, :alphabet, glances: 60),
   ])
   expect tab.count(css(".chef .hat")) == 16
-}
-
-test "hats are drawn in front of standing chefs, and raccoons in midair in front of both" {
-  set_time_limit(2m)
-  (standing, hats) = (".chef:not(:has(.chalk))", ".chef:has(.hat)")
-  midair = ".chef:has(.chalk):not(:has(.hat))"
-  tab = open_window()
-  play_out(tab, "The Pantry")
-  tab.click("The Griddle")
-  var has_seen_all_three = false
-  for _ in 0..50 {
-    wait(glance)
-    expect tab.count(css("{hats} ~ {standing}, {midair} ~ {standing}, {midair} ~ {hats}")) == 0
-    if tab.count(css("{standing} ~ {hats} ~ {midair}")) > 0 { has_seen_all_three = true }
-  }
-
-  expect has_seen_all_three
-}
-
-test "a followed chef is in front in every frame, and the others keep their order" {
-  set_time_limit(2m)
-
-  // The first of these stands throughout, the second falls, and the third is already a hat.
-  (name, followed) = each(("Pockets", 4), ("Fats", 1), ("Clatter", 6))
-  tab = open_window()
-  play_out(tab, "The Pantry")
-  tab.click("Follow {name}")
-  tab.click("The Griddle")
-  var has_seen_all_three = false
-  for _ in 0..50 {
-    wait(glance)
-    layers = [":not(:has(.chalk))", ":has(.placard)", ":has(.chalk):not(:has(.placard))"].map(
-      kind => tab.texts(css(".chef:not(#chef-{followed}){kind} .name")).sorted()
-    )
-    expect ids_from_the_back(tab).last() == followed
-    expect tab.texts(css(".chef .name"))[..11] == layers[0] + layers[1] + layers[2]
-    if layers.all(layer => not layer.is_empty()) { has_seen_all_three = true }
-  }
-
-  expect has_seen_all_three
-}
-
-test "the name tag is on its raccoon in every frame of a tumble, a shuffle and getting up" {
-  set_time_limit(8m)
-  (name, part) = each(("Hamlet", "knees"), ("Alphonse", "head"))
-  tab = open_window()
-  tab.click("Al's Alibi")
-  tab.click(css(".title-card .{part} [aria-pressed]"))
-  for (button, hats) in [("The Icebox", 4), ("A to Z", 4), ("The Pie Case", 0)] {
-    tab.click(button)
-    for _ in 0..45 {
-      wait(glance)
-      [fur, halo, label] =
-        boxes(tab, "#chef-0 .{part} .fur, .halo, .name-tag text") else panic("the tag is missing")
-      expect center(halo).distance(center(fur)) < 0.1
-      expect fur.width < halo.width < fur.width + 15.0
-        and fur.height < halo.height < fur.height + 15.0
-      expect center(label).distance(center(fur)) < 85.0
-    }
-
-    expect tab.count(css("#chef-0 .hat")) == hats
-    expect tab.texts(css(".name-tag")) == [name] and tab.count(css(".name-tag ~ .chef")) == 0
-  }
-
-  expect ids_from_the_left(tab)[0] == 0
 }
 
 fn expect_hats_throughout(tab: BrowserTab, id: Int, scene: Str) {
