@@ -1,5 +1,5 @@
 import test_tabs { css }
-import ./helpers { open_window }
+import ./helpers { news, open_window }
 
 with test_tabs
 
@@ -14,4 +14,16 @@ test "random use breaks nothing and loses no raccoon" {
   tab = open_window()
   tab.run_random_steps(120)
   expect tab.count(css(".chef .raccoon")) == 48
+}
+
+test "nothing is kept after a reload" {
+  tab = open_window(1440, 900)
+  for button in ["The Pantry", "Loose Lid", "Give Clatter a bun"] { tab.click(button) }
+  for button in [css(".title-card .head [aria-pressed]"), "Peril", "Flicker"] { tab.click(button) }
+  expect tab.count(css(".confiscate, .name-tag")) == 2 and not tab.is_checked("Flicker")
+  tab.reload()
+  expect tab.texts(css(".sorter [aria-pressed=true]")) == ["Points"]
+  expect tab.count(css(".confiscate, .name-tag")) == 0 and tab.is_checked("Flicker")
+  expect tab.texts(css(".stops li, .file h3")) == ["The Door", "The file on Al's Alibi"]
+  expect news(tab) == "Tall Paul's leads with 54 points."
 }

@@ -1,5 +1,5 @@
 import test_tabs { css, wait }
-import ./helpers { feed, news, open_window, play_out, verdict }
+import ./helpers { feed, held_card_title, news, open_window, play_out, verdict }
 
 test "a raccoon holds from no buns to nine, and they're its own" {
   (hamlet, dumpling) = (RaccoonId { diner: 0, part: :knees }, RaccoonId { diner: 0, part: :belly })
@@ -75,4 +75,15 @@ test "three share the lead, until one of them falls with the same points" with t
   // Its hats aren't sudden, since those buns would have toppled it at The Door too.
   expect news(tab)
     == "Sudden hats at Bandit's Rest and Tall Paul's! Five Fingers and Washed Grape share the lead with 53 points."
+}
+
+test "Confiscate counts every diner's buns, and leaves the chef held" with test_tabs {
+  tab = open_window(1440, 900)
+  tab.click("Loose Lid")
+  feed(tab, "Clatter", 1)
+  tab.click("Tall Paul's")
+  for raccoon in ["Paul", "Ladder"] { feed(tab, raccoon, 1) }
+  tab.click("Confiscate 3 buns")
+  expect tab.count(css(".confiscate")) == 0 and held_card_title(tab) == "Tall Paul's"
+  expect tab.texts(css(".billing")) == ["“Chef Paul” · 54 points, 6 oz stolen"]
 }

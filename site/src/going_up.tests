@@ -3,15 +3,15 @@ import random
 import test_tabs { BoundingBox, BrowserTab, css, wait }
 import ./cast
 import ./helpers {
-  held_card_title, is_in_window, news, open_window, scene_shown, scroll_page, top_of,
+  held_card_title, is_in_window, news, open_window, scene_shown, scroll_page, search_notebook,
+  top_of,
 }
 import ./scenes { Scene }
 
 with test_tabs
 
 fn follow_from_notebook(tab: BrowserTab, name: Str, is_touch: Bool = false) {
-  tab.type("Search the notebook", name)
-  wait(1s)
+  search_notebook(tab, name)
   button = css(".ledger [aria-label='Follow {name}']")
   if is_touch { tab.tap(button) } else { tab.click(button) }
 }

@@ -30,6 +30,11 @@ pub fn play_out(tab: BrowserTab, scene: Str) {
   wait(5s)
 }
 
+pub fn search_notebook(tab: BrowserTab, words: Str) {
+  tab.type("Search the notebook", words)
+  wait(1s)
+}
+
 // The raccoon's chef has to be held.
 pub fn feed(tab: BrowserTab, raccoon: Str, count: Int) {
   for _ in 0..count { tab.click("Give {raccoon} a bun") }

@@ -1,12 +1,11 @@
 import test_tabs { css, wait }
-import ./helpers { boxes, center, glance, ids_from_the_left, open_window }
+import ./helpers { boxes, center, glance, ids_from_the_left, open_window, search_notebook }
 
 with test_tabs
 
 test "a raccoon that's found in the notebook keeps its tag through a tumble and a shuffle" {
   tab = open_window()
-  tab.type("Search the notebook", "hamlet")
-  wait(1s)
+  search_notebook(tab, "hamlet")
   expect tab.texts(css(".ledger .name")) == ["Hamlet"]
   tab.click("Follow Hamlet")
   expect tab.texts(css(".name-tag")) == ["Hamlet"]

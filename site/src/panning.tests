@@ -1,9 +1,10 @@
 // Where the chart is too wide for the window, who it keeps up with.
 import random
-import test_tabs { BrowserTab, css, wait }
+import test_tabs { BrowserTab, becomes_true, css, wait }
 import ./cast
 import ./helpers {
   bars_of, card_title, held_card_title, is_between_edges, is_clear_of_card, open_window, play_out,
+  search_notebook, verdict,
 }
 import ./ranking { Order }
 import ./scenes { Scene }
@@ -341,8 +342,7 @@ test "whoever was last held or followed is lit and in sight, in each scene and o
       tab.press_in(css("#question-{id}"), "enter")
     } else {
       name = diner.crew[id / 2 % 4].name
-      tab.type("Search the notebook", name)
-      wait(1s)
+      search_notebook(tab, name)
       tab.press_in("Follow {name}", "enter")
     }
 
@@ -353,4 +353,62 @@ test "whoever was last held or followed is lit and in sight, in each scene and o
       expect tab.count(css("#chef-{id}.upstaged")) == 0
     }
   }
+}
+
+// Returns how far the chart has been scrolled.
+fn swipe_to_right_end(tab: BrowserTab) -> F64 {
+  tab.scroll_by(css(".scroller"), 2000.0, 0.0)
+  expect scrolled(tab) > 500.0
+  scrolled(tab)
+}
+
+test "someone who has scrolled away from a held chef is brought back only once it walks" {
+  tab = open_window(390, 844)
+  tab.tap("Tall Paul's")
+  place = swipe_to_right_end(tab)
+  tab.tap("Next")
+  wait(5s)
+  expect scrolled(tab) == place
+  tab.tap("A to Z")
+  wait(5s)
+  expect scrolled(tab) != place and is_between_edges(tab, bars_of(10))
+}
+
+test "someone who has scrolled away from a held chef is brought back by the bun that topples it" {
+  set_time_limit(2m)
+  tab = open_window(390, 844)
+  tab.tap("Tall Paul's")
+  place = swipe_to_right_end(tab)
+  for _ in 0..6 {
+    tab.tap("Give Paul a bun")
+    wait(2s)
+  }
+
+  expect scrolled(tab) == place
+  expect verdict(tab) == "Teetering: 0.0 steps to spare on the shoulders of the belly."
+  tab.tap("Give Paul a bun")
+  wait(3s)
+  expect verdict(tab) == "Toppled: 3.0 steps too far on the shoulders of the belly."
+  expect tab.count(css("#chef-10 .hat")) == 4 and is_between_edges(tab, "#chef-10 .hat")
+}
+
+test "someone who scrolls away from a fall is brought back as the chef lands" {
+  set_time_limit(2m)
+  tab = open_window(390)
+  start_at_left_of(tab, "The Bins")
+  tab.press("right")
+  _ = swipe_to_right_end(tab)
+  expect becomes_true(3s, () => tab.count(css("#chef-10 .hat")) == 4)
+  expect is_between_edges(tab, bars_of(10))
+}
+
+test "the chart doesn't return to a fall once another chef has been held" {
+  set_time_limit(2m)
+  tab = open_window(390)
+  start_at_left_of(tab, "The Pantry")
+  tab.press("right")
+  tab.press_in("Tall Paul's", "enter")
+  tab.press("escape")
+  wait(5s)
+  expect tab.count(css("#chef-0 .hat")) == 4 and scrolled(tab) == 0.0
 }

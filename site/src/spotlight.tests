@@ -38,3 +38,14 @@ test "a click in the dark lets a held chef go" {
   tab.pointer_up()
   expect card_title(tab) == ""
 }
+
+test "once the iris has been opened, the mouse has to come to the chef again to close it" {
+  tab = open_window()
+  tab.hover("Loose Lid")
+  tab.press("escape")
+  tab.point_at("Loose Lid", 40.0, 100.0)
+  expect card_title(tab) == ""
+  tab.hover("Play")
+  tab.hover("Loose Lid")
+  expect card_title(tab) == "Loose Lid"
+}

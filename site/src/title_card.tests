@@ -154,3 +154,14 @@ test "a margin is given in steps, and food in ounces" {
   expect verdict(tab) == "Toppled: 0.5 steps too far on the shoulders of the feet."
   expect tab.texts(css(".title-card .head .figures")) == ["Dodger 21 points, stole 20 oz →"]
 }
+
+test "the card has buttons only once its chef is held, and its last line says so" {
+  tab = open_window(1440, 900)
+  (buttons, last_line) = (css(".title-card button"), css(".title-card > :last-child"))
+  tab.hover("Loose Lid")
+  expect tab.count(buttons) == 0
+  expect tab.texts(last_line) == ["Click to hold this chef, and slip someone a bun."]
+  tab.click("Loose Lid")
+  expect tab.count(buttons) == 13
+  expect tab.texts(last_line) == ["A bun weighs 3 oz, and counts as stolen in every scene."]
+}
