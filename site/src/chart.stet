@@ -34,7 +34,7 @@ pub view Screen() {
       <Flicker/>
       <Iris/>
     </Scroller>
-    if spotlight.subject is some(id) {
+    if spotlight.in_iris is some(id) {
       <TitleCard key={id} id={id}/>
     } else if film.scene == :door {
       <OpeningTitle/>

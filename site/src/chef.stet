@@ -16,13 +16,13 @@ import ./troupe
 import ./words
 
 pub view Chef(stack: Stack, actor: Actor) {
-  live is_exposed = spotlight.subject == stack.id
+  live is_exposed = spotlight.in_iris == stack.id
   live is_followed = following.followed?.diner == stack.id
 
   // A followed chef never fades, since whoever is behind it would show through the name tag.
   <g
     class="chef"
-    class.upstaged={spotlight.subject is not none and not @is_exposed and not @is_followed}
+    class.upstaged={spotlight.in_iris is not none and not @is_exposed and not @is_followed}
     id="chef-{stack.id}"
     transform="translate({actor.x} {stage.floor})"
   >

@@ -26,7 +26,7 @@ pub fn percent_across(x: Int) -> F64 { percent(x, stage.width) }
 fn percent_down(y: Int) -> F64 { percent(y, stage.height) }
 
 pub view Iris() {
-  live circle = if spotlight.subject is some(id) {
+  live circle = if spotlight.in_iris is some(id) {
     circle_around(troupe.actors[id])
   } else {
     Circle { x: stage.width / 2, y: stage.height / 2, radius: stage.width * 6 / 10 }
@@ -45,8 +45,7 @@ pub view Iris() {
   }
 }
 
-// Tabbing to a chef closes the iris, but getting the focus back from a closed card mustn't. The
-// mouse has to move to take the iris from there, since chefs also pass under one that's at rest.
+// Tabbing to a chef closes the iris, but getting the focus back from a closed card mustn't.
 view ChefButton(stack: Stack, actor: Actor) {
   <button
     id="question-{stack.id}"
@@ -57,13 +56,9 @@ view ChefButton(stack: Stack, actor: Actor) {
     style.left="{percent_across(actor.x - lane_width / 2)}%"
     style.top="{percent_down(top_of(actor))}%"
     style.width="{percent_across(lane_width)}%"
-    on.pointerenter={
-      if not event.touch and spotlight.tabbed is none { spotlight.point_at(stack.id) }
-    }
-    on.pointermove={
-      if not event.touch and spotlight.tabbed is not none { spotlight.point_at(stack.id) }
-    }
-    on.pointerleave={spotlight.point_away_from(stack.id)}
+    on.pointerenter={if not event.touch { spotlight.mouse_enters(stack.id) }}
+    on.pointermove={if not event.touch { spotlight.mouse_moves_over(stack.id) }}
+    on.pointerleave={spotlight.mouse_leaves(stack.id)}
     on.keyup={if event.key == "Tab" { spotlight.tab_to(stack.id) }}
     on.blur={spotlight.lose_focus(stack.id)}
     on.click={spotlight.toggle_hold(stack.id)}

@@ -25,7 +25,8 @@ task watch_width {
 pub view Scroller(children: view()) {
   var was_on_tabbed_chef = false
 
-  live watched = if spotlight.chosen is none { following.followed?.diner } else { spotlight.chosen }
+  live watched =
+    [spotlight.held, spotlight.tabbed, following.followed?.diner].filter_map(id => id).first()
   live watched_x = @watched.map(id => troupe.actors[id].x)
   live needs_wide_room = @watched is some(id)
     and (following.followed?.diner == id or 0 < troupe.actors[id].tumble < tumble_frames)

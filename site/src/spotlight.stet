@@ -1,36 +1,39 @@
 // Which chef the iris is closed on.
 import ./cabinet
 
-// The chef that's under the mouse, or the one that has been tabbed to, whichever came last.
-var pointed: Size? = none
-pub var tabbed: Size? = none
-
 // A chef that has been clicked is held for questioning, wherever the pointer goes.
 pub var held: Size? = none
 
-// The chef that the iris is on, unless only the mouse has put it there.
-pub live chosen = if @held is none { @tabbed } else { @held }
+// Between the mouse and the Tab key, only the one that came last counts.
+type Attention = nobody | pointed_at(Size) | tabbed_to(Size)
 
-pub live subject = if @chosen is none { @pointed } else { @chosen }
+var attention = Attention.nobody
 
-pub fn point_at(id: Size) {
-  if @tabbed == id { return }
-  @pointed = id
-  @tabbed = none
+pub live tabbed = if @attention is :tabbed_to(id) { some(id) } else { none }
+
+pub live in_iris = match (@held, @attention) {
+  (some(id), _) => some(id)
+  (none, :pointed_at(id) | :tabbed_to(id)) => some(id)
+  (none, :nobody) => none
 }
 
-pub fn point_away_from(id: Size) {
-  if @pointed == id { @pointed = none }
+// Chefs also pass under a mouse that's at rest, so it has to move to take over from the Tab key.
+pub fn mouse_enters(id: Size) {
+  if @tabbed is none { @attention = :pointed_at(id) }
 }
 
-pub fn tab_to(id: Size) {
-  @tabbed = id
-  @pointed = none
+pub fn mouse_moves_over(id: Size) {
+  if @tabbed is not none and @tabbed != id { @attention = :pointed_at(id) }
 }
+
+pub fn mouse_leaves(id: Size) {
+  if @attention == :pointed_at(id) { @attention = :nobody }
+}
+
+pub fn tab_to(id: Size) { @attention = :tabbed_to(id) }
 
 pub fn lose_focus(id: Size) {
-  @tabbed = none
-  point_away_from(id)
+  if @tabbed is not none or @attention == :pointed_at(id) { @attention = :nobody }
 }
 
 pub fn hold(id: Size) {
@@ -50,6 +53,5 @@ pub fn release() {
 
 pub fn open_iris() {
   @held = none
-  @pointed = none
-  @tabbed = none
+  @attention = :nobody
 }
