@@ -8,19 +8,10 @@ import ./layout { lane_width }
 import ./spotlight
 import ./stage
 import ./troupe
+import ./viewport
 
 // Raccoons are flung well out of their lane as they fall or get up, and a name tag reaches as far.
 const wide_room = 2 * lane_width
-
-// The height is left out, since a phone's toolbar changes it while the page is being scrolled.
-var window_width = Window.size().0
-
-task watch_width {
-  loop {
-    await Window.wait_for(["resize"])
-    @window_width = Window.size().0
-  }
-}
 
 pub view Scroller(children: view()) {
   var was_on_tabbed_chef = false
@@ -32,7 +23,7 @@ pub view Scroller(children: view()) {
     and (following.followed?.diner == id or 0 < troupe.actors[id].tumble < tumble_frames)
 
   task pan {
-    restart on @watched_x, @needs_wide_room, following.followed, spotlight.tabbed, @window_width
+    restart on @watched_x, @needs_wide_room, following.followed, spotlight.tabbed, viewport.width
 
     // The iris also leaves a tabbed chef when the mouse points at another, and as a Tab or a click
     // begins. Scrolling then would take the next chef from under the mouse or the focus.
@@ -61,11 +52,11 @@ pub view Scroller(children: view()) {
     restart if running
 
     while @watched is none and film.stacks[id].is_toppled() {
-      (x, width) = (troupe.actors[id].x, @window_width)
+      (x, width) = (troupe.actors[id].x, viewport.width)
       bring_into_sight(x, wide_room)
       if has_landed(id) { return }
       await until troupe.actors[id].x != x
-        or @window_width != width
+        or viewport.width != width
         or has_landed(id)
         or @watched is not none
         or not film.stacks[id].is_toppled()

@@ -37,9 +37,8 @@ text { fill: var(--figure); font-size: 13px; font-weight: bold; text-anchor: mid
   .stops span { width: 100%; justify-content: start; padding-top: 0.3rem; font-size: 14px; writing-mode: vertical-rl; }
 }
 
-@media (width <= 600px) {
-  .race { --start: 0px; --finish: 6.75rem; }
-  .name, .name:hover { font-size: 14px; }
-  .mark svg { scale: 0.78; }
-  text { font-size: 15px; }
-}
+/* In a narrow window, there are no names at the start. */
+.race.cramped { --start: 0px; --finish: 6.75rem; }
+.cramped .name, .cramped .name:hover { font-size: 14px; }
+.cramped .mark svg { scale: 0.78; }
+.cramped text { font-size: 15px; }

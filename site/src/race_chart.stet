@@ -7,28 +7,17 @@ import ./film
 import ./ranking
 import ./scenes { Scene, scene_count }
 import ./spotlight
+import ./viewport
 import ./words
-
-// The style sheet has this width too. It's needed here because it changes where Tab goes.
-const narrow_window = "(max-width: 600px)"
-
-// There's no room for the names at the start.
-var is_narrow = Window.matches_media(narrow_window)
-
-task watch_width {
-  loop {
-    await Window.wait_for(["resize"])
-    @is_narrow = Window.matches_media(narrow_window)
-  }
-}
 
 pub view Race() {
   // Tab goes down the leftmost names, so this is their order from the top.
-  live first_named = if @is_narrow { cabinet.latest } else { cabinet.rounds[0] }
+  live first_named = if viewport.is_narrow { cabinet.latest } else { cabinet.rounds[0] }
   live lineup = ranking.lined_up(@first_named.stacks, film.order)
 
   <div
     class="race"
+    class.cramped={viewport.is_narrow}
     style.--columns="{scene_count}"
     style.--reached="{cabinet.rounds.size}"
     style.--rows="{cast.diners.size}"
@@ -71,26 +60,31 @@ view Line(id: Size, name: Str) {
       <polyline class="reach" points={@points}/>
       <polyline class="thread" points={@points}/>
     </svg>
-    <Name id={id} name={name} is_at_finish={@is_narrow}/>
+
+    // This is one button at either width, so that it keeps the focus as the window changes.
+    <Name id={id} name={name} kind={if viewport.is_narrow { :finish_alone } else { :start }}/>
     for round in cabinet.rounds {
       <Mark id={id} round={round}/>
     }
-    if not @is_narrow {
-      <Name id={id} name={name} is_at_finish={true} is_repeat={true}/>
+    if not viewport.is_narrow {
+      <Name id={id} name={name} kind={:finish_again}/>
     }
   </li>
 }
 
-view Name(id: Size, name: Str, is_at_finish: Bool, is_repeat: Bool = false) {
-  live round = if is_at_finish { cabinet.latest } else { cabinet.rounds[0] }
-  live has_rosette = is_at_finish and cabinet.finishes[id] is some(:won(_))
+// A line is named at its start and again at its finish, or in a narrow window at its finish alone.
+type NameKind = start | finish_again | finish_alone
+
+view Name(id: Size, name: Str, kind: NameKind) {
+  live round = if kind == :start { cabinet.rounds[0] } else { cabinet.latest }
+  live has_rosette = kind != :start and cabinet.finishes[id] is some(:won(_))
 
   <button
-    class="plain name {if is_at_finish { "finish" } else { "start" }}"
-    aria-label="The file on {name}{if is_repeat { ", at the finish" } else { "" }}"
+    class="plain name {if kind == :start { "start" } else { "finish" }}"
+    aria-label="The file on {name}{if kind == :finish_again { ", at the finish" } else { "" }}"
     aria-description={if @has_rosette { "Won the day" } else { none }}
     aria-current={cabinet.open_id == id}
-    tabindex={if is_repeat { -1 } else { 0 }}
+    tabindex={if kind == :finish_again { -1 } else { 0 }}
     style.--row="{@round.rows[id]}"
     on.click={cabinet.open_file(id)}
   >

@@ -283,3 +283,10 @@ test "the rosette moves with the buns at once, even from an earlier scene" {
   tab.click("Confiscate 1 bun")
   expect rosettes(tab) == [("Ringtail Room", 3)] and finishers(tab) == final_lineup
 }
+
+test "the names at the start go, and so does their room, at 600 px and not before" {
+  tab = open_window(601)
+  expect tab.count(css(".race .start")) == 12 and tab.bounding_box(css(".race")).x > 144.0
+  tab.resize(600, 800)
+  expect tab.count(css(".race .start")) == 0 and tab.bounding_box(css(".race")).x < 10.0
+}
