@@ -6,8 +6,9 @@ import ./flicker { Flicker }
 import ./following { NameTag }
 import ./guide { OpeningTitle }
 import ./iris { Iris }
-import ./panning { Scroller }
+import ./panning  // Its tasks scroll the chart.
 import ./scenery { Scenery }
+import ./scroller { Scroller }
 import ./spotlight
 import ./stage
 import ./title_card { TitleCard }

@@ -1,85 +1,93 @@
-// Where the chart is too wide for the window, it scrolls to keep up with whoever is being watched,
-// or else to a chef that's about to fall.
-import page
+// Which chef the chart keeps up with, and when it scrolls to that chef.
 import ./actor { tumble_frames }
+import ./diner { RaccoonId }
 import ./film
 import ./following
 import ./layout { lane_width }
+import ./scroller
 import ./spotlight
-import ./stage
 import ./troupe
 import ./viewport
 
-// Raccoons are flung well out of their lane as they fall or get up, and a name tag reaches as far.
-const wide_room = 2 * lane_width
+// The reasons to watch a chef, from the strongest to the weakest.
+type Reason = held | tabbed_to | followed | falling
 
-pub view Scroller(children: view()) {
-  var was_on_tabbed_chef = false
+// The chef that a change of scene has toppled, for as long as the chart stays with it.
+var falling: Size? = none
 
-  live watched =
-    [spotlight.held, spotlight.tabbed, following.followed?.diner].filter_map(id => id).first()
-  live watched_x = @watched.map(id => troupe.actors[id].x)
-  live needs_wide_room = @watched is some(id)
-    and (following.followed?.diner == id or 0 < troupe.actors[id].tumble < tumble_frames)
-
-  task pan {
-    restart on @watched_x, @needs_wide_room, following.followed, spotlight.tabbed, viewport.width
-
-    // The iris also leaves a tabbed chef when the mouse points at another, and as a Tab or a click
-    // begins. Scrolling then would take the next chef from under the mouse or the focus.
-    has_just_left = @was_on_tabbed_chef and spotlight.tabbed is none
-    @was_on_tabbed_chef = spotlight.tabbed is not none
-    if has_just_left {
-      scene = film.scene
-      await race(
-        () => await Window.wait_for(["keyup", "click"]),
-        () => await until film.scene != scene,
-      )
-    }
-
-    x = @watched_x else return
-    bring_into_sight(x, if @needs_wide_room { wide_room } else { lane_width })
+fn chef_for(reason: Reason) -> Size? {
+  match reason {
+    :held => spotlight.held
+    :tabbed_to => spotlight.tabbed
+    :followed => following.followed?.diner
+    :falling => @falling
   }
-
-  task notice_fall {
-    restart on film.scene
-
-    if film.first_toppled is some(id) { watch_fall(id) }
-  }
-
-  // A chef may be walking as it falls. This outlasts a later scene, unless that topples another.
-  action watch_fall(id: Size) {
-    restart if running
-
-    while @watched is none and film.stacks[id].is_toppled() {
-      (x, width) = (troupe.actors[id].x, viewport.width)
-      bring_into_sight(x, wide_room)
-      if has_landed(id) { return }
-      await until troupe.actors[id].x != x
-        or viewport.width != width
-        or has_landed(id)
-        or @watched is not none
-        or not film.stacks[id].is_toppled()
-    }
-  }
-
-  <div class="scroller" id="scroller">
-    <div class="picture">children()</div>
-  </div>
 }
 
-fn has_landed(id: Size) -> Bool { troupe.actors[id].tumble == tumble_frames }
+live strongest_reason = Reason.all.first_where(reason => chef_for(reason) is not none)
 
-// It moves no further than it takes to leave this much room on each side of the chef.
-fn bring_into_sight(x: Int, room: Int) {
-  // Measuring costs a layout in each frame, and a wide window has nothing to scroll.
-  if Window.matches_media("(min-width: 1200px)") { return }
-  frame = page.rect(".scroller") else panic("the scroller is always drawn")
-  picture = page.rect(".picture") else panic("the picture is always drawn")
+// Where the watched chef is, and how much room it needs on each side.
+data Shot { x: Int, room: Int, is_of_fall: Bool }
 
-  scale = picture.width / F64(stage.width)
-  least = F64(x + room) * scale - frame.width
-  most = F64(x - room) * scale
-  left = min(max(frame.x - picture.x, least), most)
-  Window.scroll("scroller", left.round().to_int_clamped(), 0)
+fn current_shot() -> Shot? {
+  reason = try @strongest_reason
+  id = try chef_for(reason)
+  chef = troupe.actors[id]
+
+  // Raccoons are flung out of their lane as they fall or get up, and a name tag reaches as far.
+  is_wide = reason == :falling or 0 < chef.tumble < tumble_frames or chef_for(:followed) == id
+  Shot {
+    x: chef.x,
+    room: if is_wide { 2 * lane_width } else { lane_width },
+    is_of_fall: reason == :falling,
+  }
+}
+
+fn take_shot() {
+  if current_shot() is some(shot) { scroller.bring_into_sight(shot.x, shot.room) }
+}
+
+// The chart stays wherever a reader has put it, until something in this changes.
+data Situation { shot: Shot?, window_width: Int, tabbed: Size?, followed: RaccoonId? }
+
+live situation = Situation {
+  shot: current_shot(),
+  window_width: viewport.width,
+  tabbed: spotlight.tabbed,
+  followed: following.followed,
+}
+
+task keep_up {
+  loop {
+    before = @situation
+    await until @situation != before
+    if before.tabbed is not none and spotlight.tabbed is none { await wait_for_next_step() }
+    take_shot()
+  }
+}
+
+// The iris also leaves a tabbed chef when the mouse points at another, and as a Tab or a click
+// begins. Scrolling then would take the next chef from under the mouse or the focus.
+fn wait_for_next_step() {
+  (before, scene) = (@situation, film.scene)
+  await race(
+    () => await Window.wait_for(["keyup", "click"]),
+    () => await until @situation != before or film.scene != scene,
+  )
+}
+
+// A fall is watched until the chef lands, is saved or gives way to a stronger reason. So the watch
+// outlasts a later scene, unless that topples another.
+task watch_fall {
+  restart on film.scene
+
+  if film.first_toppled is some(id) { @falling = id }
+  id = @falling else return
+  await until not is_fall_watched(id) or troupe.actors[id].tumble == tumble_frames
+  if is_fall_watched(id) { take_shot() }
+  @falling = none
+}
+
+fn is_fall_watched(id: Size) -> Bool {
+  @strongest_reason == :falling and film.stacks[id].is_toppled()
 }

@@ -412,3 +412,13 @@ test "the chart doesn't return to a fall once another chef has been held" {
   wait(5s)
   expect tab.count(css("#chef-0 .hat")) == 4 and scrolled(tab) == 0.0
 }
+
+test "a window that was wide enough for the whole chart keeps up again once it's narrowed" {
+  tab = open_window(1440, 900)
+  tab.click("Midnight Oil")
+  for width in [1440, 900, 1440, 900] {
+    tab.resize(width, 900)
+    wait(20ms)
+    expect is_between_edges(tab, bars_of(7)) and (scrolled(tab) > 0.0) == (width == 900)
+  }
+}
