@@ -27,10 +27,6 @@
 .theater { max-width: clamp(1080px, (100dvh - 205px) * 2.58, 1900px); margin: 0 auto; padding: 0 1.25rem 3rem; }
 .theater [role="tabpanel"] { margin: 0; padding: 0; }
 
-/* A change of scene can move the focus along the strip, or move a chef or a row that has it, and the
-   browser would scroll there. With this margin, it counts as being in view already. */
-.changing-scene:focus-within, .changing-scene :focus-within { scroll-margin: 100000px; }
-
 .marquee { display: flex; flex-wrap: wrap; align-items: center; justify-content: space-between; gap: 0.4rem 2rem; padding: 0.6rem 0; }
 h1, h2 { margin: 0; font-size: 1.5rem; font-weight: normal; letter-spacing: 0.16em; text-transform: uppercase; }
 

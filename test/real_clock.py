@@ -3,6 +3,7 @@
 
 When a chef that has the focus changes places, Chromium scrolls to it the next time that the page is
 measured. A page test measures after every step, so it can't see that happen late.
+What holds the page still is in site/src/steady.stet.
 """
 import functools
 import http.server

@@ -1,9 +1,6 @@
 .caption { padding: 0.6rem 1rem; border-top: 3px double #55554f; text-align: center; }
 .caption p { margin: 0; max-width: none; }
 
-/* The browser would otherwise scroll after the words, as they take more lines or fewer. */
-.caption p { overflow-anchor: none; }
-
 .remark { font-size: clamp(1.2rem, 2vw, 1.7rem); font-style: italic; line-height: 1.25; }
 .news { color: var(--silver); }
 .withheld { visibility: hidden; }

@@ -2,6 +2,3 @@ header { display: flex; flex-wrap: wrap; align-items: center; justify-content: s
 footer { margin-top: 0.75rem; }
 p { margin: 0; color: var(--silver); font-style: italic; }
 .name { display: flex; align-items: center; gap: 0.6rem; font-weight: bold; }
-
-/* The browser would otherwise scroll after a row as it changes places. */
-.ledger :global(tbody) { overflow-anchor: none; }

@@ -1,4 +1,4 @@
-// A change of scene leaves the page where it was put.
+// A change of scene leaves the page where it was put, which steady.stet and steady.css see to.
 import random
 import test_tabs { BrowserTab, css, wait }
 import ./helpers { is_in_window, open_window, scene_shown, scroll_page, top_of }
