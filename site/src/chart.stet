@@ -3,9 +3,9 @@ import ./chef { Chef }
 import ./controls { Confiscator }
 import ./film
 import ./flicker { Flicker }
-import ./following { NameTag }
 import ./guide { OpeningTitle }
 import ./iris { Iris }
+import ./name_tag { NameTag }
 import ./panning  // Its tasks scroll the chart.
 import ./scenery { Scenery }
 import ./scroller { Scroller }

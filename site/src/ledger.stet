@@ -3,7 +3,8 @@ import fields
 import extra/data_table
 import ./diner { Part, RaccoonId }
 import ./film
-import ./following { FollowButton }
+import ./follow_button { FollowButton }
+import ./going_up
 import ./stack { Figures, Stack }
 
 pub data Entry {
@@ -59,7 +60,7 @@ pub view Ledger() {
             <FollowButton
               raccoon={RaccoonId { diner: entry.diner_id, part: entry.part }}
               name={entry.name}
-              is_in_notebook={true}
+              on.follow={going_up.to_name_tag()}
             />
             {entry.name}
           </span>

@@ -4,6 +4,7 @@ import ./cabinet
 import ./cast
 import ./day { Round }
 import ./film
+import ./going_up
 import ./ranking
 import ./scenes { Scene, scene_count }
 import ./spotlight
@@ -93,13 +94,10 @@ view Name(id: Size, name: Str, kind: NameKind) {
   </button>
 }
 
-// The focus goes up with the view, even if the chef was already held.
 fn show_on_chart(id: Size, scene: Scene) {
   film.go_to(scene)
   spotlight.hold(id)
-  Window.focus("close-card")
-  Window.scroll_to("caption")
-  Window.scroll_into_view("question-{id}")
+  going_up.to_held_chef(id)
 }
 
 // Tab stops only at the open file's marks, since there can be 96 in all.

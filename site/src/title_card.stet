@@ -3,7 +3,7 @@ import icons { Icon }
 import ./buns { bun_ounces, max_buns }
 import ./diner { RaccoonId }
 import ./film
-import ./following { FollowButton }
+import ./follow_button { FollowButton }
 import ./iris
 import ./spotlight
 import ./stack { Figures }

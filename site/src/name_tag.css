@@ -1,6 +1,3 @@
-button { flex: none; }
-button[aria-pressed="true"] { background: var(--paper); color: var(--ink); }
-
 .name-tag { stroke: white; stroke-linejoin: round; }
 .halo { fill: none; stroke-width: 3.5; filter: drop-shadow(0 0 1px black) drop-shadow(0 0 1px black); }
 path { fill: var(--ink); stroke-width: 1.5; }
