@@ -16,7 +16,7 @@ import ./troupe
 import ./words
 
 pub view Caption() {
-  live news = words.news(film.earlier_stacks, film.stacks, film.is_over)
+  live news = words.news(film.stacks_before_in_script, film.stacks, film.is_over)
 
   <div class="caption" id="caption" role="status" aria-atomic="false">
     <p class="remark">"“{film.scene.remark}”"</p>

@@ -1,5 +1,5 @@
 // Where the inspection has got to, how the chefs are lined up, and who has been given buns.
-import ./buns { Buns, max_buns }
+import ./buns { Buns }
 import ./diner { RaccoonId }
 import ./ranking { Order }
 import ./scenes { Scene }
@@ -18,15 +18,23 @@ pub var extras = Buns()
 // The scene has changed since the buns or the order last did.
 pub var is_scene_fresh = false
 
+task end_freshness {
+  restart on @extras, @order
+
+  @is_scene_fresh = false
+}
+
 pub live stacks = stacks_at(@scene, extras: @extras)
 
-pub live earlier_stacks =
-  @scene.previous().map(earlier => stacks_at(earlier, extras: @extras)) else []
+// "The scene before" can mean two things, since a viewer can skip ahead or go back. The news goes
+// by the one before in the script, and the fall to scroll to by the one that was showing.
+pub live stacks_before_in_script =
+  @scene.previous().map(previous => stacks_at(previous, extras: @extras)) else []
 
-// The scene that was showing before this one, which needn't be next to it.
-var scene_left = Scene.door
+var scene_shown_before = Scene.door
+live stacks_shown_before = stacks_at(@scene_shown_before, extras: @extras)
 
-pub live first_toppled = stack.first_toppled(stacks_at(@scene_left, extras: @extras), @stacks)
+pub live first_toppled = stack.first_toppled(@stacks_shown_before, @stacks)
 
 pub live is_over = @scene.next() is none
 pub live champion = if @is_over { ranking.winner(@stacks)?.id } else { none }
@@ -44,32 +52,20 @@ task count_buns {
 pub live counted_stacks = stacks_at(@scene, extras: @counted_extras)
 pub live lineup = ranking.lined_up(@counted_stacks, @order).map(stack => @stacks[stack.id])
 
-pub fn give_bun(raccoon: RaccoonId) {
-  if @extras.held_by(raccoon) < max_buns { @is_scene_fresh = false }
-  @extras.give(raccoon)
-}
-
-pub fn take_bun_back(raccoon: RaccoonId) {
-  if @extras.held_by(raccoon) > 0 { @is_scene_fresh = false }
-  @extras.take_back(raccoon)
-}
+pub fn give_bun(raccoon: RaccoonId) { @extras.give(raccoon) }
+pub fn take_bun_back(raccoon: RaccoonId) { @extras.take_back(raccoon) }
 
 pub fn confiscate_buns() {
   @extras = Buns()
   @counted_extras = Buns()
-  @is_scene_fresh = false
 }
 
-pub fn sort_by(chosen: Order) {
-  if chosen != @order { @is_scene_fresh = false }
-  @order = chosen
-}
-
+pub fn sort_by(chosen: Order) { @order = chosen }
 pub fn pause() { @is_playing = false }
 
 fn show(chosen: Scene) {
   if chosen == @scene { return }
-  @scene_left = @scene
+  @scene_shown_before = @scene
   @scene = chosen
   @is_scene_fresh = true
   if Int(chosen) > Int(@furthest) { @furthest = chosen }
