@@ -7,7 +7,7 @@ import ./finish { finish_of }
 pub var open_id: Size = 0
 
 // These go by all the buns, even those that the lanes don't count yet.
-pub live rounds = day.rounds_through(film.furthest, film.order, film.extras)
+pub live rounds = day.rounds_through(film.furthest, film.order, film.buns)
 pub live frames = dossier.frames(@open_id, @rounds)
 pub live latest = @rounds[Int(film.furthest)]
 pub live finishes = @latest.stacks.map(stack => finish_of(stack.id, @latest))

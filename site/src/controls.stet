@@ -50,7 +50,7 @@ pub view Projector() {
 }
 
 pub view Confiscator() {
-  live count = film.extras.total()
+  live count = film.buns.total()
 
   if @count > 0 {
     <button class="primary small confiscate" on.click={film.confiscate_buns()}>

@@ -27,9 +27,9 @@ test "a frame says the same however far the day has gone" (
   order: Order,
   handouts: List<Handout>,
 ) {
-  extras = handed_out(handouts)
+  buns = handed_out(handouts)
   (so_far, whole_day) =
-    (rounds_through(furthest, order, extras), rounds_through(:handshake, order, extras))
+    (rounds_through(furthest, order, buns), rounds_through(:handshake, order, buns))
   for id in 0..12 {
     expect frames(id, so_far) == frames(id, whole_day)[..Int(furthest) + 1]
   }

@@ -13,26 +13,26 @@ pub var scene = Scene.door
 pub var furthest = Scene.door
 pub var order = Order.points
 pub var is_playing = false
-pub var extras = Buns()
+pub var buns = Buns()
 
 // The scene has changed since the buns or the order last did.
 pub var is_scene_fresh = false
 
 task end_freshness {
-  restart on @extras, @order
+  restart on @buns, @order
 
   @is_scene_fresh = false
 }
 
-pub live stacks = stacks_at(@scene, extras: @extras)
+pub live stacks = stacks_at(@scene, buns: @buns)
 
 // "The scene before" can mean two things, since a viewer can skip ahead or go back. The news goes
 // by the one before in the script, and the fall to scroll to by the one that was showing.
 pub live stacks_before_in_script =
-  @scene.previous().map(previous => stacks_at(previous, extras: @extras)) else []
+  @scene.previous().map(previous => stacks_at(previous, buns: @buns)) else []
 
 var scene_shown_before = Scene.door
-live stacks_shown_before = stacks_at(@scene_shown_before, extras: @extras)
+live stacks_shown_before = stacks_at(@scene_shown_before, buns: @buns)
 
 pub live first_toppled = stack.first_toppled(@stacks_shown_before, @stacks)
 
@@ -41,23 +41,23 @@ pub live champion = if @is_over { ranking.winner(@stacks)?.id } else { none }
 
 // The buns that the lanes go by. A chef keeps its lane while it's being fed, since it would
 // otherwise walk behind its card, or take the card's buttons away with it.
-var counted_extras = Buns()
+var counted_buns = Buns()
 
 task count_buns {
   restart on @scene, @order, spotlight.held
 
-  @counted_extras = @extras
+  @counted_buns = @buns
 }
 
-pub live counted_stacks = stacks_at(@scene, extras: @counted_extras)
+pub live counted_stacks = stacks_at(@scene, buns: @counted_buns)
 pub live lineup = ranking.lined_up(@counted_stacks, @order).map(stack => @stacks[stack.id])
 
-pub fn give_bun(raccoon: RaccoonId) { @extras.give(raccoon) }
-pub fn take_bun_back(raccoon: RaccoonId) { @extras.take_back(raccoon) }
+pub fn give_bun(raccoon: RaccoonId) { @buns.give(raccoon) }
+pub fn take_bun_back(raccoon: RaccoonId) { @buns.take_back(raccoon) }
 
 pub fn confiscate_buns() {
-  @extras = Buns()
-  @counted_extras = Buns()
+  @buns = Buns()
+  @counted_buns = Buns()
 }
 
 pub fn sort_by(chosen: Order) { @order = chosen }

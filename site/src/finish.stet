@@ -30,9 +30,9 @@ pub fn finish_of(id: DinerId, latest: Round) -> Finish? {
 
 // Whatever the order, a diner has won just if it's the one that the chart crowns with the same
 // buns, and the others that stand are measured from that one.
-pub proof fn the_winner_is_the_charts(id: DinerId, order: Order, extras: Buns) {
-  claim if rounds_through(:handshake, order, extras) returns rounds {
-    if stacks_at(:handshake, extras: extras) returns stacks {
+pub proof fn the_winner_is_the_charts(id: DinerId, order: Order, buns: Buns) {
+  claim if rounds_through(:handshake, order, buns) returns rounds {
+    if stacks_at(:handshake, buns: buns) returns stacks {
       if finish_of(id, rounds[7]) returns finish {
         crowned = ranking.winner(stacks)
         (finish is some(:won(_))) == (crowned?.id == id)

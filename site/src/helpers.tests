@@ -161,12 +161,12 @@ pub fn to_every_crew(counts: [Count; 4]) -> List<Handout> {
 }
 
 pub fn handed_out(handouts: [Handout]) -> Buns {
-  var extras = Buns()
+  var buns = Buns()
   for handout in handouts {
     for _ in 0..handout.count {
-      extras.give(RaccoonId { diner: handout.diner, part: handout.part })
+      buns.give(RaccoonId { diner: handout.diner, part: handout.part })
     }
   }
 
-  extras
+  buns
 }

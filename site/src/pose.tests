@@ -70,7 +70,7 @@ fn expect_smooth(session: [(Request, Frames)]) {
       :confiscate => handouts.clear()
     }
 
-    cues = stage.cues(stacks_at(scene, extras: handed_out(handouts)), order)
+    cues = stage.cues(stacks_at(scene, buns: handed_out(handouts)), order)
     is_last = at == session.size - 1
     for _ in 0..(if is_last { 130 } else { frames }) {
       if actor.all_finished(actors, cues) { break }
@@ -110,9 +110,9 @@ test "no raccoon jumps when the tallest chef is rewound in mid-tumble" {
 // point of a fall to either side, just as they're sent to another scene.
 test "no raccoon jumps when its chef walks, stretches, leans and tumbles all at once" {
   (from, to) = each((Scene.handshake, Scene.door), (:handshake, :bins), (:icebox, :handshake))
-  extras = handed_out(to_every_crew([each(0, 9), each(0, 9), each(0, 9), each(0, 9)]))
-  goals = stage.cues(stacks_at(to, extras: each(extras, Buns())), :points)
-  for id, start in stage.cues(stacks_at(from, extras: extras), :points) {
+  buns = handed_out(to_every_crew([each(0, 9), each(0, 9), each(0, 9), each(0, 9)]))
+  goals = stage.cues(stacks_at(to, buns: each(buns, Buns())), :points)
+  for id, start in stage.cues(stacks_at(from, buns: buns), :points) {
     for tumble in 0..=tumble_frames {
       for (falls_left, stride) in [(true, -44), (true, 44), (false, -44), (false, 44)] {
         chef = actor.caught_at(start.shape, goals[id].x - 10 * stride, tumble, falls_left, stride)
@@ -124,7 +124,7 @@ test "no raccoon jumps when its chef walks, stretches, leans and tumbles all at 
 
 // `nobody_jumps` needs this. Figures only grow with scenes and buns, and no step overshoots.
 test "even with nine buns each, the cast is small enough for the proof that nobody jumps" {
-  extras = handed_out(to_every_crew([9, 9, 9, 9]))
-  cues = stage.cues(stacks_at(Scene.all[each(0..8)], extras: extras), :points)
+  buns = handed_out(to_every_crew([9, 9, 9, 9]))
+  cues = stage.cues(stacks_at(Scene.all[each(0..8)], buns: buns), :points)
   expect cues.all(cue => is_life_size(cue.shape))
 }

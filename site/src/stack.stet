@@ -60,13 +60,13 @@ pub spec fn slipped(script: Diner, level: Level, scene: Scene, bun_count: Int) -
   if script.crew[level].side == :left { -ounces } else { ounces }
 }
 
-pub spec fn follows_script(stack: Stack, id: Size, scene: Scene, extras: Buns) -> Bool {
+pub spec fn follows_script(stack: Stack, id: Size, scene: Scene, buns: Buns) -> Bool {
   require id < cast.diners.size
 
   script = cast.diners[id]
   stack.id == id and stack.name == script.name and every level in 0..crew_size {
     raccoon = stack.crew[level]
-    bun_count = extras.held_by(RaccoonId { diner: id, part: raccoon.part })
+    bun_count = buns.held_by(RaccoonId { diner: id, part: raccoon.part })
     Int(raccoon.part) == level
       and raccoon.name == script.crew[level].name
       and raccoon.points == earned(script, level, scene)
@@ -80,11 +80,11 @@ pub spec fn are_in_id_order(stacks: [Stack]) -> Bool {
 }
 
 // Every diner's stack at the end of a scene, in the order of their ids.
-pub fn stacks_at(scene: Scene, extras: Buns = Buns()) -> List<Stack> {
+pub fn stacks_at(scene: Scene, buns: Buns = Buns()) -> List<Stack> {
   claim result.size == 12 and are_in_id_order(result)
-  claim every id in 0..12 { follows_script(result[id], id, scene, extras) }
+  claim every id in 0..12 { follows_script(result[id], id, scene, buns) }
 
-  List.filled_by(cast.diners.size, id => stack_at(id, scene, extras))
+  List.filled_by(cast.diners.size, id => stack_at(id, scene, buns))
 }
 
 // The id of the first diner in the alphabet that was standing before, and is down after.
@@ -108,12 +108,12 @@ spec fn falls(before: Stack, after: Stack) -> Bool {
   not before.is_toppled() and after.is_toppled()
 }
 
-fn stack_at(id: Size, scene: Scene, extras: Buns) -> Stack {
+fn stack_at(id: Size, scene: Scene, buns: Buns) -> Stack {
   require id < cast.diners.size
-  claim follows_script(result, id, scene, extras)
+  claim follows_script(result, id, scene, buns)
 
   script = cast.diners[id]
-  crew = Part.all.map(part => figures_at(script, part, scene, extras.held_by(RaccoonId {
+  crew = Part.all.map(part => figures_at(script, part, scene, buns.held_by(RaccoonId {
     diner: id,
     part,
   })))
@@ -141,11 +141,11 @@ fn figures_at(script: Diner, part: Part, scene: Scene, bun_count: Int) -> Figure
 }
 
 // Whatever the buns, nobody falls or gets up in a scene in which its diner has no theft.
-pub proof fn only_a_theft_tips_a_stack(id: Size, earlier: Scene, scene: Scene, extras: Buns) {
+pub proof fn only_a_theft_tips_a_stack(id: Size, earlier: Scene, scene: Scene, buns: Buns) {
   require id < cast.diners.size and Int(scene) == Int(earlier) + 1
   require every theft in cast.diners[id].thefts { theft.scene != scene }
-  claim if stacks_at(earlier, extras: extras) returns before {
-    if stacks_at(scene, extras: extras) returns after {
+  claim if stacks_at(earlier, buns: buns) returns before {
+    if stacks_at(scene, buns: buns) returns after {
       before[id].is_toppled() == after[id].is_toppled()
     }
   }

@@ -38,7 +38,7 @@ test "the six best performers, and Loose Lid, end fallen or within three steps o
 }
 
 test "a bun adds three ounces on its raccoon's own side, in every scene" {
-  extras = handed_out(to_crew(0, [0, 1, 2, 0]))
-  expect stacks_at(:door, extras: extras)[0].slips() == [0, 3, -6, 6]
-  expect stacks_at(:pies, extras: extras)[0].slips() == [0, 27, -18, 6]
+  buns = handed_out(to_crew(0, [0, 1, 2, 0]))
+  expect stacks_at(:door, buns: buns)[0].slips() == [0, 3, -6, 6]
+  expect stacks_at(:pies, buns: buns)[0].slips() == [0, 27, -18, 6]
 }

@@ -57,13 +57,13 @@ fn lane_middle(place: Int) -> Int { first_lane_left + place * lane_width + lane_
 pub proof fn scales_are_honest(
   scene: Scene,
   order: Order,
-  extras: Buns,
+  buns: Buns,
   counted: Buns,
   raccoon: RaccoonId,
 ) {
   require raccoon.diner < cast.diners.size
-  claim if stacks_at(scene, extras: extras) returns stacks {
-    if stacks_at(scene, extras: counted) returns ranked {
+  claim if stacks_at(scene, buns: buns) returns stacks {
+    if stacks_at(scene, buns: counted) returns ranked {
       if cues(stacks, order, ranked_as: ranked) returns all_cues {
         (script, level) = (cast.diners[raccoon.diner], Int(raccoon.part))
         shape = all_cues[raccoon.diner].shape
@@ -71,7 +71,7 @@ pub proof fn scales_are_honest(
         beneath = if level == 0 { 0 } else { bars[level - 1].middle }
         bars[level].height == 4 * earned(script, level, scene)
           and shape.as_hats()[level].height == 4 * earned(script, level, scene)
-          and bars[level].middle - beneath == slipped(script, level, scene, extras.held_by(raccoon))
+          and bars[level].middle - beneath == slipped(script, level, scene, buns.held_by(raccoon))
       }
     }
   }

@@ -70,9 +70,9 @@ test "no stack leans or stretches out of its still, with all the buns that can p
   for id, diner in cast.diners {
     for side in [-1, 1] {
       pushers = Part.all.filter(part => diner.crew[part.level].side.sign == side)
-      extras = handed_out(pushers.map(part => Handout { diner: id, part, count: max_buns }))
+      buns = handed_out(pushers.map(part => Handout { diner: id, part, count: max_buns }))
       for scene in Scene.all {
-        for bar in layout.shape_of(stacks_at(scene, extras: extras)[id]).stacked() {
+        for bar in layout.shape_of(stacks_at(scene, buns: buns)[id]).stacked() {
           expect max(-bar.left(), bar.right()) + tail_length <= reach
           expect bar.top() + ear_height <= headroom
         }

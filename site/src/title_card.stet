@@ -93,7 +93,7 @@ view Testimony(raccoon: RaccoonId, figures: Figures) {
 
 // These aren't truly disabled at their limits, since that would drop the keyboard's focus.
 view BunButtons(raccoon: RaccoonId, name: Str) {
-  live count = film.extras.held_by(raccoon)
+  live count = film.buns.held_by(raccoon)
 
   <button
     class="icon small"

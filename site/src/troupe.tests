@@ -49,8 +49,8 @@ fn Click.new(
 fn expect_proved_frames(tab: BrowserTab, clicks: [Click]) {
   var frame = stage.cues(stacks_at(:door), :points).map(cue => Actor(cue))
   for click in clicks {
-    extras = handed_out([Handout { diner: 6, part: :head, count: click.clatters_buns }])
-    goals = stage.cues(stacks_at(click.scene, extras: extras), click.order)
+    buns = handed_out([Handout { diner: 6, part: :head, count: click.clatters_buns }])
+    goals = stage.cues(stacks_at(click.scene, buns: buns), click.order)
     tab.click(click.button)
     expect shows(seen_middles(tab), frame)
 
