@@ -6,7 +6,7 @@ import ./controls { Projector, Sorter }
 import ./flicker { FlickerSwitch }
 import ./guide { Guide }
 import ./keys
-import ./ledger { Ledger }
+import ./notebook { Notebook }
 import ./steady { SteadyMain }
 
 view Page() {
@@ -23,7 +23,7 @@ view Page() {
     <div class="small-print"><keys.Reminder/><FlickerSwitch/></div>
     <Guide/>
     <CaseFiles/>
-    <Ledger/>
+    <Notebook/>
     <tooltips.Tooltips/>
   </SteadyMain>
 }

@@ -12,7 +12,7 @@ with test_tabs
 
 fn follow_from_notebook(tab: BrowserTab, name: Str, is_touch: Bool = false) {
   search_notebook(tab, name)
-  button = css(".ledger [aria-label='Follow {name}']")
+  button = css(".notebook [aria-label='Follow {name}']")
   if is_touch { tab.tap(button) } else { tab.click(button) }
 }
 
@@ -53,7 +53,7 @@ test "Follow in the notebook goes up to a chef that's held, and on its card move
 test "taking a tag off in the notebook doesn't move the page" {
   tab = open_window(1440, 900)
   tab.click("Follow Hamlet")
-  scroll_page(tab, top_of(tab, ".ledger"))
+  scroll_page(tab, top_of(tab, ".notebook"))
   top = top_of(tab, "html")
   tab.click("Follow Hamlet")
   expect tab.count(css(".name-tag")) == 0 and top_of(tab, "html") == top
@@ -74,7 +74,7 @@ test "in any window, Follow in the notebook shows the raccoon, and all that fits
     tab.resize(width, height)
     tab.press_in(Scene.all[rng.below(8)].title, "enter")
     wait(100ms)
-    row = ".ledger tbody tr:nth-child({1 + rng.below(25)})"
+    row = ".notebook tbody tr:nth-child({1 + rng.below(25)})"
     diner = tab.texts(css("{row} td"))[1]
     held = [none, some(diner), some(cast.diners[rng.below(12)].name)][round % 3]
     if held is some(name) {

@@ -6,7 +6,7 @@ with test_tabs
 test "a raccoon that's found in the notebook keeps its tag through a tumble and a shuffle" {
   tab = open_window()
   search_notebook(tab, "hamlet")
-  expect tab.texts(css(".ledger .name")) == ["Hamlet"]
+  expect tab.texts(css(".notebook .name")) == ["Hamlet"]
   tab.click("Follow Hamlet")
   expect tab.texts(css(".name-tag")) == ["Hamlet"]
 

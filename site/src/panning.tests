@@ -161,7 +161,7 @@ test "whoever is being watched is in sight after every move, and after every cha
         held = if held == id { none } else { id }
       }
       :follow => {
-        row = ".ledger tbody tr:nth-child({1 + rng.below(25)})"
+        row = ".notebook tbody tr:nth-child({1 + rng.below(25)})"
         name = tab.texts(css("{row} td"))[1]
         tab.press_in(css("{row} button"), "enter")
         followed = if tab.count(css(".name-tag")) == 0 {

@@ -4,4 +4,4 @@
 
 /* The browser would also scroll after the caption's words, as they take more lines or fewer, and after
    a row of the notebook, as it changes places. */
-main :global(.caption p), main :global(.ledger tbody) { overflow-anchor: none; }
+main :global(.caption p), main :global(.notebook tbody) { overflow-anchor: none; }

@@ -30,7 +30,7 @@ test "the film doesn't throw the page back down to Hamlet's row in the notebook"
 test "nor to the row of any raccoon on the notebook's first page" {
   set_time_limit(2m)
   tab = open_window(1440, 900, has_less_motion: true)
-  tab.click(css(".ledger tbody tr:nth-child({each(1..=25)}) button"))
+  tab.click(css(".notebook tbody tr:nth-child({each(1..=25)}) button"))
   expect is_in_window(tab, ".caption, .chart", 1440, 900)
   expect_still_to_the_end(tab, ".chart", "right")
 }
@@ -59,7 +59,7 @@ test "whatever has the focus, and wherever the page is, a change of scene leaves
   var rng = random.new(1), presses = 0
   while tab.count(css("main :focus")) == 1 {
     // In these, an arrow doesn't change the scene.
-    if tab.count(css(".ledger :is(input, select):focus")) == 0 {
+    if tab.count(css(".notebook :is(input, select):focus")) == 0 {
       top = -F64(rng.below(lowest))
       scroll_page(tab, top_of(tab, "html") - top)
       tab.press(if presses / 7 % 2 == 0 { "left" } else { "right" })
@@ -80,9 +80,9 @@ test "the projector leaves the page wherever it is, however the lists in sight a
   (width, height) = each((1440, 900), (390, 844))
   tab = open_window(width, height, has_less_motion: true)
   tab.click("The Handshake")
-  for section in [".chart", ".lines", ".ledger tbody"] {
+  for section in [".chart", ".lines", ".notebook tbody"] {
     tab.click("Replay")
-    tab.focus(css(".ledger select"))
+    tab.focus(css(".notebook select"))
     scroll_page(tab, top_of(tab, section) + 100.0)
     top = top_of(tab, "html")
     for _ in 1..8 {
@@ -112,12 +112,12 @@ test "as the case files grow, the notebook stays still for a reader who's among 
   set_time_limit(2m)
   tab = open_window(1440, 900, has_less_motion: true)
   tab.focus("Follow Hamlet")
-  scroll_page(tab, top_of(tab, ".ledger tbody") + 100.0)
-  top = top_of(tab, ".ledger")
+  scroll_page(tab, top_of(tab, ".notebook tbody") + 100.0)
+  top = top_of(tab, ".notebook")
   for _ in 1..8 {
     tab.press("right")
     wait(100ms)
-    expect top_of(tab, ".ledger").is_near(top, 1.0)
+    expect top_of(tab, ".notebook").is_near(top, 1.0)
   }
 }
 
@@ -135,10 +135,10 @@ test "as the film plays and the open file grows, the notebook stays still for it
   tab = open_window(each(390, 1280))
   tab.click(each("The Door", "Peril"))
   tab.press("p")
-  tab.scroll_by(css(".caption"), 0.0, tab.bounding_box(css(".ledger")).y + 20.0)
-  top = tab.bounding_box(css(".ledger")).y
+  tab.scroll_by(css(".caption"), 0.0, tab.bounding_box(css(".notebook")).y + 20.0)
+  top = tab.bounding_box(css(".notebook")).y
   for _ in 0..3 {
     wait(5s)
-    expect tab.bounding_box(css(".ledger")).y.is_near(top, 1.0)
+    expect tab.bounding_box(css(".notebook")).y.is_near(top, 1.0)
   }
 }

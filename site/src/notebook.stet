@@ -33,7 +33,7 @@ fn entry_for(stack: Stack, figures: Figures) -> Entry {
   }
 }
 
-pub view Ledger() {
+pub view Notebook() {
   live entries = film.stacks.flat_map(stack => stack.crew.map(figures => entry_for(stack, figures)))
   live columns = [
     data_table.column("name", "Raccoon"),
@@ -45,7 +45,7 @@ pub view Ledger() {
   ]
   live table = data_table.table(@entries, entry => entry.name, @columns, default_sort: "-ounces")
 
-  <section class="ledger">
+  <section class="notebook">
     <header>
       <div>
         <h2>"The inspector's notebook"</h2>
