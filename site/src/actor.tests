@@ -1,5 +1,6 @@
 import ./balance { Slip }
 import ./buns { bun_ounces, max_buns }
+import ./cast { DinerId }
 import ./scenes { Scene }
 import ./stack { stacks_at }
 
@@ -46,7 +47,7 @@ test "however it's interrupted, a chef ends on its last cue" (changes: List<(Sli
 
 // Every way that a diner can be asked to lean, in any scene and with any buns. The feet's slip is
 // left at 0, since it tips nobody.
-fn goals_of(diner: Size) -> List<Slips> {
+fn goals_of(diner: DinerId) -> List<Slips> {
   var goals = Set<Slips>()
   for scene in Scene.all {
     choices = stacks_at(scene)[diner].crew.map(

@@ -1,5 +1,5 @@
 // The buns that the audience has slipped to the raccoons. They count as stolen in every scene.
-import ./diner { RaccoonId }
+import ./cast { RaccoonId }
 
 pub const bun_ounces = 3
 

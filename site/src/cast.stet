@@ -1,5 +1,11 @@
 // The script. Every diner, raccoon and figure in it is invented.
-import ./diner { Diner, Raccoon, Theft }
+import ./diner { Diner, Part, Raccoon, Theft }
+
+pub const diner_count = diners.size
+pub type DinerId = Size where it < diner_count
+
+// A raccoon never changes its diner or its part, so those say which one it is.
+pub data RaccoonId { diner: DinerId, part: Part }
 
 // These are in alphabetical order, and a diner's position here is its id.
 pub const diners: List<Diner> = [

@@ -1,5 +1,5 @@
 import test_tabs { BrowserTab, css, wait }
-import ./cast
+import ./cast { DinerId }
 import ./helpers { ids_from_the_left, number, open_window, play_out, position }
 import ./scenes { Scene }
 
@@ -102,7 +102,7 @@ test "pressing Next during a shuffle doesn't leave one chef standing behind anot
 }
 
 // How far each of a chef's raccoons is turned on the page, in degrees, from the feet up.
-fn angles(tab: BrowserTab, id: Int) -> List<F64> {
+fn angles(tab: BrowserTab, id: DinerId) -> List<F64> {
   ["feet", "knees", "belly", "head"].map(part => {
     transform = tab.attribute(css("#chef-{id} .{part} > g"), "transform") else panic("it's missing")
     transform.cut(' ').0.strip_prefix("rotate(")?.to_float() else panic("that isn't a turn")

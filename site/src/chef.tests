@@ -1,6 +1,6 @@
 // These measure the bars as a viewer would: on the screen, against the pole and the ruler.
 import test_tabs { BoundingBox, BrowserTab, css, wait }
-import ./cast
+import ./cast { DinerId }
 import ./diner { Diner }
 import ./helpers { bars_of, boxes, center, feed, feed_crew, ids_from_the_left, open_window }
 import ./scenes { Scene }
@@ -57,7 +57,7 @@ fn Scales.expect_stacked(self, box: BoundingBox, mark: F64, raccoon: Model) {
   expect (box.width / @ounce).is_near(48.0, 0.1)
 }
 
-fn expect_honest(tab: BrowserTab, scales: Scales, id: Int, crew: [Model]) {
+fn expect_honest(tab: BrowserTab, scales: Scales, id: DinerId, crew: [Model]) {
   mark = center(boxes(tab, "#chef-{id} .mark")[0]).x
   furs = boxes(tab, bars_of(id)).reversed()
   if is_down(crew) {

@@ -1,12 +1,9 @@
 // The day so far: how the diners stood at the end of each scene that has been reached.
 import ./buns { Buns }
-import ./cast
+import ./cast { diner_count }
 import ./ranking { Order }
 import ./scenes { Scene }
 import ./stack { Stack, stacks_at }
-
-pub const diner_count = cast.diners.size
-pub type DinerId = Size where it < diner_count
 
 // Each list is in the order of the diners' ids. A row is a place in the lineup, counting from 0.
 pub data Round { key scene: Scene, stacks: List<Stack>, ranks: List<Int>, rows: List<Int> }

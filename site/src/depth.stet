@@ -1,5 +1,6 @@
 // Which chef is in front of which.
 import ./actor { Actor, tumble_frames }
+import ./cast { DinerId }
 
 // Tall chefs are behind hats, and those behind raccoons in midair, so that nobody is lost.
 fn nearness(chef: Actor) -> Int {
@@ -9,7 +10,7 @@ fn nearness(chef: Actor) -> Int {
 const nearest = 3
 
 // The diners' ids, in the order that their chefs are drawn.
-pub fn back_to_front(actors: [Actor], followed: Size?) -> List<Size> {
+pub fn back_to_front(actors: [Actor], followed: DinerId?) -> List<DinerId> {
   claim result.size == actors.size and every id in 0..actors.size { result.has(id) }
 
   // No other chef ever hides the raccoon that's being followed.
@@ -27,6 +28,6 @@ pub fn back_to_front(actors: [Actor], followed: Size?) -> List<Size> {
     }
   }
 
-  ids: List<Size> = List.filled_by(actors.size, id => id)
+  ids: List<DinerId> = List.filled_by(actors.size, id => id)
   ids.sorted_by(id => if followed == id { nearest } else { nearness(actors[id]) })
 }

@@ -10,9 +10,6 @@ pub table Part | level: Level | title: Str {
   head         | 3            | "Head"
 }
 
-// A raccoon never changes its diner or its part, so those say which one it is.
-pub data RaccoonId { diner: Size, part: Part }
-
 // A raccoon always slips to the same side, so its slip is all that it has stolen.
 pub table Side | sign: Int | arrow: Str {
   left         | -1        | "←"

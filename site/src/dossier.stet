@@ -1,12 +1,12 @@
 // What a diner's file says about each scene.
-import ./cast
-import ./day { DinerId, Round, diner_count }
+import ./cast { DinerId, diner_count }
+import ./day { Round }
 import ./diner { Theft }
 import ./passing { passes, passes_at }
 import ./scenes { Scene }
 import ./stack { Stack, stacks_at }
 
-const diner_ids: List<Size> = List.filled_by(diner_count, id => id)
+const diner_ids: List<DinerId> = List.filled_by(diner_count, id => id)
 
 pub data Gains { points: Int, ounces: Int }
 
@@ -20,8 +20,8 @@ pub data Frame {
   theft: Theft?,
   upset: Upset?,
   is_down_without_buns: Bool,
-  passed: List<Size>,  // These are ids, so their order is alphabetical.
-  passed_by: List<Size>,
+  passed: List<DinerId>,  // These are ids, so their order is alphabetical.
+  passed_by: List<DinerId>,
 }
 
 pub fn frames(id: DinerId, rounds: [Round]) -> List<Frame> {

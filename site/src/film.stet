@@ -1,6 +1,6 @@
 // Where the inspection has got to, how the chefs are lined up, and who has been given buns.
 import ./buns { Buns }
-import ./diner { RaccoonId }
+import ./cast { RaccoonId }
 import ./ranking { Order }
 import ./scenes { Scene }
 import ./spotlight

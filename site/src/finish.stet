@@ -1,6 +1,7 @@
 // How a diner's day ends.
 import ./buns { Buns }
-import ./day { DinerId, Round, rounds_through }
+import ./cast { DinerId }
+import ./day { Round, rounds_through }
 import ./ranking { Order }
 import ./stack { stacks_at }
 

@@ -1,6 +1,6 @@
 // The button that gives a raccoon the name tag, or takes it off.
 import icons { Icon }
-import ./diner { RaccoonId }
+import ./cast { RaccoonId }
 import ./following
 
 // `on.follow` hears the tag go on, and not come off.

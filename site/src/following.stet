@@ -1,6 +1,6 @@
 // One raccoon can be followed. It then wears a name tag wherever it goes.
 import ./cabinet
-import ./diner { RaccoonId }
+import ./cast { RaccoonId }
 import ./spotlight
 
 pub var followed: RaccoonId? = none

@@ -1,5 +1,6 @@
 // The two ways that the page takes a reader up to the chart. To hold it still, see steady.stet.
 import page
+import ./cast { DinerId }
 import ./framing { Span }
 
 // From the notebook. This shows the followed raccoon, and all that fits of the chart and caption.
@@ -22,7 +23,7 @@ fn span_of(selector: Str) -> Span? {
 
 // From a mark in the race. This puts the caption at the top, and then shows the held chef. The
 // focus goes up to its card too, even if the chef was already held.
-pub fn to_held_chef(id: Size) {
+pub fn to_held_chef(id: DinerId) {
   Window.focus("close-card")
   Window.scroll_to("caption")
   Window.scroll_into_view("question-{id}")

@@ -1,9 +1,8 @@
 // What the tests share: ways to open the page, to use it, and to read it back.
 import test_tabs { BoundingBox, BrowserTab, css, open_blank_tab, wait }
 import ./buns { Buns, Count }
-import ./cast
-import ./day { DinerId }
-import ./diner { Part, RaccoonId }
+import ./cast { DinerId, RaccoonId }
+import ./diner { Part }
 import ./scenes { Scene }
 import ./stage
 
@@ -109,8 +108,9 @@ pub fn position(tab: BrowserTab, selector: Str) -> (F64, F64) {
   (numbers[0], numbers[1])
 }
 
-pub fn ids_from_the_left(tab: BrowserTab) -> List<Int> {
-  List.filled_by(12, id => Int(id)).sorted_by(id => position(tab, "#chef-{id}").0.to_int_clamped())
+pub fn ids_from_the_left(tab: BrowserTab) -> List<DinerId> {
+  ids: List<DinerId> = List.filled_by(12, id => id)
+  ids.sorted_by(id => position(tab, "#chef-{id}").0.to_int_clamped())
 }
 
 // Where the browser has really put each match, after all transforms and styles, in the chart's
@@ -136,7 +136,7 @@ pub fn center(box: BoundingBox) -> Point {
 pub fn Point.distance(self, other: Point) -> F64 { (@x - other.x).hypot(@y - other.y) }
 
 // This is the order of the chefs in the page, and so in what `boxes` returns.
-pub fn ids_from_the_back(tab: BrowserTab) -> List<Size> {
+pub fn ids_from_the_back(tab: BrowserTab) -> List<DinerId> {
   names = cast.diners.map(diner => diner.name)
   tab.texts(css(".chef .sign .name")).map(name => names.find(name) else panic("that isn't a diner"))
 }

@@ -1,5 +1,6 @@
 // What lies over the chart: a button on each chef, and the iris that closes around one of them.
 import ./actor { Actor }
+import ./cast { DinerId }
 import ./film
 import ./layout { lane_width }
 import ./spotlight
@@ -70,7 +71,7 @@ view ChefButton(stack: Stack, actor: Actor) {
 
 // A raccoon that has slipped into the next lane is still part of its own chef's button. Where two
 // overlap, the pointer finds the one that's drawn in front.
-view Silhouette(id: Size, actor: Actor) {
+view Silhouette(id: DinerId, actor: Actor) {
   button_height = stage.height - top_of(actor)
   layer = troupe.back_to_front.find(id) else panic("every chef is drawn")
 

@@ -50,7 +50,7 @@ test "where two chefs lean into each other, a click holds the one in front" {
   expect held_card_title(tab) == "Loose Lid"
 }
 
-fn toggle_tag(tab: BrowserTab, id: Int, part: Str) {
+fn toggle_tag(tab: BrowserTab, id: DinerId, part: Str) {
   tab.press_in(css("#question-{id}"), "enter")
   tab.click(css(".title-card .{part} [aria-pressed]"))
   tab.click("Close")

@@ -1,7 +1,8 @@
 // The figures of all the raccoons in the current scene, as a table.
 import fields
 import extra/data_table
-import ./diner { Part, RaccoonId }
+import ./cast { DinerId, RaccoonId }
+import ./diner { Part }
 import ./film
 import ./follow_button { FollowButton }
 import ./going_up
@@ -10,7 +11,7 @@ import ./stack { Figures, Stack }
 pub data Entry {
   name: Text,
   diner: Text,
-  diner_id: Size,
+  diner_id: DinerId,
   part: Part,
   points: Int,
   ounces: Int,

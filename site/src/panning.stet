@@ -1,6 +1,6 @@
 // Which chef the chart keeps up with, and when it scrolls to that chef.
 import ./actor { tumble_frames }
-import ./diner { RaccoonId }
+import ./cast { DinerId, RaccoonId }
 import ./film
 import ./following
 import ./layout { lane_width }
@@ -13,9 +13,9 @@ import ./viewport
 type Reason = held | tabbed_to | followed | falling
 
 // The chef that a change of scene has toppled, for as long as the chart stays with it.
-var falling: Size? = none
+var falling: DinerId? = none
 
-fn chef_for(reason: Reason) -> Size? {
+fn chef_for(reason: Reason) -> DinerId? {
   match reason {
     :held => spotlight.held
     :tabbed_to => spotlight.tabbed
@@ -48,7 +48,7 @@ fn take_shot() {
 }
 
 // The chart stays wherever a reader has put it, until something in this changes.
-data Situation { shot: Shot?, window_width: Int, tabbed: Size?, followed: RaccoonId? }
+data Situation { shot: Shot?, window_width: Int, tabbed: DinerId?, followed: RaccoonId? }
 
 live situation = Situation {
   shot: current_shot(),
@@ -88,6 +88,6 @@ task watch_fall {
   @falling = none
 }
 
-fn is_fall_watched(id: Size) -> Bool {
+fn is_fall_watched(id: DinerId) -> Bool {
   @strongest_reason == :falling and film.stacks[id].is_toppled()
 }

@@ -23,7 +23,7 @@ fn scrolled(tab: BrowserTab) -> F64 {
 }
 
 // All four raccoons are between the chart's edges in every frame until they're hats.
-fn expect_fall_seen(tab: BrowserTab, id: Int) {
+fn expect_fall_seen(tab: BrowserTab, id: DinerId) {
   var frames_in_midair = 0
   for _ in 0..80 {
     if tab.count(css("#chef-{id} .chalk")) == 1 {

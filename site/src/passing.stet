@@ -1,5 +1,6 @@
 // Who overtakes whom. The lower a rank's number is, the better.
-import ./day { DinerId, Round }
+import ./cast { DinerId }
+import ./day { Round }
 
 // It has the better rank in this round, and had the worse in the last one in which they differed.
 pub spec fn passes_at(rounds: [Round], at: Int, one: DinerId, other: DinerId) -> Bool {

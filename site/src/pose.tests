@@ -1,5 +1,6 @@
 import ./actor
 import ./buns { Buns, Count }
+import ./cast { DinerId }
 import ./helpers { Handout, handed_out, to_crew, to_every_crew }
 import ./ranking { Order }
 import ./scenes { Scene }
@@ -47,7 +48,6 @@ test "a chef that stands in two scenes doesn't stumble between them" {
   }
 }
 
-type DinerId = Size where it < 12
 type Frames = Int where 0 <= it <= 60
 
 type Request =

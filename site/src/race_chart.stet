@@ -1,7 +1,7 @@
 // The race: the scenes run across, and each diner's line goes through its rows in the lineup.
 import icons { Icon }
 import ./cabinet
-import ./cast
+import ./cast { DinerId, diner_count }
 import ./day { Round }
 import ./film
 import ./going_up
@@ -21,7 +21,7 @@ pub view Race() {
     class.cramped={viewport.is_narrow}
     style.--columns="{scene_count}"
     style.--reached="{cabinet.rounds.size}"
-    style.--rows="{cast.diners.size}"
+    style.--rows="{diner_count}"
   >
     <ol class="stops" aria-label="Scenes on file">
       for round in cabinet.rounds {
@@ -36,7 +36,7 @@ pub view Race() {
   </div>
 }
 
-view Line(id: Size, name: Str) {
+view Line(id: DinerId, name: Str) {
   var is_pointed_at = false
 
   live is_open = cabinet.open_id == id
@@ -54,7 +54,7 @@ view Line(id: Size, name: Str) {
   >
     <svg
       class="course"
-      viewBox="-0.5 -0.5 {scene_count} {cast.diners.size}"
+      viewBox="-0.5 -0.5 {scene_count} {diner_count}"
       preserveAspectRatio="none"
       aria-hidden="true"
     >
@@ -76,7 +76,7 @@ view Line(id: Size, name: Str) {
 // A line is named at its start and again at its finish, or in a narrow window at its finish alone.
 type NameKind = start | finish_again | finish_alone
 
-view Name(id: Size, name: Str, kind: NameKind) {
+view Name(id: DinerId, name: Str, kind: NameKind) {
   live round = if kind == :start { cabinet.rounds[0] } else { cabinet.latest }
   live has_rosette = kind != :start and cabinet.finishes[id] is some(:won(_))
 
@@ -94,14 +94,14 @@ view Name(id: Size, name: Str, kind: NameKind) {
   </button>
 }
 
-fn show_on_chart(id: Size, scene: Scene) {
+fn show_on_chart(id: DinerId, scene: Scene) {
   film.go_to(scene)
   spotlight.hold(id)
   going_up.to_held_chef(id)
 }
 
 // Tab stops only at the open file's marks, since there can be 96 in all.
-view Mark(id: Size, round: Round) {
+view Mark(id: DinerId, round: Round) {
   live rank = if film.order == :alphabet { none } else { round.ranks[id] }
 
   <button

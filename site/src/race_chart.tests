@@ -8,7 +8,7 @@ import ./scenes { Scene }
 with test_tabs
 
 // A diner's row in each scene, counting from 1, as the browser has placed its marks.
-fn rows(tab: BrowserTab, id: Int) -> List<Int> { rows_of(tab, "#line-{id} .mark") }
+fn rows(tab: BrowserTab, id: DinerId) -> List<Int> { rows_of(tab, "#line-{id} .mark") }
 
 fn rows_of(tab: BrowserTab, selector: Str) -> List<Int> {
   boxes = tab.bounding_boxes(css(".lines, {selector}"))
@@ -17,9 +17,9 @@ fn rows_of(tab: BrowserTab, selector: Str) -> List<Int> {
   )
 }
 
-fn ranks(tab: BrowserTab, id: Int) -> Text { tab.texts(css("#line-{id} .mark text")).join(" ") }
+fn ranks(tab: BrowserTab, id: DinerId) -> Text { tab.texts(css("#line-{id} .mark text")).join(" ") }
 
-fn scenes_as_hats(tab: BrowserTab, id: Int) -> List<Text> {
+fn scenes_as_hats(tab: BrowserTab, id: DinerId) -> List<Text> {
   titles = tab.texts(css(".stops li"))
   List
     .filled_by(titles.size, at => at)

@@ -1,11 +1,12 @@
 // Which chef the iris is closed on.
 import ./cabinet
+import ./cast { DinerId }
 
 // A chef that has been clicked is held for questioning, wherever the pointer goes.
-pub var held: Size? = none
+pub var held: DinerId? = none
 
 // Between the mouse and the Tab key, only the one that came last counts.
-type Attention = nobody | pointed_at(Size) | tabbed_to(Size)
+type Attention = nobody | pointed_at(DinerId) | tabbed_to(DinerId)
 
 var attention = Attention.nobody
 
@@ -18,30 +19,30 @@ pub live in_iris = match (@held, @attention) {
 }
 
 // Chefs also pass under a mouse that's at rest, so it has to move to take over from the Tab key.
-pub fn mouse_enters(id: Size) {
+pub fn mouse_enters(id: DinerId) {
   if @tabbed is none { @attention = :pointed_at(id) }
 }
 
-pub fn mouse_moves_over(id: Size) {
+pub fn mouse_moves_over(id: DinerId) {
   if @tabbed is not none and @tabbed != id { @attention = :pointed_at(id) }
 }
 
-pub fn mouse_leaves(id: Size) {
+pub fn mouse_leaves(id: DinerId) {
   if @attention == :pointed_at(id) { @attention = :nobody }
 }
 
-pub fn tab_to(id: Size) { @attention = :tabbed_to(id) }
+pub fn tab_to(id: DinerId) { @attention = :tabbed_to(id) }
 
-pub fn lose_focus(id: Size) {
+pub fn lose_focus(id: DinerId) {
   if @tabbed is not none or @attention == :pointed_at(id) { @attention = :nobody }
 }
 
-pub fn hold(id: Size) {
+pub fn hold(id: DinerId) {
   @held = id
   cabinet.open_file(id)
 }
 
-pub fn toggle_hold(id: Size) {
+pub fn toggle_hold(id: DinerId) {
   if @held == id { release() } else { hold(id) }
 }
 

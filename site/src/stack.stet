@@ -1,8 +1,8 @@
 // Each diner's figures at one moment of the inspection, added up from the script.
 import ./balance { Lean, Level, Slip, Slips, crew_size }
 import ./buns { Buns, bun_ounces }
-import ./cast
-import ./diner { Diner, Food, Part, RaccoonId, Side }
+import ./cast { DinerId, RaccoonId, diner_count }
+import ./diner { Diner, Food, Part, Side }
 import ./scenes { Scene }
 
 pub data Figures {
@@ -17,7 +17,7 @@ pub data Figures {
 
 pub fn Figures.ounces(self) -> Int { @slip.abs() }
 
-pub data Stack { key id: Size, name: Text, chef: Text, crew: [Figures; crew_size] }
+pub data Stack { key id: DinerId, name: Text, chef: Text, crew: [Figures; crew_size] }
 
 pub fn Stack.points(self) -> Int {
   claim result == @crew[0].points + @crew[1].points + @crew[2].points + @crew[3].points
@@ -60,9 +60,7 @@ pub spec fn slipped(script: Diner, level: Level, scene: Scene, bun_count: Int) -
   if script.crew[level].side == :left { -ounces } else { ounces }
 }
 
-pub spec fn follows_script(stack: Stack, id: Size, scene: Scene, buns: Buns) -> Bool {
-  require id < cast.diners.size
-
+pub spec fn follows_script(stack: Stack, id: DinerId, scene: Scene, buns: Buns) -> Bool {
   script = cast.diners[id]
   stack.id == id and stack.name == script.name and every level in 0..crew_size {
     raccoon = stack.crew[level]
@@ -84,11 +82,11 @@ pub fn stacks_at(scene: Scene, buns: Buns = Buns()) -> List<Stack> {
   claim result.size == 12 and are_in_id_order(result)
   claim every id in 0..12 { follows_script(result[id], id, scene, buns) }
 
-  List.filled_by(cast.diners.size, id => stack_at(id, scene, buns))
+  List.filled_by(diner_count, id => stack_at(id, scene, buns))
 }
 
 // The id of the first diner in the alphabet that was standing before, and is down after.
-pub fn first_toppled(before: [Stack], after: [Stack]) -> Size? {
+pub fn first_toppled(before: [Stack], after: [Stack]) -> DinerId? {
   require before.size == after.size
   claim (result is none) == every id in 0..after.size { not falls(before[id], after[id]) }
   claim if result is some(first) {
@@ -108,8 +106,7 @@ spec fn falls(before: Stack, after: Stack) -> Bool {
   not before.is_toppled() and after.is_toppled()
 }
 
-fn stack_at(id: Size, scene: Scene, buns: Buns) -> Stack {
-  require id < cast.diners.size
+fn stack_at(id: DinerId, scene: Scene, buns: Buns) -> Stack {
   claim follows_script(result, id, scene, buns)
 
   script = cast.diners[id]
@@ -141,8 +138,8 @@ fn figures_at(script: Diner, part: Part, scene: Scene, bun_count: Int) -> Figure
 }
 
 // Whatever the buns, nobody falls or gets up in a scene in which its diner has no theft.
-pub proof fn only_a_theft_tips_a_stack(id: Size, earlier: Scene, scene: Scene, buns: Buns) {
-  require id < cast.diners.size and Int(scene) == Int(earlier) + 1
+pub proof fn only_a_theft_tips_a_stack(id: DinerId, earlier: Scene, scene: Scene, buns: Buns) {
+  require Int(scene) == Int(earlier) + 1
   require every theft in cast.diners[id].thefts { theft.scene != scene }
   claim if stacks_at(earlier, buns: buns) returns before {
     if stacks_at(scene, buns: buns) returns after {

@@ -1,8 +1,7 @@
 // The size of the picture, and where things stand in it. Here y points down, as it does in SVG.
 import ./actor { Cue, have_own_lanes }
 import ./buns { Buns }
-import ./cast
-import ./diner { RaccoonId }
+import ./cast { RaccoonId, diner_count }
 import ./layout { lane_width }
 import ./ranking { Order, goes_before }
 import ./scenes { Scene }
@@ -14,7 +13,7 @@ pub const first_lane_left = 96
 // This leaves room for the last chef to lean with an armful of buns.
 const right_margin = 40
 
-pub const width = first_lane_left + cast.diners.size * lane_width + right_margin
+pub const width = first_lane_left + diner_count * lane_width + right_margin
 pub const height = 580
 pub const floor = 490
 
@@ -61,7 +60,6 @@ pub proof fn scales_are_honest(
   counted: Buns,
   raccoon: RaccoonId,
 ) {
-  require raccoon.diner < cast.diners.size
   claim if stacks_at(scene, buns: buns) returns stacks {
     if stacks_at(scene, buns: counted) returns ranked {
       if cues(stacks, order, ranked_as: ranked) returns all_cues {

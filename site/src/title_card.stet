@@ -1,7 +1,7 @@
 // The card that gives the figures and the excuses of the chef in the iris.
 import icons { Icon }
 import ./buns { bun_ounces, max_buns }
-import ./diner { RaccoonId }
+import ./cast { DinerId, RaccoonId }
 import ./film
 import ./follow_button { FollowButton }
 import ./iris
@@ -34,7 +34,7 @@ fn left_edge(circle: iris.Circle, parked_left: Int?) -> Int {
   }
 }
 
-pub view TitleCard(id: Size) {
+pub view TitleCard(id: DinerId) {
   // The film can send the chef to another lane, which needn't take the card from under the pointer.
   var parked_left: Int? = none
 

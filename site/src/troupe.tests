@@ -1,5 +1,6 @@
 // These watch the page frame by frame.
 import test_tabs { BrowserTab, css, wait }
+import ./cast { DinerId }
 import ./helpers {
   Handout, Point, boxes, center, feed, glance, handed_out, ids_from_the_back, ids_from_the_left,
   open_window, position, verdict,
@@ -94,7 +95,7 @@ test "the page keeps to those steps, whichever control interrupts it" {
   expect tab.count(css(".chef .hat")) == 16
 }
 
-fn expect_hats_throughout(tab: BrowserTab, id: Int, scene: Str) {
+fn expect_hats_throughout(tab: BrowserTab, id: DinerId, scene: Str) {
   tab.click(scene)
   for _ in 0..70 {
     expect tab.count(css("#chef-{id} .hat")) == 4

@@ -1,5 +1,5 @@
 // The sentences and labels that are worked out from the figures.
-import ./cast
+import ./cast { DinerId }
 import ./diner { Part, Theft }
 import ./dossier { Frame, Upset }
 import ./finish { Finish }
@@ -82,7 +82,7 @@ pub fn turns(frame: Frame) -> List<Text> {
   sentences
 }
 
-fn names_of(ids: [Size]) -> Text { ids.map(id => cast.diners[id].name).join(" and ") }
+fn names_of(ids: [DinerId]) -> Text { ids.map(id => cast.diners[id].name).join(" and ") }
 
 fn cause(upset: Upset) -> Text {
   match upset {
