@@ -2,6 +2,7 @@
 // short step toward its cue from wherever it is, so a scramble can be interrupted at any frame.
 import ./balance { Level, Slips, crew_size, topples }
 import ./layout { Shape, lane_width }
+import ./stack { Stack }
 
 // The most that anything changes in one frame.
 const max_stretch = 5
@@ -38,6 +39,9 @@ pub fn Actor.new(cue: Cue) -> Actor {
   falls_left = balance.worst_lean(cue.shape.slips).is_leftward
   Actor { shape: cue.shape, x: cue.x, tumble: final_tumble(cue.shape), falls_left }
 }
+
+// A chef for a picture of its own. That has no lanes, so the chef's mark is at 0.
+pub fn Actor.at_rest(stack: Stack) -> Actor { Actor(Cue { shape: layout.shape_of(stack), x: 0 }) }
 
 fn final_tumble(shape: Shape) -> Tumble {
   if topples(shape.slips) { tumble_frames } else { 0 }

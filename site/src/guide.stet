@@ -1,9 +1,8 @@
 // How to read the chart. The examples are drawn by the chart's own code, from the script.
-import ./actor { Actor, Cue }
+import ./actor { Actor }
 import ./balance { body_weight, shoulder_reach }
 import ./chalk
 import ./chef { Crew }
-import ./layout
 import ./scenes { Scene }
 import ./stack { stacks_at }
 
@@ -35,7 +34,7 @@ pub view Guide() {
 
 view Lesson(title: Str, scene: Scene, children: view()) {
   live example = stacks_at(scene)[0]
-  live actor = Actor(Cue { shape: layout.shape_of(@example), x: 0 })
+  live actor = Actor.at_rest(@example)
 
   <article>
     <svg viewBox="-75 -260 150 266" aria-hidden="true">

@@ -1,8 +1,7 @@
 // A picture of one diner's raccoons at rest, drawn by the chart's own code.
-import ./actor { Actor, Cue }
+import ./actor { Actor }
 import ./chef { Crew }
 import ./following
-import ./layout
 import ./pose { Pose, pose_of }
 import ./stack { Stack }
 
@@ -13,7 +12,7 @@ const headroom = 424
 const floor_depth = 10
 
 pub view Still(stack: Stack) {
-  live actor = Actor(Cue { shape: layout.shape_of(stack), x: 0 })
+  live actor = Actor.at_rest(stack)
   live marked = if following.followed?.diner == stack.id { following.followed?.part } else { none }
   live subject = if stack.is_toppled() { "Four hats and a chalk outline" } else { "Four raccoons" }
   live remark = @marked.map(part => ", with {stack.crew[part.level].name} marked") else ""

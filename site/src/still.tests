@@ -3,6 +3,7 @@ import ./buns { max_buns }
 import ./cast
 import ./diner { Part }
 import ./helpers { Handout, center, handed_out, open_window }
+import ./layout
 import ./scenes { Scene }
 import ./stack { stacks_at }
 

@@ -77,12 +77,12 @@ pub fn turns(frame: Frame) -> List<Text> {
     sentences.push("{if frame.stack.is_toppled() { "Down" } else { "Up" }} only because of buns.")
   }
 
-  if not frame.passed.is_empty() { sentences.push("Passed {names_of(frame.passed)}.") }
-  if not frame.passed_by.is_empty() { sentences.push("Passed by {names_of(frame.passed_by)}.") }
+  if not frame.passed.is_empty() { sentences.push("Passed {names(frame.passed)}.") }
+  if not frame.passed_by.is_empty() { sentences.push("Passed by {names(frame.passed_by)}.") }
   sentences
 }
 
-fn names_of(ids: [DinerId]) -> Text { ids.map(id => cast.diners[id].name).join(" and ") }
+fn names(ids: [DinerId]) -> Text { ids.map(id => cast.diners[id].name).join(" and ") }
 
 fn cause(upset: Upset) -> Text {
   match upset {
@@ -94,9 +94,9 @@ fn cause(upset: Upset) -> Text {
 
 // Who fell and who got up between two scenes, and who's ahead.
 pub fn news(before: [Stack], after: [Stack], is_final: Bool) -> Text {
-  were_down = before.filter(stack => stack.is_toppled()).map(stack => stack.id)
-  fallen = after.filter(stack => stack.is_toppled() and not were_down.has(stack.id))
-  risen = after.filter(stack => were_down.has(stack.id) and not stack.is_toppled())
+  (were_down, are_down) = (ids_down(before), ids_down(after))
+  fallen = are_down.filter(id => not were_down.has(id))
+  risen = were_down.filter(id => not are_down.has(id))
 
   var text = ""
   if not fallen.is_empty() { text += "Sudden hats at {names(fallen)}! " }
@@ -104,14 +104,16 @@ pub fn news(before: [Stack], after: [Stack], is_final: Bool) -> Text {
   text + standing(after, is_final)
 }
 
+fn ids_down(stacks: [Stack]) -> List<DinerId> {
+  stacks.filter(stack => stack.is_toppled()).map(stack => stack.id)
+}
+
 fn standing(stacks: [Stack], is_final: Bool) -> Text {
   leaders = ranking.leaders(stacks)
   best = leaders.first() else return "There is nobody here but hats."
   if leaders.size > 1 {
-    return "{names(leaders)} share the lead with {best.points()} points."
+    return "{names(leaders.map(stack => stack.id))} share the lead with {best.points()} points."
   }
 
   "{best.name} {if is_final { "wins" } else { "leads" }} with {best.points()} points."
 }
-
-fn names(stacks: [Stack]) -> Text { stacks.map(stack => stack.name).join(" and ") }
