@@ -57,25 +57,6 @@ live situation = Situation {
   followed: following.followed,
 }
 
-task keep_up {
-  loop {
-    before = @situation
-    await until @situation != before
-    if before.tabbed is not none and spotlight.tabbed is none { await wait_for_next_step() }
-    take_shot()
-  }
-}
-
-// The iris also leaves a tabbed chef when the mouse points at another, and as a Tab or a click
-// begins. Scrolling then would take the next chef from under the mouse or the focus.
-fn wait_for_next_step() {
-  (before, scene) = (@situation, film.scene)
-  await race(
-    () => await Window.wait_for(["keyup", "click"]),
-    () => await until @situation != before or film.scene != scene,
-  )
-}
-
 // A fall is watched until the chef lands, is saved or gives way to a stronger reason. So the watch
 // outlasts a later scene, unless that topples another.
 task watch_fall {
@@ -90,4 +71,31 @@ task watch_fall {
 
 fn is_fall_watched(id: DinerId) -> Bool {
   @strongest_reason == :falling and film.stacks[id].is_toppled()
+}
+
+// The iris also leaves a tabbed chef when the mouse points at another, and as a Tab or a click
+// begins. Scrolling then would take the next chef from under the mouse or the focus.
+var paused_in: Situation? = none
+
+task pause_after_tab {
+  restart on spotlight.tabbed
+
+  @paused_in = none
+  if spotlight.tabbed is not none { return }
+  @paused_in = @situation
+  scene = film.scene
+  await race(
+    () => await Window.wait_for(["keyup", "click"]),
+    () => await until @situation != @paused_in or film.scene != scene,
+  )
+  @paused_in = none
+}
+
+// Tasks start in the order that they're written, so this sees what those above have set. It runs
+// before the page is drawn, when measuring is cheap and a change of focus hasn't yet scrolled it.
+task keep_up {
+  run while @situation != @paused_in
+  restart on @situation
+
+  take_shot()
 }

@@ -422,3 +422,14 @@ test "a window that was wide enough for the whole chart keeps up again once it's
     expect is_between_edges(tab, bars_of(7)) and (scrolled(tab) > 0.0) == (width == 900)
   }
 }
+
+test "as a chef is let go, the chart goes to the followed one from where the reader had put it" {
+  tab = open_window(390)
+  tab.click("Follow Alphonse")
+  tab.press_in("Midnight Oil", "enter")
+  tab.scroll_by(css(".scroller"), -2000.0, 0.0)
+
+  // The focus returns to Midnight Oil, at the far right, which mustn't count as where it was put.
+  tab.press("escape")
+  expect is_between_edges(tab, bars_of(0)) and tab.bounding_box(css("#chef-0 .mark")).x > 220.0
+}
