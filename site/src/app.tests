@@ -1,5 +1,5 @@
 import test_tabs { css }
-import ./helpers { news, open_window }
+import ./helpers { news, open_window, play_out }
 
 with test_tabs
 
@@ -26,4 +26,13 @@ test "nothing is kept after a reload" {
   expect tab.count(css(".confiscate, .name-tag")) == 0 and tab.is_checked("Flicker")
   expect tab.texts(css(".stops li, .file h3")) == ["The Door", "The file on Al's Alibi"]
   expect news(tab) == "Tall Paul's leads with 54 points."
+}
+
+test "the example in README.md reads as it's shown" {
+  tab = open_window(1440, 900)
+  play_out(tab, "The Icebox")
+  expect news(tab) == "Sudden hats at Al's Alibi! Tall Paul's leads with 75 points."
+  tab.hover("Al's Alibi")
+  expect tab.texts(css(".title-card .knees p"))
+    == ["Hamlet 20 points, stole 24 oz →", "“The knees had found a ham.”"]
 }
