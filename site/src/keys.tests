@@ -107,6 +107,9 @@ test "the keys follow the scene that's showing, whatever came before" {
 test "Escape lets a chef go from the search box too" {
   tab = open_window()
   tab.click("Loose Lid")
+
+  // Escape takes the page back up, where a mouse that was left on the chef would point at it again.
+  tab.hover(css("h1"))
   tab.type("Search the notebook", "ham")
   expect tab.count(css(".title-card")) == 1
   tab.press("escape")
